@@ -1,0 +1,37 @@
+const header = "id,route,diameter,min_bend_radius\n"
+
+test "cables are read in order" {
+  expect read(header + "W2,S1  S2,21.5,260\nW1,,8,48.125\n") == [
+    Cable { id: "W2", route: ["S1", "S2"], diameter: 21.5, min_radius: 260 },
+    Cable { id: "W1", route: [], diameter: 8, min_radius: 48.125 },
+  ]
+  expect read(header).is_empty()
+}
+
+test "a spreadsheet's export is read" {
+  text = "\u{feff}Route, ID,Service,Min_Bend_Radius,Diameter\r\nS1, W 1 ,\"Pump, east\",90, 9\r\n,,,,\r\n"
+  expect read(text) == [Cable { id: "W 1", route: ["S1"], diameter: 9, min_radius: 90 }]
+}
+
+fn refusal(text: Str) -> Text {
+  _ = read(text) catch e { return "{e.line}: {e.message}" }
+  "accepted"
+}
+
+test "a schedule needs its header" {
+  expect refusal(each("", "W1,S1,10,100\n")) == "1: the header has no column named id"
+  expect refusal("id,route,diameter\n") == "1: the header has no column named min_bend_radius"
+}
+
+test "a bad row is refused with its line" {
+  expect refusal(header + "W1,S1,1,1\nW1,S2,1,1") == "3: W1 is already the id on line 2"
+  expect refusal(header + each(",S1,1,1", "\"W\n1\",S1,1,1", "W1,S\u{7},1,1"))
+    == "2: an id can't be empty or have control characters"
+  expect refusal(header + "W1,S1,1") == "2: a row has a different number of cells than the header"
+}
+
+test "a size that's missing, out of range or would be rounded is refused" {
+  size = each("", "0", "-1", "1000001", "1.0001", "wide")
+  expect refusal(header + "W1,S1,{size},1").starts_with("2: diameter: ")
+  expect refusal(header + "W1,S1,1,{size}").starts_with("2: min_bend_radius: ")
+}
