@@ -12,6 +12,8 @@ pub type Coordinate = Mm where -1_000_000_000_000 <= it <= 1_000_000_000_000
 pub type Length = Mm where 0 < it <= 1_000_000
 pub type Area = SquareMm where 0 <= it <= 1_000_000_000_000
 
+pub fn to_float(mm: Mm) -> F64 { F64(mm.units) / 1000.0 }
+
 // An id goes to a terminal and into XML, so it can't hold what either would refuse or act on.
 pub fn is_id(text: Str) -> Bool {
   not text.is_empty()

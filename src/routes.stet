@@ -1,0 +1,136 @@
+// Follows one cable along its route, and finds the first place that it can't pass.
+import ./cables { Cable }
+import ./trays { Fitting, Layout, Point, Segment, Turn }
+import ./units { Length }
+
+// Why a cable can't enter a segment of its route.
+pub type Obstacle =
+  | unknown_segment
+  | gap                // The segment has no end in common with the one before.
+  | doubles_back       // The cable would have to reverse inside a tray.
+  | bare_corner(Turn)  // The two meet at an angle, with no fitting.
+  | too_tight(Fitting, Turn)
+
+// `step` is the position in the route of the segment that the cable can't enter.
+pub data Blocked { step: Size, obstacle: Obstacle }
+
+// Whether the segments on each side of this step both end at the point.
+pub spec fn passes(layout: Layout, route: [Text], step: Int, point: Point) -> Bool {
+  1 <= step < route.size
+    and layout.segments.get(route[step - 1]) is some(before)
+    and before.ends_at(point)
+    and layout.segments.get(route[step]) is some(after)
+    and after.ends_at(point)
+}
+
+// Whether the cable can get to this step's segment from the one before. It has to leave that one by
+// the end that it didn't come in by, and then go through a fitting or straight on.
+pub spec fn connects(layout: Layout, route: [Text], step: Int) -> Bool {
+  0 <= step < route.size
+    and layout.segments.get(route[step]) is some(after)
+    and (step == 0
+      or (layout.segments.get(route[step - 1]) is some(before)
+        and (leads_on(layout, route, step, before, before.from, before.to, after)
+          or leads_on(layout, route, step, before, before.to, before.from, after))))
+}
+
+spec fn leads_on(
+  layout: Layout,
+  route: [Text],
+  step: Int,
+  before: Segment,
+  entry: Point,
+  exit: Point,
+  after: Segment,
+) -> Bool {
+  after.ends_at(exit)
+    and not after.ends_at(entry)
+    and not passes(layout, route, step - 1, exit)
+    and not trays.turn(before, exit, after).is_reversal()
+    and (layout.fittings.has(exit) or trays.turn(before, exit, after).is_straight())
+}
+
+// Whether any fitting that the cable passes at this step is wide enough for it.
+pub spec fn bends_gently(layout: Layout, cable: Cable, step: Int) -> Bool {
+  every point, fitting in layout.fittings {
+    if passes(layout, cable.route, step, point) { fitting.radius >= cable.min_radius }
+  }
+}
+
+pub spec fn is_clear(layout: Layout, cable: Cable, step: Int) -> Bool {
+  connects(layout, cable.route, step) and bends_gently(layout, cable, step)
+}
+
+// Whether the obstacle is really there, and everything before it is clear.
+pub spec fn is_first_obstacle(layout: Layout, cable: Cable, blocked: Blocked) -> Bool {
+  blocked.step < cable.route.size
+    and (every step in 0..blocked.step { is_clear(layout, cable, step) })
+    and is_real(layout, cable, blocked.step, blocked.obstacle)
+}
+
+spec fn is_real(layout: Layout, cable: Cable, step: Int, obstacle: Obstacle) -> Bool {
+  match obstacle {
+    :too_tight(named, _) => named.radius < cable.min_radius
+      and any point, fitting in layout.fittings {
+        fitting == named and passes(layout, cable.route, step, point)
+      }
+    :unknown_segment | :gap | :doubles_back | :bare_corner(_) =>
+      not connects(layout, cable.route, step)
+  }
+}
+
+// Returns an end that the two segments have in common.
+pub fn joint(before: Segment, after: Segment) -> Point? {
+  if after.ends_at(before.to) {
+    before.to
+  } else if after.ends_at(before.from) {
+    before.from
+  } else {
+    none
+  }
+}
+
+fn obstacle_at(layout: Layout, cable: Cable, step: Size) -> Obstacle? {
+  require step < cable.route.size
+  proved require step == 0 or layout.segments.has(cable.route[step - 1])
+  claim if result is some(obstacle) {
+    is_real(layout, cable, step, obstacle)
+  } else {
+    is_clear(layout, cable, step)
+  }
+
+  after = layout.segments.get(cable.route[step]) else return :unknown_segment
+  if step == 0 { return none }
+  before = layout.segments.get(cable.route[step - 1]) else panic("the last step found it")
+  at = joint(before, after) else return :gap
+
+  turn = trays.turn(before, at, after)
+  shares_both_ends = after.ends_at(before.from) and after.ends_at(before.to)
+  came_in_here = step >= 2
+    and layout.segments.get(cable.route[step - 2]) is some(earlier)
+    and earlier.ends_at(at)
+  if shares_both_ends or came_in_here or turn.is_reversal() { return :doubles_back }
+
+  match layout.fittings.get(at) {
+    some(fitting) => if fitting.radius < cable.min_radius {
+      :too_tight(fitting, turn)
+    } else {
+      none
+    }
+    none => if turn.is_straight() { none } else { :bare_corner(turn) }
+  }
+}
+
+pub fn first_obstacle(layout: Layout, cable: Cable) -> Blocked? {
+  claim if result is some(blocked) {
+    is_first_obstacle(layout, cable, blocked)
+  } else {
+    every step in 0..cable.route.size { is_clear(layout, cable, step) }
+  }
+
+  for step in 0..cable.route.size {
+    if obstacle_at(layout, cable, step) is some(obstacle) { return Blocked { step, obstacle } }
+  }
+
+  none
+}
