@@ -1,0 +1,167 @@
+// Decides which cables are drawn. Each is given room in turn, in the order of the schedule.
+import ./cables { Cable }
+import ./routes { Blocked }
+import ./trays { Layout }
+import ./units { SquareMm }
+
+pub type Verdict = drawn | no_route | blocked(Blocked) | overfills(Overfill)
+
+// `needed` is what the segment would hold with this cable added.
+pub data Overfill { segment: Text, needed: SquareMm }
+
+pub data Outcome { cable: Cable, verdict: Verdict }
+
+// What a segment holds. A cable that loops through it twice counts twice.
+pub data Load { count: Int = 0, area: SquareMm = 0 }
+
+pub data Review { outcomes: List<Outcome>, loads: Map<Text, Load> }
+
+pub fn load_of(loads: Map<Text, Load>, segment: Text) -> Load { loads.get(segment) else Load {} }
+
+spec fn runs(route: [Text], segment: Text) -> Int { route.count(id => id == segment) }
+
+// Areas in claims are counted in thousandths of a square millimetre.
+spec fn area_taken(cable: Cable, route: [Text], segment: Text) -> Int {
+  route.sum(id => if id == segment { cables.cross_section(cable.diameter).units } else { 0 })
+}
+
+spec fn drawn_count(outcomes: [Outcome], segment: Text) -> Int {
+  outcomes.sum(each => if each.verdict is :drawn { runs(each.cable.route, segment) } else { 0 })
+}
+
+spec fn drawn_area(outcomes: [Outcome], segment: Text) -> Int {
+  outcomes.sum(each => if each.verdict is :drawn {
+    area_taken(each.cable, each.cable.route, segment)
+  } else {
+    0
+  })
+}
+
+spec fn has_clear_route(layout: Layout, cable: Cable) -> Bool {
+  cable.route.size > 0
+    and every step in 0..cable.route.size { routes.is_clear(layout, cable, step) }
+}
+
+// Whether the verdict is right about the cable's route, and any segment that it names is too full.
+spec fn is_justified(layout: Layout, cable: Cable, verdict: Verdict) -> Bool {
+  match verdict {
+    :drawn => has_clear_route(layout, cable)
+    :no_route => cable.route.size == 0
+    :blocked(blocked) => routes.is_first_obstacle(layout, cable, blocked)
+    :overfills(full) => has_clear_route(layout, cable)
+      and layout.segments.get(full.segment) is some(segment)
+      and full.needed > segment.rated_fill
+      and cable.route.has(full.segment)
+  }
+}
+
+// Whether each overfill's figure is the area of that cable and of those drawn before it.
+spec fn overfills_add_up(outcomes: [Outcome]) -> Bool {
+  every index, each in outcomes {
+    if each.verdict is :overfills(full) {
+      full.needed.units
+        == drawn_area(outcomes[..index], full.segment)
+          + area_taken(each.cable, each.cable.route, full.segment)
+    }
+  }
+}
+
+// Returns what the cable adds to each segment of its route.
+fn demand_of(cable: Cable) -> Map<Text, Load> {
+  claim every id: Text {
+    result.has(id) == cable.route.has(id)
+      and load_of(result, id).count == runs(cable.route, id)
+      and load_of(result, id).area.units == area_taken(cable, cable.route, id)
+  }
+
+  area = cables.cross_section(cable.diameter)
+  var demand = Map<Text, Load>()
+  for id in cable.route {
+    demand[id] = load_of(demand, id).plus(Load { count: 1, area })
+  }
+
+  demand
+}
+
+fn Load.plus(self, more: Load) -> Load {
+  Load { count: @count + more.count, area: @area + more.area }
+}
+
+spec fn fits(layout: Layout, loads: Map<Text, Load>) -> Bool {
+  every id, segment in layout.segments { load_of(loads, id).area <= segment.rated_fill }
+}
+
+// Adds the cable to `loads` if it's drawn.
+fn place(layout: Layout, edit loads: Map<Text, Load>, cable: Cable) -> Verdict {
+  claim is_justified(layout, cable, result)
+  claim if result is :overfills(full) {
+    full.needed.units
+      == load_of(old loads, full.segment).area.units + area_taken(cable, cable.route, full.segment)
+  }
+
+  claim if result is :drawn {
+    every id: Text {
+      load_of(loads, id).count == load_of(old loads, id).count + runs(cable.route, id)
+        and load_of(loads, id).area.units
+          == load_of(old loads, id).area.units + area_taken(cable, cable.route, id)
+    }
+  } else {
+    identical(loads, old loads)
+  }
+
+  claim if fits(layout, old loads) { fits(layout, loads) }
+
+  if cable.route.is_empty() { return :no_route }
+
+  // A bend comes before fill, so that a tight fitting is named even if a segment is also full.
+  if routes.first_obstacle(layout, cable) is some(blocked) { return :blocked(blocked) }
+
+  demand = demand_of(cable)
+  for id in cable.route {
+    segment = layout.segments.get(id) else panic("a clear route has only known segments")
+    needed = load_of(loads, id).area + load_of(demand, id).area
+    if needed > segment.rated_fill { return :overfills(Overfill { segment: id, needed }) }
+  }
+
+  for id, more in demand { loads[id] = load_of(loads, id).plus(more) }
+  :drawn
+}
+
+pub fn run(layout: Layout, schedule: [Cable]) -> Review {
+  // Every cable has one verdict, and it's the right one.
+  claim result.outcomes.size == schedule.size
+  claim every index, outcome in result.outcomes {
+    outcome.cable == schedule[index] and is_justified(layout, outcome.cable, outcome.verdict)
+  }
+
+  claim overfills_add_up(result.outcomes)
+
+  // No segment is overfilled.
+  claim every id, segment in layout.segments {
+    drawn_area(result.outcomes, id) <= segment.rated_fill.units
+  }
+
+  // The figures on a segment's tag are those of the drawn cables.
+  claim every id: Text {
+    load_of(result.loads, id).count == drawn_count(result.outcomes, id)
+      and load_of(result.loads, id).area.units == drawn_area(result.outcomes, id)
+  }
+
+  var outcomes = List<Outcome>(), loads = Map<Text, Load>()
+  for done, cable in schedule {
+    invariant outcomes.size == done and fits(layout, loads) and overfills_add_up(outcomes)
+    invariant every index, outcome in outcomes {
+      outcome.cable == schedule[index] and is_justified(layout, outcome.cable, outcome.verdict)
+    }
+
+    invariant every id: Text {
+      load_of(loads, id).count == drawn_count(outcomes, id)
+        and load_of(loads, id).area.units == drawn_area(outcomes, id)
+    }
+
+    verdict = place(layout, edit loads, cable)
+    outcomes.push(Outcome { cable, verdict })
+  }
+
+  Review { outcomes, loads }
+}
