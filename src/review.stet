@@ -16,6 +16,8 @@ pub data Load { count: Int = 0, area: SquareMm = 0 }
 
 pub data Review { outcomes: List<Outcome>, loads: Map<Text, Load> }
 
+pub fn Review.rejected_count(self) -> Int { @outcomes.count(each => each.verdict is not :drawn) }
+
 pub fn load_of(loads: Map<Text, Load>, segment: Text) -> Load { loads.get(segment) else Load {} }
 
 spec fn runs(route: [Text], segment: Text) -> Int { route.count(id => id == segment) }

@@ -1,0 +1,69 @@
+// Puts each cable's verdict into words.
+import ./cables { Cable }
+import ./review { Outcome, Overfill, Review }
+import ./routes { Blocked }
+import ./trays { Layout, Turn }
+
+// Writes a number without trailing zeros.
+pub fn number<D: Decimal>(value: D) -> Text { value.text().without_trailing_zeros() }
+
+pub fn degrees(turn: Turn) -> Text { "{turn.degrees.to_fixed(1).trim_suffix(".0")}°" }
+
+fn describe_turn(turn: Turn) -> Text {
+  if turn.is_straight() { return "straight through" }
+  if turn.changes_elevation {
+    "{degrees(turn)} elevation change"
+  } else {
+    "{degrees(turn)} horizontal bend"
+  }
+}
+
+fn describe_blocked(cable: Cable, blocked: Blocked) -> Text {
+  after = cable.route[blocked.step]
+  if blocked.step == 0 { return "there is no segment {after}" }
+  before = cable.route[blocked.step - 1]
+  match blocked.obstacle {
+    :unknown_segment => "there is no segment {after}"
+    :gap => "{before} doesn't connect to {after}"
+    :doubles_back => "the route doubles back from {before} to {after}"
+    :bare_corner(turn) => "{before} meets {after} at {degrees(turn)} with no fitting"
+    :too_tight(fitting, turn) => "fitting {fitting.id} has radius {number(fitting.radius)} mm, "
+      + "under the cable's minimum of {number(cable.min_radius)} mm "
+      + "({describe_turn(turn)}, {before} to {after})"
+  }
+}
+
+fn describe_overfill(layout: Layout, full: Overfill) -> Text {
+  segment = layout.segments.get(full.segment) else panic("only a known segment can be full")
+  "segment {full.segment} would hold {number(full.needed)} mm², over its rated fill of {number(segment.rated_fill)} mm²"
+}
+
+// Returns why the cable is rejected, or none if it's drawn.
+pub fn rejection(layout: Layout, outcome: Outcome) -> Text? {
+  claim (result is none) == (outcome.verdict is :drawn)
+
+  match outcome.verdict {
+    :drawn => none
+    :no_route => "it has no route"
+    :blocked(blocked) => describe_blocked(outcome.cable, blocked)
+    :overfills(full) => describe_overfill(layout, full)
+  }
+}
+
+pub fn summary(checked: Review) -> Text {
+  rejected = checked.rejected_count()
+  "{(checked.outcomes.size - rejected).with_noun("cable", "cables")} drawn, {rejected} rejected"
+}
+
+// Returns a line for each cable, in the order of the schedule.
+pub fn text(layout: Layout, checked: Review) -> Text {
+  var lines = ""
+  for outcome in checked.outcomes {
+    lines.add(match rejection(layout, outcome) {
+      some(reason) => "{outcome.cable.id}: rejected: {reason}\n"
+      none => "{outcome.cable.id}: drawn\n"
+    })
+  }
+
+  lines
+}
