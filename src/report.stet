@@ -34,7 +34,7 @@ fn describe_blocked(cable: Cable, blocked: Blocked) -> Text {
 }
 
 fn describe_overfill(layout: Layout, full: Overfill) -> Text {
-  segment = layout.segments.get(full.segment) else panic("only a known segment can be full")
+  segment = layout.segment(full.segment)
   "segment {full.segment} would hold {number(full.needed)} mm², over its rated fill of {number(segment.rated_fill)} mm²"
 }
 

@@ -16,6 +16,11 @@ pub data Fitting { id: Text, radius: Length }
 
 pub data Layout { segments: Map<Text, Segment>, fittings: Map<Point, Fitting> }
 
+// Returns the segment with an id that's known to be in the layout.
+pub fn Layout.segment(self, id: Str) -> Segment {
+  @segments.get(id) else panic("the segment exists")
+}
+
 // Returns the ids of the segments that end at each point.
 pub fn Layout.segments_by_end(self) -> Map<Point, List<Text>> {
   var ids_by_end = Map<Point, List<Text>>()
@@ -36,7 +41,11 @@ pub fn Segment.is_level(self) -> Bool { @from.z == @to.z }
 
 // Returns the vector from one of the segment's ends to the other.
 pub fn Segment.span_from(self, end: Point) -> Vector {
-  span = @to.vector() - @from.vector()
+  span = vectors.vec3(
+    units.to_float(@to.x - @from.x),
+    units.to_float(@to.y - @from.y),
+    units.to_float(@to.z - @from.z),
+  )
   if end == @from { span } else { span * -1.0 }
 }
 
