@@ -100,6 +100,10 @@ pub fn read(text: Str) -> Layout {
     }
   }
 
+  if layout.segments.is_empty() {
+    fail BadLine { line: 1, message: "the file has no segments" }
+  }
+
   // No cable would be checked against such a fitting, so a mistyped point could hide a tight bend.
   if stray_fitting(layout) is some(id) {
     line = lines_by_id.get(id) else panic("every id has a line")

@@ -52,3 +52,7 @@ test "a fitting that joins nothing is refused" {
   point = each("3000,0,4500", "6000,0,0", "6000,0,4501")
   expect_refusal("fitting F2 at {point} radius 1", "two or more segments")
 }
+
+test "a file with nothing to draw is refused" {
+  expect read(each("", "# To do\n")) fails BadLine { line: 1, message: "the file has no segments" }
+}
