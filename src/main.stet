@@ -6,31 +6,47 @@ import ./cable_file
 import ./input { BadLine }
 import ./report
 import ./review
+import ./sheet
 import ./tray_file
 
-// Checks each cable's route through the trays, and prints a line for each. Exits with 1 if any
-// cable is rejected.
+// Draws cable trays as an isometric SVG, and prints whether each cable is drawn or rejected. Exits
+// with 1 if any is rejected.
 data Options {
   trays: cli.File,   // the segments and fittings
   cables: cli.File,  // the cable schedule, as CSV
+  out: cli.File,     // where to save the drawing
 }
 
-Options is cli.Cli { trays as "TRAYS", cables as "CABLES" }
+Options is cli.Cli { trays as "TRAYS", cables as "CABLES", out as "-o --out SVG" }
 
 // Each case holds the message for the user.
 type Failure = bad_input(Text) | write_failed(Text)
 
-fn read_file<T: Owned>(file: cli.File, parse: fn(Str) -> T fails BadLine) -> T {
+fn read_input<T: Owned>(file: cli.File, parse: fn(Str) -> T fails BadLine) -> T {
   text = io.read_text(file.path()) catch e { fail Failure.bad_input(e.unquoted()) }
   parse(text) catch e { fail Failure.bad_input("{file}:{e.line}: {e.message}") }
 }
 
+fn save_drawing(options: Options, drawing: Str) {
+  out = options.out.path()
+  {
+    if io.is_same_file(out, options.trays.path()) or io.is_same_file(out, options.cables.path()) {
+      fail Failure.bad_input("{options.out} is an input, and the drawing would replace it")
+    }
+
+    io.save_or_print(out, add => add(drawing))
+  } catch io.Error(e) {
+    fail Failure.write_failed("the drawing wasn't saved: {e.unquoted()}")
+  }
+}
+
 // Returns whether every cable is drawn.
 fn run(options: Options) -> Bool {
-  layout = read_file(options.trays, tray_file.read)
-  schedule = read_file(options.cables, cable_file.read)
+  layout = read_input(options.trays, tray_file.read)
+  schedule = read_input(options.cables, cable_file.read)
   checked = review.run(layout, schedule)
 
+  save_drawing(options, sheet.draw(layout, checked))
   io.write_stdout(report.text(layout, checked)) catch e {
     fail Failure.write_failed("the report is incomplete: {e.text()}")
   }

@@ -1,5 +1,5 @@
 // These tests run the real main on a simulated machine.
-import server/scenarios { CommandResult, run_command, write_file }
+import server/scenarios { CommandResult, read_file, run_command, write_file }
 import ./helpers { plant_text }
 
 const header = "id,route,diameter,min_bend_radius\n"
@@ -14,14 +14,17 @@ fn with_schedule(rows: Str, scene: fn()) {
 
 test "it exits with 0 if every cable is drawn" with scenarios {
   with_schedule("W1,A B C R,10,450\n", () => {
-    expect run_command("trays cables")
+    expect run_command("trays cables -o iso.svg")
       == CommandResult { stdout: "W1: drawn\n", stderr: "1 cable drawn, 0 rejected\n" }
+    expect read_file("iso.svg") is some(svg)
+      and svg.starts_with("<svg ")
+      and svg.ends_with("</svg>\n")
   })
 }
 
 test "it exits with 1 if a cable is rejected" with scenarios {
   with_schedule("W1,A C,10,100\nW2,A B,10,100\n", () => {
-    expect run_command("trays cables") == CommandResult {
+    expect run_command("trays cables -o iso.svg") == CommandResult {
       exit_code: 1,
       stdout: "W1: rejected: A doesn't connect to C\nW2: drawn\n",
       stderr: "1 cable drawn, 1 rejected\n",
@@ -31,17 +34,33 @@ test "it exits with 1 if a cable is rejected" with scenarios {
 
 test "it exits with 2 if a file is missing or malformed" with scenarios {
   with_schedule("W1,A,10,100\nW1,B,10,100\n", () => {
-    expect run_command("trays cables") == CommandResult {
+    expect run_command("trays cables -o iso.svg") == CommandResult {
       exit_code: 2,
       stderr: "tray-iso: cables:3: W1 is already the id on line 2\n",
     }
 
-    expect run_command("cables trays") == CommandResult {
+    expect run_command("cables trays -o iso.svg") == CommandResult {
       exit_code: 2,
       stderr: "tray-iso: cables:1: a line must begin with segment or fitting\n",
     }
 
-    expect run_command("trays x")
+    expect run_command("trays x -o iso.svg")
       == CommandResult { exit_code: 2, stderr: "tray-iso: x: no such file or folder\n" }
+    expect read_file("iso.svg") is none
+  })
+}
+
+test "the drawing never replaces an input" with scenarios {
+  with_schedule("", () => {
+    expect run_command("trays cables -o {each("./trays", "cables")}").exit_code == 2
+    expect read_file("trays") == plant_text and read_file("cables") == header
+  })
+}
+
+test "it exits with 3 if the drawing can't be saved" with scenarios {
+  with_schedule("W1,A,10,100\n", () => {
+    result = run_command("trays cables -o nowhere/iso.svg")
+    expect result.exit_code == 3 and result.stdout == ""
+    expect result.stderr.starts_with("tray-iso: the drawing wasn't saved: ")
   })
 }

@@ -29,11 +29,12 @@ W1,S1 D1,10,300
 W2,S1 D1,10,301
 END
 
-expect_exit 1 "$PROGRAM" trays cables
+expect_exit 1 "$PROGRAM" trays cables -o iso.svg
 expect_text out 'W1: drawn'
 expect_text out 'W2: rejected: fitting F1'
+expect_text iso.svg '</svg>'
 
-expect_exit 2 "$PROGRAM" trays missing
+expect_exit 2 "$PROGRAM" trays missing -o iso.svg
 expect_text err 'no such file or folder'
 
 expect_exit 0 "$PROGRAM" --help

@@ -1,0 +1,60 @@
+// Puts the whole SVG together.
+import markup
+import vectors
+import ./report
+import ./review { Review }
+import ./ribbons
+import ./shapes
+import ./trays { Layout, Point, Vector }
+import ./view as views { View, px }
+
+const style: Html = embed "style.html"
+const heading_height = 60.0
+
+fn on_floor(view: View, point: Point) -> Vector {
+  vectors.Vec3.of(point.vector().xy(), view.floor.low.z)
+}
+
+// The trays' plan on the floor, and a plumb line down to it from each end, show how high they are.
+fn floor(view: View, layout: Layout) -> Html {
+  var lines = List<Html>()
+  for _, segment in layout.segments {
+    points = view.points([on_floor(view, segment.from), on_floor(view, segment.to)])
+    lines.push("<path class='plan' d='M{points}'/>\n")
+  }
+
+  for end, ids in layout.segments_by_end() {
+    if ids.any(id => layout.segment(id).span_from(end).z < 0.0) { continue }  // A tray leads down.
+    lines.push("<path class='plumb' d='M{view.points([end.vector(), on_floor(view, end)])}'/>\n")
+  }
+
+  "<polygon class='floor' points='{view.points(views.corners(view.floor))}'/>\n{lines}"
+}
+
+// The arrow follows the plan's y axis, which the projection puts 30 degrees above the horizontal.
+fn north_arrow(x: F64, y: F64) -> Html {
+  """
+    <g transform='translate({px(x)} {px(y)})'>
+    <path class='north' d='M0,0 L43,-25 M31,-24 L43,-25 L36,-15'/><text x='48' y='-26'>N</text>
+    </g>
+    """
+}
+
+pub fn draw(layout: Layout, checked: Review) -> Text {
+  view = views.of(layout)
+  (width, height) = (px(view.size.x), px(heading_height + view.size.y))
+  page: Html = """
+    <svg xmlns='http://www.w3.org/2000/svg' width='{width}' height='{height}' viewBox='0 0 {width} {height}'>
+    {style}
+    <rect width='100%' height='100%' fill='white'/>
+    <text class='heading' x='30' y='42'>Cable tray isometric</text>
+    <text x='30' y='64'>{report.summary(checked)}. Lengths are in mm.</text>
+    {north_arrow(view.size.x - 100.0, 66.0)}
+    <g transform='translate(0 {px(heading_height)})'>
+    {floor(view, layout)}{ribbons.paint(view, shapes.of(layout))}
+    </g>
+    </svg>
+
+    """
+  page.xml()
+}
