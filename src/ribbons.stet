@@ -1,12 +1,13 @@
-// Paints the trays. The camera looks down, so of two things on one line of sight the higher is
-// nearer, and painting from the bottom up hides what should be hidden.
+// Paints the trays and their cables. The camera looks down, so of two things on one line of sight
+// the higher is nearer, and painting from the bottom up hides what should be hidden.
 import markup
+import ./lanes { Lanes, Strand }
 import ./shapes { Cut, Shapes, Straight }
 import ./view { View }
 
 // The order of painting at one elevation. Level rails go under the beds, which cover their inner
 // halves and leave one outline around a tee.
-type Layer = under_bed | bed | over_bed
+type Layer = under_bed | bed | over_bed | cable
 
 data Stroke { elevation: F64, layer: Layer, markup: Html }
 
@@ -23,9 +24,27 @@ fn divide(view: View, straight: Straight, spacing: F64) -> List<Cut> {
 }
 
 // Paints a stretch of ribbon. One that climbs is painted in slices, each at its own elevation.
-fn paint_ribbon(edit strokes: List<Stroke>, view: View, cuts: [Cut]) {
-  if is_level(cuts) { return paint_slice(edit strokes, view, cuts) }
-  for index in 1..cuts.size { paint_slice(edit strokes, view, cuts[index - 1..index + 1]) }
+fn paint_ribbon(edit strokes: List<Stroke>, view: View, cuts: [Cut], strands: [Strand]) {
+  steps = cuts.size - 1
+  steps_per_slice = if is_level(cuts) { steps } else { 1 }
+  for slice in 0..steps / steps_per_slice {
+    start = slice * steps_per_slice
+    part = cuts[start..start + steps_per_slice + 1]
+    paint_slice(edit strokes, view, part)
+
+    lines: List<Html> = strands.map(strand => {
+      points = view.points(
+        List.filled_by(
+          part.size,
+          index => part[index].at(strand.lane(F64(start + index) / F64(steps))),
+        )
+      )
+      "<path class='cable' stroke='{lanes.color(strand.cable)}' d='M{points}'/>\n"
+    })
+
+    top = max(part[0].middle.z, part[steps_per_slice].middle.z)
+    strokes.push(Stroke { elevation: top, layer: :cable, markup: Html.join(lines) })
+  }
 }
 
 fn paint_slice(edit strokes: List<Stroke>, view: View, cuts: [Cut]) {
@@ -48,12 +67,12 @@ fn paint_slice(edit strokes: List<Stroke>, view: View, cuts: [Cut]) {
   strokes.push(Stroke { elevation: top, layer: rails_layer, markup: rails })
 }
 
-fn paint_straight(edit strokes: List<Stroke>, view: View, straight: Straight) {
+fn paint_straight(edit strokes: List<Stroke>, view: View, straight: Straight, strands: [Strand]) {
   ends = [straight.from, straight.to]
   if is_level(ends) {
-    paint_ribbon(edit strokes, view, ends)
+    paint_ribbon(edit strokes, view, ends, strands)
   } else {
-    paint_ribbon(edit strokes, view, divide(view, straight, pixels_per_slice))
+    paint_ribbon(edit strokes, view, divide(view, straight, pixels_per_slice), strands)
   }
 
   for cut in divide(view, straight, pixels_per_rung) {
@@ -66,10 +85,19 @@ fn paint_straight(edit strokes: List<Stroke>, view: View, straight: Straight) {
   }
 }
 
-pub fn paint(view: View, shaped: Shapes) -> List<Html> {
+pub fn paint(view: View, shaped: Shapes, laid: Lanes) -> List<Html> {
   var strokes = List<Stroke>()
-  for _, straight in shaped.straights { paint_straight(edit strokes, view, straight) }
-  for curve in shaped.curves { paint_ribbon(edit strokes, view, curve.cuts) }
+  for id, straight in shaped.straights {
+    paint_straight(edit strokes, view, straight, laid.along(id))
+  }
+
+  for curve in shaped.curves {
+    strands = laid.between(curve.link.first, curve.link.second).map(strand => {
+      if curve.is_crossed { Strand { ..strand, last_lane: -strand.last_lane } } else { strand }
+    })
+
+    paint_ribbon(edit strokes, view, curve.cuts, strands)
+  }
 
   strokes.sort_by(stroke => (stroke.elevation, Int(stroke.layer)))
   strokes.map(stroke => stroke.markup)

@@ -1,6 +1,7 @@
 // Puts the whole SVG together.
 import markup
 import vectors
+import ./lanes
 import ./report
 import ./review { Review }
 import ./ribbons
@@ -51,7 +52,7 @@ pub fn draw(layout: Layout, checked: Review) -> Text {
     <text x='30' y='64'>{report.summary(checked)}. Lengths are in mm.</text>
     {north_arrow(view.size.x - 100.0, 66.0)}
     <g transform='translate(0 {px(heading_height)})'>
-    {floor(view, layout)}{ribbons.paint(view, shapes.of(layout))}
+    {floor(view, layout)}{ribbons.paint(view, shapes.of(layout), lanes.of(checked))}
     </g>
     </svg>
 

@@ -11,4 +11,5 @@ path { fill: none; stroke-linejoin: round }
 .level { fill: #e3eaf3; stroke: #e3eaf3; stroke-width: 0.7 }
 .climbing { fill: #fbeac4; stroke: #fbeac4; stroke-width: 0.7 }
 .rung { stroke: #3b4758; stroke-opacity: 0.3 }
+.cable { stroke-width: 1.8; stroke-linecap: round }
 </style>

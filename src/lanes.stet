@@ -1,0 +1,53 @@
+// Lays the drawn cables side by side in each segment, and finds the curves that they follow.
+import ./review { Review }
+
+// A cable's way along one piece of tray. `cable` is its position in the schedule, and its lanes go
+// from -1 at one rail to 1 at the other.
+pub data Strand { cable: Size, first_lane: F64, last_lane: F64 }
+
+// Returns the lane at a fraction of the way along.
+pub fn Strand.lane(self, t: F64) -> F64 { @first_lane + (@last_lane - @first_lane) * t }
+
+// A curve is known by its two segments. A strand on one is listed under both orders of the two.
+pub type Lanes { by_segment: Map<Text, List<Strand>>, by_curve: Map<(Text, Text), List<Strand>> }
+
+pub fn Lanes.along(self, segment: Text) -> [Strand] { @by_segment.get(segment) else [] }
+
+pub fn Lanes.between(self, first: Text, second: Text) -> [Strand] {
+  @by_curve.get((first, second)) else []
+}
+
+pub fn of(checked: Review) -> Lanes {
+  var lanes = Lanes { by_segment: Map(), by_curve: Map() }
+  for cable, outcome in checked.outcomes {
+    if outcome.verdict is not :drawn { continue }
+    route = outcome.cable.route
+    var last_lane = 0.0
+    for step, id in route {
+      count = review.load_of(checked.loads, id).count
+      edit strands = lanes.by_segment.get_or_insert(id, [])
+      lane = 2.0 * F64(strands.size + 1) / F64(count + 1) - 1.0
+      strands.push(Strand { cable, first_lane: lane, last_lane: lane })
+
+      if step > 0 {
+        before = route[step - 1]
+        lanes.by_curve.get_or_insert((before, id), [])
+          .push(Strand { cable, first_lane: last_lane, last_lane: lane })
+        lanes.by_curve.get_or_insert((id, before), [])
+          .push(Strand { cable, first_lane: lane, last_lane })
+      }
+
+      last_lane = lane
+    }
+  }
+
+  lanes
+}
+
+// Returns the color of the cable at this position in the schedule. Red is kept for rejections.
+pub fn color(cable: Size) -> Str { palette[cable % palette.size] }
+
+const palette: List<Text> = [
+  "#1d6fd6", "#e07b00", "#128a4b", "#8e44c9", "#00a0b0", "#8a5a2b", "#d6499a", "#7a8c00", "#23307a",
+  "#555555", "#b89000",
+]
