@@ -6,6 +6,7 @@ import ./report
 import ./review { Review }
 import ./ribbons
 import ./shapes
+import ./tags
 import ./trays { Layout, Point, Vector }
 import ./view as views { View, px }
 
@@ -43,6 +44,7 @@ fn north_arrow(x: F64, y: F64) -> Html {
 
 pub fn draw(layout: Layout, checked: Review) -> Text {
   view = views.of(layout)
+  shaped = shapes.of(layout)
   (width, height) = (px(view.size.x), px(heading_height + view.size.y))
   page: Html = """
     <svg xmlns='http://www.w3.org/2000/svg' width='{width}' height='{height}' viewBox='0 0 {width} {height}'>
@@ -52,7 +54,8 @@ pub fn draw(layout: Layout, checked: Review) -> Text {
     <text x='30' y='64'>{report.summary(checked)}. Lengths are in mm.</text>
     {north_arrow(view.size.x - 100.0, 66.0)}
     <g transform='translate(0 {px(heading_height)})'>
-    {floor(view, layout)}{ribbons.paint(view, shapes.of(layout), lanes.of(checked))}
+    {floor(view, layout)}{ribbons.paint(view, shaped, lanes.of(checked))}
+    {tags.paint(view, layout, shaped, checked)}
     </g>
     </svg>
 

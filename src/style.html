@@ -12,4 +12,12 @@ path { fill: none; stroke-linejoin: round }
 .climbing { fill: #fbeac4; stroke: #fbeac4; stroke-width: 0.7 }
 .rung { stroke: #3b4758; stroke-opacity: 0.3 }
 .cable { stroke-width: 1.8; stroke-linecap: round }
+.leader { stroke: #4b5563; fill: #1f2937; stroke-width: 0.8 }
+.leader.fault { stroke: #c81e1e; fill: none; stroke-width: 1.8 }
+.tag rect { fill: white; stroke: #4b5563; stroke-width: 0.8 }
+.segment .title { font-weight: bold }
+.detail { font-size: 10px; fill: #4b5563 }
+.fitting rect { fill: #f3f4f6; stroke: #c3c9d3 }
+.tag.fault rect { fill: #fdecec; stroke: #c81e1e; stroke-width: 1.4 }
+.fault text { fill: #b01818 }
 </style>

@@ -1,0 +1,141 @@
+// Tags each segment with its id and cable count, and each fitting with its id and radius.
+import markup
+import unicode
+import vectors
+import ./placement { Page }
+import ./report { number }
+import ./review { Load, Review }
+import ./routes { Blocked }
+import ./shapes { Shapes }
+import ./trays { Layout, Point, Segment, Vector }
+import ./view { Pixel, View, px }
+
+// `is_at_fault` means that a cable was rejected here.
+data Tag { anchor: Vector, title: Text, detail: Text?, is_at_fault: Bool }
+
+// These suit the fonts in style.html.
+const title_character_width = 7.3
+const detail_character_width = 6.1
+
+fn segment_detail(segment: Segment, load: Load) -> Text {
+  elevation: Text = if segment.is_level() {
+    number(segment.from.z)
+  } else {
+    "{number(segment.from.z)} to {number(segment.to.z)}"
+  }
+
+  if load.count == 0 { return "EL {elevation}" }
+
+  // A segment that holds a cable has some rated fill.
+  percent =
+    load.area.units.mul_div(100, segment.rated_fill.units, :up) else panic("it's 100 at most")
+  "EL {elevation}, {percent}% full"
+}
+
+// Returns the ids of the fittings that were too tight, and of the segments that were too full.
+fn at_fault(checked: Review) -> Set<Text> {
+  var ids = Set<Text>()
+  for outcome in checked.outcomes {
+    if outcome.verdict is :blocked(Blocked { obstacle: :too_tight(fitting, _), .. }) {
+      ids.add(fitting.id)
+    }
+
+    if outcome.verdict is :overfills(full) { ids.add(full.segment) }
+  }
+
+  ids
+}
+
+fn tags_of(layout: Layout, shaped: Shapes, checked: Review) -> List<Tag> {
+  faults = at_fault(checked)
+  var tags = List<Tag>()
+  for id, straight in shaped.straights {
+    load = review.load_of(checked.loads, id)
+    tags.push(Tag {
+      anchor: straight.from.mix(straight.to, 0.5).middle,
+      title: "{id}: {load.count.with_noun("cable", "cables")}",
+      detail: segment_detail(layout.segment(id), load),
+      is_at_fault: faults.has(id),
+    })
+  }
+
+  // A bend's own point is out in the air, so its tag points to the nearest part of the curve.
+  var anchors = Map<Point, Vector>()
+  for curve in shaped.curves {
+    middle = curve.cuts[curve.cuts.size / 2].middle
+    corner = curve.link.at.vector()
+    edit anchor = anchors.get_or_insert(curve.link.at, middle)
+    if (middle - corner).length() < (anchor - corner).length() { anchor = middle }
+  }
+
+  for at, fitting in layout.fittings {
+    tags.push(Tag {
+      anchor: anchors.get(at) else at.vector(),
+      title: "{fitting.id} r={number(fitting.radius)}",
+      detail: none,
+      is_at_fault: faults.has(fitting.id),
+    })
+  }
+
+  tags
+}
+
+fn page_with_trays(view: View, shaped: Shapes) -> Page {
+  var page = Page(view.size)
+  for lane in [-1.0, 0.0, 1.0] {
+    for _, straight in shaped.straights {
+      page.mark_line(view.pixel(straight.from.at(lane)), view.pixel(straight.to.at(lane)))
+    }
+
+    for curve in shaped.curves {
+      for index in 1..curve.cuts.size {
+        page.mark_line(
+          view.pixel(curve.cuts[index - 1].at(lane)),
+          view.pixel(curve.cuts[index].at(lane)),
+        )
+      }
+    }
+  }
+
+  page
+}
+
+fn Tag.size(self) -> Pixel {
+  title_width = F64(unicode.display_width(@title)) * title_character_width
+  detail = @detail else return vectors.vec2(title_width + 10.0, 18.0)
+  vectors.vec2(
+    max(title_width, F64(unicode.display_width(detail)) * detail_character_width) + 10.0,
+    32.0,
+  )
+}
+
+pub fn paint(view: View, layout: Layout, shaped: Shapes, checked: Review) -> Html {
+  var page = page_with_trays(view, shaped), leaders = List<Html>(), boxes = List<Html>()
+  for tag in tags_of(layout, shaped, checked) {
+    anchor = view.pixel(tag.anchor)
+    area = page.place(anchor, tag.size())
+    end = area.nearest(anchor)
+    state = if tag.is_at_fault { "fault" } else { "sound" }
+    leaders.push("""
+      <g class='leader {state}'><path d='M{px(anchor.x)},{px(anchor.y)} {px(end.x)},{px(end.y)}'/>
+      <circle cx='{px(anchor.x)}' cy='{px(anchor.y)}' r='{if tag.is_at_fault { 9 } else { 2 }}'/></g>
+
+      """)
+
+    kind = if tag.detail is none { "fitting" } else { "segment" }
+    detail: Html = if tag.detail is some(words) {
+      "<text class='detail' x='5' y='27'>{words}</text>"
+    } else {
+      ""
+    }
+
+    boxes.push("""
+      <g class='tag {kind} {state}' transform='translate({px(area.corner.x)} {px(area.corner.y)})'>
+      <rect width='{px(area.size.x)}' height='{px(area.size.y)}' rx='3'/>
+      <text class='title' x='5' y='13.5'>{tag.title}</text>{detail}</g>
+
+      """)
+  }
+
+  "{leaders}{boxes}"
+}

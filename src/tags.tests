@@ -1,0 +1,13 @@
+import ./helpers { cable, plant }
+
+test "tags count the drawn cables, and mark where one was rejected" {
+  schedule = [cable("C D", diameter: 20), cable("B C"), cable("C R", 500), cable("D", diameter: 21)]
+  tags = tags_of(plant(), shapes.of(plant()), review.run(plant(), schedule))
+  expect tags.map(tag => tag.title).join("; ")
+    == "A: 0 cables; B: 1 cable; C: 2 cables; D: 1 cable; R: 0 cables; U: 0 cables; V: 0 cables; "
+      + "X: 0 cables; TEE r=600; FOOT r=450; HEAD r=300; BEND r=200"
+  expect tags.filter(tag => tag.is_at_fault).map(tag => tag.title) == ["D: 1 cable", "FOOT r=450"]
+  expect tags[0].detail == "EL 3000"
+  expect tags[2].detail == "EL 3000, 40% full"
+  expect tags[3].detail == "EL 3000 to 0, 50% full"
+}
