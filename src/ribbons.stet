@@ -5,9 +5,10 @@ import ./lanes { Lanes, Strand }
 import ./shapes { Cut, Shapes, Straight }
 import ./view { View }
 
-// The order of painting at one elevation. Level rails go under the beds, which cover their inner
-// halves and leave one outline around a tee.
-type Layer = under_bed | bed | over_bed | cable
+// The order of painting at one elevation. A climbing bed goes under the rails of the slice below,
+// which it would nick where it's seen edge on. A level bed covers the inner halves of the rails,
+// which leaves one outline around a tee.
+type Layer = climbing_bed | rail | level_bed | rung | cable
 
 data Stroke { elevation: F64, layer: Layer, markup: Html }
 
@@ -53,18 +54,16 @@ fn paint_slice(edit strokes: List<Stroke>, view: View, cuts: [Cut]) {
   left = view.points(cuts.map(cut => cut.at(1.0)))
   right = view.points(cuts.reversed().map(cut => cut.at(-1.0)))
 
-  // A climbing slice's rails go over the next slice's bed, which would nick them where it's edge
-  // on.
-  (kind, rails_layer) = if is_level(cuts) {
-    ("level", Layer.under_bed)
+  (kind, bed_layer) = if is_level(cuts) {
+    ("level", Layer.level_bed)
   } else {
-    ("climbing", Layer.over_bed)
+    ("climbing", Layer.climbing_bed)
   }
 
   bed: Html = "<polygon class='{kind}' points='{left} {right}'/>\n"
   rails: Html = "<path class='{kind}-rail' d='M{left} M{right}'/>\n"
-  strokes.push(Stroke { elevation: bottom, layer: :bed, markup: bed })
-  strokes.push(Stroke { elevation: top, layer: rails_layer, markup: rails })
+  strokes.push(Stroke { elevation: bottom, layer: bed_layer, markup: bed })
+  strokes.push(Stroke { elevation: top, layer: :rail, markup: rails })
 }
 
 fn paint_straight(edit strokes: List<Stroke>, view: View, straight: Straight, strands: [Strand]) {
@@ -79,7 +78,7 @@ fn paint_straight(edit strokes: List<Stroke>, view: View, straight: Straight, st
     points = view.points([cut.at(-1.0), cut.at(1.0)])
     strokes.push(Stroke {
       elevation: cut.middle.z,
-      layer: :over_bed,
+      layer: :rung,
       markup: "<path class='rung' d='M{points}'/>\n",
     })
   }

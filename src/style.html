@@ -6,7 +6,7 @@ path { fill: none; stroke-linejoin: round }
 .floor { fill: #f6f7f9; stroke: #e2e5ea }
 .plan { stroke: #e0e4ea; stroke-width: 5; stroke-linecap: round }
 .plumb { stroke: #c3c9d3; stroke-dasharray: 3 4 }
-.level-rail { stroke: #3b4758; stroke-width: 4.5 }
+.level-rail { stroke: #3b4758; stroke-width: 3.8 }
 .climbing-rail { stroke: #3b4758; stroke-width: 2; stroke-linecap: round }
 .level { fill: #e3eaf3; stroke: #e3eaf3; stroke-width: 0.7 }
 .climbing { fill: #fbeac4; stroke: #fbeac4; stroke-width: 0.7 }
