@@ -2,6 +2,7 @@
 import markup
 import vectors
 import ./lanes
+import ./listing { Block }
 import ./report
 import ./review { Review }
 import ./ribbons
@@ -11,7 +12,6 @@ import ./trays { Layout, Point, Vector }
 import ./view as views { View, px }
 
 const style: Html = embed "style.html"
-const heading_height = 60.0
 
 fn on_floor(view: View, point: Point) -> Vector {
   vectors.Vec3.of(point.vector().xy(), view.floor.low.z)
@@ -42,22 +42,35 @@ fn north_arrow(x: F64, y: F64) -> Html {
     """
 }
 
-pub fn draw(layout: Layout, checked: Review) -> Text {
+fn heading(checked: Review, width: F64) -> Block {
+  markup: Html = """
+    <text class='heading' x='30' y='42'>Cable tray isometric</text>
+    <text x='30' y='64'>{report.summary(checked)}. Lengths are in mm.</text>
+    {north_arrow(width - 100.0, 66.0)}
+    """
+  Block { markup, width, height: 70.0 }
+}
+
+fn picture(layout: Layout, checked: Review) -> Block {
   view = views.of(layout)
   shaped = shapes.of(layout)
-  (width, height) = (px(view.size.x), px(heading_height + view.size.y))
+  painted = ribbons.paint(view, shaped, lanes.of(checked))
+  Block {
+    markup: "{floor(view, layout)}{painted}{tags.paint(view, layout, shaped, checked)}",
+    width: view.size.x,
+    height: view.size.y + 16.0,
+  }
+}
+
+pub fn draw(layout: Layout, checked: Review) -> Text {
+  drawn = picture(layout, checked)
+  content = listing.stack([heading(checked, drawn.width), drawn, listing.table_of(layout, checked)])
+  (width, height) = (px(content.width), px(content.height + 16.0))
   page: Html = """
     <svg xmlns='http://www.w3.org/2000/svg' width='{width}' height='{height}' viewBox='0 0 {width} {height}'>
     {style}
     <rect width='100%' height='100%' fill='white'/>
-    <text class='heading' x='30' y='42'>Cable tray isometric</text>
-    <text x='30' y='64'>{report.summary(checked)}. Lengths are in mm.</text>
-    {north_arrow(view.size.x - 100.0, 66.0)}
-    <g transform='translate(0 {px(heading_height)})'>
-    {floor(view, layout)}{ribbons.paint(view, shaped, lanes.of(checked))}
-    {tags.paint(view, layout, shaped, checked)}
-    </g>
-    </svg>
+    {content.markup}</svg>
 
     """
   page.xml()

@@ -20,4 +20,8 @@ path { fill: none; stroke-linejoin: round }
 .fitting rect { fill: #f3f4f6; stroke: #c3c9d3 }
 .tag.fault rect { fill: #fdecec; stroke: #c81e1e; stroke-width: 1.4 }
 .fault text { fill: #b01818 }
+.headings text { font-weight: bold }
+.number { text-anchor: end }
+.key { stroke-width: 3; stroke-linecap: round }
+.cross { stroke: #c81e1e; stroke-width: 2 }
 </style>

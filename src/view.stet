@@ -19,7 +19,7 @@ pub type View {
 const usual_size = 1200.0
 const largest_size = 30_000.0
 const pixels_per_typical_segment = 110.0  // This leaves room for the tags.
-const margin = 90.0
+const margin = 60.0
 
 // Seen from above and from the south-east, so north is up and to the right.
 fn isometric_camera() -> space.Mat4<F64> {
