@@ -75,6 +75,14 @@ fn row(layout: Layout, columns: Columns, position: Size, outcome: Outcome) -> Bl
   }
 }
 
+pub fn warning(text: Str) -> Block {
+  Block {
+    markup: "<text class='warning' x='30'>{text}</text>",
+    width: width_of(text) + 2.0 * left,
+    height: 24.0,
+  }
+}
+
 // Puts each block under the one before.
 pub fn stack(blocks: [Block]) -> Block {
   var parts = List<Html>(), width = 0.0, height = 0.0

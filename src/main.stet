@@ -8,6 +8,7 @@ import ./report
 import ./review
 import ./sheet
 import ./tray_file
+import ./warnings
 
 // Draws cable trays as an isometric SVG, and prints whether each cable is drawn or rejected. Exits
 // with 1 if any is rejected.
@@ -45,12 +46,14 @@ fn run(options: Options) -> Bool {
   layout = read_input(options.trays, tray_file.read)
   schedule = read_input(options.cables, cable_file.read)
   checked = review.run(layout, schedule)
+  doubts = warnings.of(layout)
 
-  save_drawing(options, sheet.draw(layout, checked))
+  save_drawing(options, sheet.draw(layout, checked, doubts))
   io.write_stdout(report.text(layout, checked)) catch e {
     fail Failure.write_failed("the report is incomplete: {e.text()}")
   }
 
+  for doubt in doubts { io.print_error(doubt) }
   io.print_error(report.summary(checked))
   checked.rejected_count() == 0
 }

@@ -64,3 +64,14 @@ test "it exits with 3 if the drawing can't be saved" with scenarios {
     expect result.stderr.starts_with("tray-iso: the drawing wasn't saved: ")
   })
 }
+
+test "a warning goes to standard error and on the drawing, and changes no verdict" with scenarios {
+  with_schedule("W1,C R,10,100\n", () => {
+    write_file("trays", plant_text.replace("radius 300", "radius 2700"))
+    warning =
+      "warning: segment R is 3000 mm long, but its fittings need 3150 mm to turn at their radii"
+    expect run_command("trays cables -o iso.svg")
+      == CommandResult { stdout: "W1: drawn\n", stderr: "{warning}\n1 cable drawn, 0 rejected\n" }
+    expect read_file("iso.svg") is some(svg) and svg.contains(warning)
+  })
+}

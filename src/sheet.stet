@@ -62,9 +62,11 @@ fn picture(layout: Layout, checked: Review) -> Block {
   }
 }
 
-pub fn draw(layout: Layout, checked: Review) -> Text {
+pub fn draw(layout: Layout, checked: Review, warnings: [Text] = []) -> Text {
   drawn = picture(layout, checked)
-  content = listing.stack([heading(checked, drawn.width), drawn, listing.table_of(layout, checked)])
+  notes = listing.stack(warnings.map(text => listing.warning(text)))
+  content =
+    listing.stack([heading(checked, drawn.width), drawn, notes, listing.table_of(layout, checked)])
   (width, height) = (px(content.width), px(content.height + 16.0))
   page: Html = """
     <svg xmlns='http://www.w3.org/2000/svg' width='{width}' height='{height}' viewBox='0 0 {width} {height}'>

@@ -24,4 +24,5 @@ path { fill: none; stroke-linejoin: round }
 .number { text-anchor: end }
 .key { stroke-width: 3; stroke-linecap: round }
 .cross { stroke: #c81e1e; stroke-width: 2 }
+.warning { fill: #9a5b00; font-weight: bold }
 </style>
