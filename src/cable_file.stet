@@ -5,9 +5,9 @@
 import csv
 import ./cables { Cable }
 import ./input { BadLine }
-import ./units { Length }
+import ./units { Diameter, Length }
 
-data Row { id: Text, route: Text, diameter: Length, min_bend_radius: Length }
+data Row { id: Text, route: Text, diameter: Diameter, min_bend_radius: Length }
 Row is csv.Csv
 
 pub fn read(text: Str) -> List<Cable> {

@@ -35,3 +35,9 @@ test "a size that's missing, out of range or would be rounded is refused" {
   expect refusal(header + "W1,S1,{size},1").starts_with("2: diameter: ")
   expect refusal(header + "W1,S1,1,{size}").starts_with("2: min_bend_radius: ")
 }
+
+test "a cable can't be so thick that a long route overflows a segment's total" {
+  route = "A B C ".repeat(12_000)
+  expect refusal(header + "W,{route},{each("1000.001", "1000000")},1")
+    == "2: diameter: must be more than 0 and at most 1000"
+}

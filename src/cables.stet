@@ -1,11 +1,11 @@
 // A cable, and the room that it takes in a tray.
-import ./units { Area, Length, SquareMm }
+import ./units { Area, Diameter, Length, SquareMm }
 
 // `route` holds segment ids, in the order that the cable is pulled.
-pub data Cable { id: Text, route: List<Text>, diameter: Length, min_radius: Length }
+pub data Cable { id: Text, route: List<Text>, diameter: Diameter, min_radius: Length }
 
 // Returns the area of a circle, rounded up so that rounding can't overfill a tray.
-pub fn cross_section(diameter: Length) -> Area {
+pub fn cross_section(diameter: Diameter) -> Area {
   // Pi is between 3.14159265358 and 3.14159265359. Both numbers are counted in thousandths.
   claim result.units * 4000 * 100_000_000_000 >= diameter.units * diameter.units * 314_159_265_359
   claim (result.units - 1) * 4000 * 100_000_000_000
@@ -19,4 +19,4 @@ pub fn cross_section(diameter: Length) -> Area {
 expect cross_section(20) == 314.16
 expect cross_section(12.7) == 126.677
 expect cross_section(0.001) == 0.001
-expect cross_section(1_000_000) == 785_398_163_397.5
+expect cross_section(1000) == 785_398.164

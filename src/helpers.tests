@@ -1,7 +1,7 @@
 import ./cables { Cable }
 import ./tray_file
 import ./trays { Layout }
-import ./units { Length }
+import ./units { Diameter, Length }
 
 // A, B and C are one straight run, with a drop D from the tee between B and C. Then the riser R
 // leads up to U, which bends to V. X meets A at a corner that has no fitting.
@@ -22,6 +22,11 @@ pub const plant_text = """
 
 pub fn plant() -> Layout { tray_file.read(plant_text) }
 
-pub fn cable(route: Str, min_radius: Length = 100, diameter: Length = 10, id: Str = "W") -> Cable {
+pub fn cable(
+  route: Str,
+  min_radius: Length = 100,
+  diameter: Diameter = 10,
+  id: Str = "W",
+) -> Cable {
   Cable { id, route: route.words().map(word => copy word), diameter, min_radius }
 }

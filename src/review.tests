@@ -37,4 +37,6 @@ test "a cable that loops through a segment twice takes twice the room" {
   checked = run(ring, [cable("A B C A"), cable("A")])
   expect load_of(checked.loads, "A") == Load { count: 2, area: 157.08 }
   expect checked.outcomes[1].verdict is :overfills(_)
+  expect run(ring, [cable("A B C ".repeat(12_000), diameter: 1000)]).outcomes[0].verdict
+    is :overfills(_)
 }

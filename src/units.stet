@@ -8,8 +8,12 @@ pub type SquareMm = Decimal(3)
 // as a count of micrometres.
 pub type Coordinate = Mm where -1_000_000_000_000 <= it <= 1_000_000_000_000
 
-// A width, a diameter or a radius. The top of its range keeps a cross-section from overflowing.
+// A width or a radius.
 pub type Length = Mm where 0 < it <= 1_000_000
+
+// The top of this range keeps a sum of cross-sections from overflowing.
+pub type Diameter = Mm where 0 < it <= 1000
+
 pub type Area = SquareMm where 0 <= it <= 1_000_000_000_000
 
 pub fn to_float(mm: Mm) -> F64 { F64(mm.units) / 1000.0 }
