@@ -52,7 +52,7 @@ pub fn rejection(layout: Layout, outcome: Outcome) -> Text? {
 
 pub fn summary(checked: Review) -> Text {
   rejected = checked.rejected_count()
-  "{(checked.outcomes.size - rejected).with_noun("cable", "cables")} drawn, {rejected} rejected"
+  "{(checked.outcomes.size - rejected).with_noun("cable", "cables")} drawn, {rejected.with_commas()} rejected"
 }
 
 // Returns a line for each cable, in the order of the schedule.

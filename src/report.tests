@@ -20,3 +20,8 @@ test "each other verdict has its words" {
   expect line_for(cable("C D", diameter: 30))
     == "W: rejected: segment D would hold 706.859 mm², over its rated fill of 628.32 mm²\n"
 }
+
+test "the summary writes both counts alike" {
+  schedule = List.filled(1000, cable("A", diameter: 1)) + List.filled(1001, cable(""))
+  expect summary(review.run(plant(), schedule)) == "1,000 cables drawn, 1,001 rejected"
+}
