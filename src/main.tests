@@ -75,3 +75,22 @@ test "a warning goes to standard error and on the drawing, and changes no verdic
     expect read_file("iso.svg") is some(svg) and svg.contains(warning)
   })
 }
+
+// Changes one byte of a file, or cuts the file off there.
+test "damaged input is refused or drawn, and never crashes" (
+  is_trays: Bool,
+  position: u16,
+  new_byte: u8?,
+) with scenarios {
+  rows = "W1,A B C R U V,10.5,200\n\"W2\",C D,20,700\n"
+  var damaged = concat([if is_trays { copy plant_text } else { header + rows }])
+  index = Int(position) % damaged.size
+  if new_byte is some(byte) { damaged[index] = byte } else { damaged.truncate(index) }
+
+  with_schedule(rows, () => {
+    write_file(if is_trays { "trays" } else { "cables" }, damaged)
+    exit_code = run_command("trays cables -o iso.svg").exit_code
+    expect exit_code is 0 | 1 | 2
+    expect (read_file("iso.svg") is none) == (exit_code == 2)
+  })
+}
