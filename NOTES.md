@@ -9,6 +9,9 @@
   of the schedule, and one that doesn't fit is rejected. A later, thinner one may still fit.
 - **What is named when no fitting is at fault?** A route with a gap, or a full segment, has no failing
   fitting, so the rejection names the segments instead.
+- **What if a riser is too short for its fittings?** Two 600 mm bends can't be built on a 500 mm rise.
+  SPEC.md judges a cable by the fittings' radii, so the verdicts stand, and a warning goes to standard
+  error and on the drawing. It doesn't change the exit code.
 
 ## Rules that must always hold
 1. A cable is drawn only if each segment of its route connects to the next.
@@ -17,3 +20,23 @@
 4. Every cable appears once in the output, either drawn or rejected.
 5. A cable that's rejected for a bend is rejected at the first fitting on its route that's too tight.
 6. No cable is rejected without cause.
+
+## Other rules
+- Two ends meet only if their coordinates are exactly equal. They count as a straight line if they
+  turn by 0.1° or less, and any sharper turn needs a fitting.
+- A cable runs the whole length of each segment, so it can't leave by the end that it came in by.
+- A cable passes only the fittings between two segments of its route. It doesn't pass one at either
+  end of the route, or one that joins other segments partway along its own.
+- A rejection names the first fault along the route, whether that's a gap or a tight fitting. Fill is
+  only checked once the whole route is clear, and a rejected cable takes no room.
+- An empty route or an unknown segment id rejects that cable alone.
+- A route may loop through a segment again, and then counts again in its fill and its cable count.
+- A cross-section is that of a circle, rounded up to 0.001 mm². A tag's percentage is rounded up too.
+- The tray file is refused if it has no segments, an id is used twice, a segment has no length, two
+  fittings share a point, or a fitting isn't where two or more segments end. The schedule is refused
+  if an id is used twice. Ids are case-sensitive, and can't have control characters.
+- A number with more than three decimals is refused, and never rounded. Coordinates are within
+  10^12 mm of 0, widths and radii are at most 1 km, a diameter is at most 1 m, and a fill is at most
+  10^12 mm².
+- The drawing never replaces an input file.
+- The view is from above and from the south-east. The floor that's drawn is at the lowest tray end.
