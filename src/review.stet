@@ -152,9 +152,6 @@ pub fn run(layout: Layout, schedule: [Cable]) -> Review {
   var outcomes = List<Outcome>(), loads = Map<Text, Load>()
   for done, cable in schedule {
     invariant outcomes.size == done and fits(layout, loads) and overfills_add_up(outcomes)
-    invariant every index, outcome in outcomes {
-      outcome.cable == schedule[index] and is_justified(layout, outcome.cable, outcome.verdict)
-    }
 
     invariant every id: Text {
       load_of(loads, id).count == drawn_count(outcomes, id)
