@@ -1,17 +1,7 @@
 # Notes
 
 ## Open questions
-- **Does a tight horizontal bend reject a cable?** SPEC.md opens with elevation changes alone, but it
-  also says that every fitting a drawn cable passes is wide enough. The stricter line wins, so every
-  fitting counts, even a tee that the cable goes straight through. The rejection says which kind of
-  turn it was.
-- **Which cable gives way when a segment is full?** SPEC.md doesn't say. Cables get room in the order
-  of the schedule, and one that doesn't fit is rejected. A later, thinner one may still fit.
-- **What is named when no fitting is at fault?** A route with a gap, or a full segment, has no failing
-  fitting, so the rejection names the segments instead.
-- **What if a riser is too short for its fittings?** Two 600 mm bends can't be built on a 500 mm rise.
-  SPEC.md judges a cable by the fittings' radii, so the verdicts stand, and a warning goes to standard
-  error and on the drawing. It doesn't change the exit code.
+None.
 
 ## Rules that must always hold
 1. A cable is drawn only if each segment of its route connects to the next.
@@ -22,6 +12,13 @@
 6. No cable is rejected without cause.
 
 ## Other rules
+- Every fitting that a cable passes counts, even a horizontal bend or a tee that it goes straight
+  through. The rejection says which kind of turn it was.
+- Cables get room in the order of the schedule, and one that doesn't fit is rejected. A later, thinner
+  one may still fit.
+- A route with a gap, or a full segment, has no failing fitting, so the rejection names the segments.
+- A riser that's too short for its fittings gets a warning, on standard error and on the drawing. It
+  changes no verdict, and not the exit code.
 - Two ends meet only if their coordinates are exactly equal. They count as a straight line if they
   turn by 0.1° or less, and any sharper turn needs a fitting.
 - A cable runs the whole length of each segment, so it can't leave by the end that it came in by.

@@ -76,6 +76,48 @@ test "a warning goes to standard error and on the drawing, and changes no verdic
   })
 }
 
+test "every fitting counts, and cables get room in schedule order" with scenarios {
+  trays = """
+    segment A from 0,0,3000 to 3000,0,3000 width 300 fill 700
+    segment B from 3000,0,3000 to 6000,0,3000 width 300 fill 700
+    segment C from 3000,0,3000 to 3000,3000,3000 width 300 fill 700
+    fitting T at 3000,0,3000 radius 300
+    """
+  report = """
+    W1: rejected: fitting T has radius 300 mm, under the cable's minimum of 301 mm (straight through, A to B)
+    W2: rejected: fitting T has radius 300 mm, under the cable's minimum of 301 mm (90° horizontal bend, A to C)
+    W3: drawn
+    W4: rejected: segment A would hold 805.034 mm², over its rated fill of 700 mm²
+    W5: drawn
+
+    """
+  with_schedule(
+    "W1,A B,20,301\nW2,A C,20,301\nW3,A C,20,300\nW4,A B,25,300\nW5,A B,20,240\n",
+    () => {
+      write_file("trays", trays)
+      expect run_command("trays cables -o iso.svg")
+        == CommandResult { exit_code: 1, stdout: report, stderr: "2 cables drawn, 3 rejected\n" }
+    },
+  )
+}
+
+test "a riser that's too short for its fittings gets only a warning" with scenarios {
+  trays = """
+    segment A from 0,0,3000 to 3000,0,3000 width 300 fill 9000
+    segment R from 3000,0,3000 to 3000,0,3500 width 300 fill 9000
+    segment B from 3000,0,3500 to 6000,0,3500 width 300 fill 9000
+    fitting F1 at 3000,0,3000 radius 600
+    fitting F2 at 3000,0,3500 radius 600
+    """
+  with_schedule("W1,A R B,50,600\n", () => {
+    write_file("trays", trays)
+    warning =
+      "warning: segment R is 500 mm long, but its fittings need 1200 mm to turn at their radii"
+    expect run_command("trays cables -o iso.svg")
+      == CommandResult { stdout: "W1: drawn\n", stderr: "{warning}\n1 cable drawn, 0 rejected\n" }
+  })
+}
+
 // Changes one byte of a file, or cuts the file off there.
 test "damaged input is refused or drawn, and never crashes" (
   is_trays: Bool,
