@@ -10,6 +10,9 @@ None.
 4. Every cable appears once in the output, either drawn or rejected.
 5. A cable that's rejected for a bend is rejected at the first fitting on its route that's too tight.
 6. No cable is rejected without cause.
+7. Every segment's id and cable count can be read on the drawing, with nothing over it. No tag overlaps
+   another, runs off the sheet, or touches the heading or the table.
+8. No tag hides the place that a tag points to, or a red ring.
 
 ## Other rules
 - Every fitting that a cable passes counts, even a horizontal bend or a tee that it goes straight

@@ -11,6 +11,8 @@ import re
 import subprocess
 import xml.etree.ElementTree as ElementTree
 
+from drawing import Drawing
+
 Segment = collections.namedtuple("Segment", "ends fill")
 Fitting = collections.namedtuple("Fitting", "id radius")
 Cable = collections.namedtuple("Cable", "id route diameter min_radius")
@@ -131,6 +133,8 @@ def check(seed, size, cable_count, longest, fills):
     assert [(row[0], gist(row[3])) for row in groups["row"]] == verdicts, seed
     tags = [re.fullmatch(r"(\S+): (\d+) cables?", tag[0]).groups() for tag in groups["tag segment"]]
     assert tags == [(name, str(counts[name])) for name in segments], seed
+    faults = Drawing("iso.svg").faults()
+    assert not faults, (seed, faults[:5])
     return {verdict.split()[0] for _, verdict in verdicts}
 
 
