@@ -55,10 +55,11 @@ fn picture(layout: Layout, checked: Review) -> Block {
   view = views.of(layout)
   shaped = shapes.of(layout)
   painted = ribbons.paint(view, shaped, lanes.of(checked))
+  tagged = tags.paint(view, layout, shaped, checked)
   Block {
-    markup: "{floor(view, layout)}{painted}{tags.paint(view, layout, shaped, checked)}",
-    width: view.size.x,
-    height: view.size.y + 16.0,
+    markup: "{floor(view, layout)}{painted}{tagged.markup}",
+    width: tagged.width,
+    height: tagged.height + 16.0,
   }
 }
 

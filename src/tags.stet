@@ -2,7 +2,8 @@
 import markup
 import unicode
 import vectors
-import ./placement { Page }
+import ./listing { Block }
+import ./placement { Page, Rectangle }
 import ./report { number }
 import ./review { Load, Review }
 import ./routes { Blocked }
@@ -80,8 +81,18 @@ fn tags_of(layout: Layout, shaped: Shapes, checked: Review) -> List<Tag> {
   tags
 }
 
-fn page_with_trays(view: View, shaped: Shapes) -> Page {
-  var page = Page(view.size)
+// A leader ends on its tray in a dot, or in a red ring.
+fn Tag.radius(self) -> F64 {
+  if @is_at_fault { 9.0 } else { 2.0 }
+}
+
+fn Tag.mark(self, view: View) -> Rectangle {
+  reach = vectors.vec2(@radius(), @radius())
+  Rectangle { corner: view.pixel(@anchor) - reach, size: reach * 2.0 }
+}
+
+fn page_with_trays(view: View, shaped: Shapes, tags: [Tag]) -> Page {
+  var page = Page(view.size, tags.map(tag => tag.mark(view)))
   for lane in [-1.0, 0.0, 1.0] {
     for _, straight in shaped.straights {
       page.mark_line(view.pixel(straight.from.at(lane)), view.pixel(straight.to.at(lane)))
@@ -109,16 +120,17 @@ fn Tag.size(self) -> Pixel {
   )
 }
 
-pub fn paint(view: View, layout: Layout, shaped: Shapes, checked: Review) -> Html {
-  var page = page_with_trays(view, shaped), leaders = List<Html>(), boxes = List<Html>()
-  for tag in tags_of(layout, shaped, checked) {
+pub fn paint(view: View, layout: Layout, shaped: Shapes, checked: Review) -> Block {
+  tags = tags_of(layout, shaped, checked)
+  var page = page_with_trays(view, shaped, tags), leaders = List<Html>(), boxes = List<Html>()
+  for tag in tags {
     anchor = view.pixel(tag.anchor)
     area = page.place(anchor, tag.size())
     end = area.nearest(anchor)
     state = if tag.is_at_fault { "fault" } else { "sound" }
     leaders.push("""
       <g class='leader {state}'><path d='M{px(anchor.x)},{px(anchor.y)} {px(end.x)},{px(end.y)}'/>
-      <circle cx='{px(anchor.x)}' cy='{px(anchor.y)}' r='{if tag.is_at_fault { 9 } else { 2 }}'/></g>
+      <circle cx='{px(anchor.x)}' cy='{px(anchor.y)}' r='{tag.radius()}'/></g>
 
       """)
 
@@ -137,5 +149,6 @@ pub fn paint(view: View, layout: Layout, shaped: Shapes, checked: Review) -> Htm
       """)
   }
 
-  "{leaders}{boxes}"
+  size = page.size().max(view.size)
+  Block { markup: "{leaders}{boxes}", width: size.x, height: size.y }
 }
