@@ -3,6 +3,8 @@
 It shares nothing with the program. All positions are in pixels from the sheet's top left corner.
 """
 import collections
+import itertools
+import math
 import re
 import unicodedata
 import xml.etree.ElementTree as ElementTree
@@ -12,6 +14,7 @@ Tag = collections.namedtuple("Tag", "words box")
 Leader = collections.namedtuple("Leader", "start end dot is_ring")
 SVG = "{http://www.w3.org/2000/svg}"
 FONT_SIZES = {"heading": 20, "detail": 10}
+RAIL = 2  # A rail reaches this far beyond its tray's bed.
 STROKE = 1  # No outline of a tag or a ring reaches farther than this from its path.
 
 
@@ -34,6 +37,26 @@ def touches(a, b):
 
 def holds(outer, inner):
     return outer == around([outer[:2], outer[2:], inner[:2], inner[2:]])
+
+
+def side(line, point):
+    (x1, y1), (x2, y2) = line
+    return (x2 - x1) * (point[1] - y1) - (y2 - y1) * (point[0] - x1)
+
+
+def crosses(a, b):
+    return side(a, b[0]) * side(a, b[1]) < 0 and side(b, a[0]) * side(b, a[1]) < 0
+
+
+def enters(line, box):
+    sides = [side(line, (x, y)) for x in (box.left, box.right) for y in (box.top, box.bottom)]
+    return touches(around(line), box) and min(sides) <= 0 <= max(sides)
+
+
+def covers(box, polygon):
+    edges = list(zip(polygon, polygon[1:] + polygon[:1]))
+    ray = (box[:2], (-1e6, -1.1e6))
+    return any(enters(edge, box) for edge in edges) or sum(crosses(ray, edge) for edge in edges) % 2 == 1
 
 
 def text_box(text, x, y):
@@ -69,7 +92,7 @@ class Drawing:
     def __init__(self, path):
         root = ElementTree.parse(path).getroot()
         self.sheet = Box(*numbers(root.get("viewBox")))
-        self.tags, self.leaders, self.lettering = [], [], []
+        self.tags, self.leaders, self.lettering, self.beds = [], [], [], []
         self.read(root, 0, 0)
         self.tag_index = Index((grown(tag.box, STROKE), tag) for tag in self.tags)
 
@@ -91,6 +114,8 @@ class Drawing:
             self.lettering.append(text_box(element, x, y))
         elif kind == "north":
             self.lettering.append(around(points(element.get("d"))))
+        elif kind in ("level", "climbing"):
+            self.beds.append(points(element.get("points")))
         elif kind == "leader":
             assert not self.tags, "a leader is painted over the tags"
             path, circle = element
@@ -123,3 +148,23 @@ class Drawing:
             for tag in self.tag_index.touching(box):
                 found.append(f"{tag.words[0]} touches the heading, a warning or the table")
         return found
+
+    def clutter(self):
+        """Returns what makes a tray hard to see, or a leader hard to follow. A crowd may have some."""
+        found = []
+        beds = Index((around(bed), bed) for bed in self.beds)
+        named = list(zip(self.ids(), self.leaders))
+        for tag, (name, leader) in zip(self.tags, named):
+            box, line = grown(tag.box, RAIL), leader[:2]
+            if any(covers(box, bed) for bed in beds.touching(box)):
+                found.append(f"the tag of {name} is on a tray")
+            for other in self.tag_index.touching(around(line)):
+                if other is not tag and enters(line, grown(other.box, STROKE)):
+                    found.append(f"the leader of {name} goes under {other.words[0]}")
+        for (name, leader), (other_name, other) in itertools.combinations(named, 2):
+            if crosses(leader[:2], other[:2]):
+                found.append(f"the leaders of {name} and {other_name} cross")
+        return found
+
+    def longest_leader(self):
+        return max(math.dist(leader.start, leader.end) for leader in self.leaders)

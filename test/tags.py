@@ -1,5 +1,6 @@
 #!/usr/bin/env python3
 """Runs the built program on crowded plants, and reads the tags back from its drawings."""
+import itertools
 import os
 import random
 import subprocess
@@ -82,6 +83,12 @@ def draw(trays, cables, rejections):
     return drawing
 
 
+def expect_clear(drawing, longest_leader=250):
+    clutter = drawing.clutter()
+    assert not clutter, f"{len(clutter)} flaws, such as {clutter[:5]}"
+    assert drawing.longest_leader() <= longest_leader, drawing.longest_leader()
+
+
 def too_tight(bay):
     return (
         f"fitting PE{bay} has radius 450 mm, under the cable's minimum of 504 mm"
@@ -90,8 +97,14 @@ def too_tight(bay):
 
 
 def check_racks():
-    draw(rack(10), rack_cables(LONG_RACK_CABLES), {"W29": too_tight(9), "W44": too_tight(9)})
-    draw(rack(6), rack_cables(SHORT_RACK_CABLES), {"W29": too_tight(5)})
+    expect_clear(draw(rack(10), rack_cables(LONG_RACK_CABLES), {"W29": too_tight(9), "W44": too_tight(9)}))
+    expect_clear(draw(rack(6), rack_cables(SHORT_RACK_CABLES), {"W29": too_tight(5)}))
+
+
+def check_other_racks():
+    for bays, tiers, pitch, spacing in itertools.product([2, 7, 20], ["PC", "PCI", "PCIE"], [5000, 8000], [300, 600]):
+        print("rack", bays, tiers, pitch, spacing)
+        expect_clear(draw(rack(bays, tiers, pitch, spacing), [], {}))
 
 
 def check_run_across_the_yard():
@@ -139,5 +152,6 @@ if __name__ == "__main__":
     for seed in range(60):
         check_random_plant(seed)
     check_racks()
+    check_other_racks()
     check_run_across_the_yard()
     check_long_ids()
