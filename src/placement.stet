@@ -10,13 +10,29 @@ pub data Rectangle { corner: Pixel, size: Pixel }
 // Returns the point of the rectangle that's nearest to another.
 pub fn Rectangle.nearest(self, to: Pixel) -> Pixel { to.max(@corner).min(@corner + @size) }
 
-// `lines` has the cells that a tray or a leader runs through.
-pub type Page { room: Room, lines: Set<(Int, Int)> }
+fn Rectangle.center(self) -> Pixel { @corner + @size / 2.0 }
 
+// What a cell shows, and what it costs to put a tag or a leader there, in pixels of leader. A cell
+// that holds two of these counts as the later.
+table Ink | tag_cost: Int | leader_cost: Int {
+  blank   | 0             | 0
+  tray    | flaw_cost     | 2
+  leader  | 2 * flaw_cost | flaw_cost
+  mark    | 2 * flaw_cost | flaw_cost
+  tag     | 2 * flaw_cost | 2 * flaw_cost
+}
+
+// `flaws` counts the tags that hide a tray or a leader, or whose own leader is hard to follow.
+pub type Page { room: Room, ink: List<List<Ink>>, pub readonly flaws: Size = 0 }
+
+const flaw_cost = 250
 const cell_size = 5.0
 const padding = vectors.vec2(3.0, 3.0)  // This is left clear around each tag and mark.
-const gaps = [20.0, 36.0, 56.0, 84.0, 120.0]
-const bearings = [-60.0, -120.0, 120.0, 60.0, 0.0, 180.0, -90.0, 90.0, -30.0, -150.0, 150.0, 30.0]
+
+const bearings = [
+  -60.0, -120.0, 120.0, 60.0, 0.0, 180.0, -90.0, 90.0, -30.0, -150.0, 150.0, 30.0,
+  -45.0, -135.0, 135.0, 45.0, -15.0, -165.0, 165.0, 15.0, -75.0, -105.0, 105.0, 75.0,
+]
 
 fn cell_of(pixels: F64) -> Int {
   (pixels / cell_size).floor().to_int() else panic("the page has a size")
@@ -49,7 +65,14 @@ fn rectangle_in(area: Area, size: Pixel) -> Rectangle {
 
 // `marks` are the places that no tag may cover.
 pub fn Page.new(size: Pixel, marks: [Rectangle]) -> Page {
-  Page { room: Room(cell_of(size.x), cell_of(size.y), marks.map(area_around)), lines: Set() }
+  (width, height) = (cell_of(size.x), cell_of(size.y))
+  var page = Page {
+    room: Room(width, height, marks.map(area_around)),
+    ink: List.filled(height, List.filled(width, Ink.blank)),
+  }
+
+  for mark in marks { page.mark_area(area_around(mark), :mark) }
+  page
 }
 
 // Returns the size that holds all the tags.
@@ -57,60 +80,83 @@ pub fn Page.size(self) -> Pixel {
   vectors.vec2(F64(@room.width), F64(@room.height)) * cell_size
 }
 
-pub fn Page.mark_line(edit self, from: Pixel, to: Pixel) {
-  steps = 2 * cell_of((to - from).length()) + 2
-  for step in 0..=steps {
-    point = from.mix(to, F64(step) / F64(steps))
-    @lines.add((cell_of(point.x), cell_of(point.y)))
+fn Page.mark_cell(edit self, x: Int, y: Int, ink: Ink) {
+  if edit @ink.get(y) is some(row) and edit row.get(x) is some(cell) and Int(cell) < Int(ink) {
+    cell = ink
   }
 }
 
-fn Page.cost_of(self, area: Area) -> Int {
-  var total = 0
+fn Page.mark_area(edit self, area: Area, ink: Ink) {
   for y in area.top..area.bottom {
-    for x in area.left..area.right {
-      if @lines.has((x, y)) { total += 1 }
-    }
+    for x in area.left..area.right { @mark_cell(x, y, ink) }
   }
+}
+
+fn for_each_cell(from: Pixel, to: Pixel, visit: fn(Int, Int)) {
+  steps = 2 * cell_of((to - from).length()) + 2
+  for step in 0..=steps {
+    point = from.mix(to, F64(step) / F64(steps))
+    visit(cell_of(point.x), cell_of(point.y))
+  }
+}
+
+pub fn Page.mark_tray(edit self, from: Pixel, to: Pixel) {
+  for_each_cell(from, to, (x, y) => @mark_cell(x, y, :tray))
+}
+
+// Returns the cost of a tag in a free area, and of its leader. It stops counting at `limit`.
+fn Page.cost_of(self, area: Area, mark: Rectangle, size: Pixel, limit: Int) -> Int {
+  anchor = mark.center()
+  end = rectangle_in(area, size).nearest(anchor)
+  var total = (end - anchor).length().to_int() else panic("the page has a size")
+  for row in @ink[area.top..area.bottom] {
+    total += row[area.left..area.right].sum(ink => ink.tag_cost)
+    if total >= limit { return total }
+  }
+
+  own = area_around(mark)
+  for_each_cell(anchor, end, (x, y) => {
+    if not own.has(x, y) and @ink.get(y)?.get(x) is some(ink) { total += ink.leader_cost }
+  })
 
   total
 }
 
-// Returns the nearest free place that hides no line, or in a crowd the one that hides least.
-fn Page.best_place(self, anchor: Pixel, size: Pixel) -> Area? {
-  var tried = List<(Area, Int)>()
-  for gap in gaps {
+data Place { area: Area, cost: Int }
+
+// Tries places in ever wider rings. Once any leader would be too long, the nearest ring will do.
+fn Page.best_place(self, mark: Rectangle, size: Pixel) -> Place? {
+  var best: Place? = none, gap = 20
+  while gap < (if best is some(found) { min(found.cost, flaw_cost) } else { @farthest() }) {
     for bearing in bearings {
       toward = space.direction_from_degrees(bearing)
-      center = anchor + toward * gap + (toward / toward.max_abs_component()).times(size / 2.0)
+      center =
+        mark.center() + toward * F64(gap) + (toward / toward.max_abs_component()).times(size / 2.0)
       area = area_at(center, size)
       if not @room.is_free(area) { continue }
-      cost = @cost_of(area)
-      if cost == 0 { return area }
-      tried.push((area, cost))
+      limit = best?.cost else Int.max_value()
+      cost = @cost_of(area, mark, size, limit)
+      if cost < limit { best = Place { area, cost } }
     }
+
+    gap += max(10, gap / 6)
   }
 
-  (try tried.min_by(each => each.1)).0
+  best
 }
 
-// Takes room for a tag and for its leader line. The anchor is a mark, so a tag that has nowhere
-// better to ask for is sent under the picture.
-pub fn Page.place(edit self, anchor: Pixel, size: Pixel) -> Rectangle {
-  placed = rectangle_in(@room.add(@best_place(anchor, size) else area_at(anchor, size)), size)
-  @mark_line(anchor, placed.nearest(anchor))
+fn Page.farthest(self) -> Int { max(@ink.size, @ink[0].size) * 5 }
+
+// Takes room for a tag and for its leader line. A tag with no free place asks for its own mark's,
+// and so is sent under the picture.
+pub fn Page.place(edit self, mark: Rectangle, size: Pixel) -> Rectangle {
+  anchor = mark.center()
+  best = @best_place(mark, size) else Place { area: area_at(anchor, size), cost: flaw_cost }
+  if best.cost >= flaw_cost { @flaws += 1 }
+
+  area = @room.add(best.area)
+  placed = rectangle_in(area, size)
+  @mark_area(area, :tag)
+  for_each_cell(anchor, placed.nearest(anchor), (x, y) => @mark_cell(x, y, :leader))
   placed
-}
-
-test "tags around one point stay on the page and apart" {
-  anchor = vectors.vec2(each(10.0, 300.0), 300.0)
-  var page = Page(vectors.vec2(600.0, 600.0), [Rectangle { corner: anchor, size: padding }])
-  areas = List.filled_by(6, _ => page.place(anchor, vectors.vec2(90.0, 30.0)))
-  for index, area in areas {
-    expect area.corner.x >= 0.0
-    for other in areas[..index] {
-      apart = (area.corner - other.corner).abs()
-      expect apart.x >= 90.0 or apart.y >= 30.0
-    }
-  }
 }

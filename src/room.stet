@@ -3,6 +3,8 @@
 // A block of cells, which stops just short of `right` and `bottom`.
 pub data Area { left: Int, top: Int, right: Int, bottom: Int } where left < right and top < bottom
 
+pub fn Area.has(self, x: Int, y: Int) -> Bool { @left <= x < @right and @top <= y < @bottom }
+
 spec fn are_apart(a: Area, b: Area) -> Bool {
   a.right <= b.left or b.right <= a.left or a.bottom <= b.top or b.bottom <= a.top
 }

@@ -7,7 +7,7 @@ import ./placement { Page, Rectangle }
 import ./report { number }
 import ./review { Load, Review }
 import ./routes { Blocked }
-import ./shapes { Shapes }
+import ./shapes { Cut, Shapes }
 import ./trays { Layout, Point, Segment, Vector }
 import ./view { Pixel, View, px }
 
@@ -17,6 +17,8 @@ data Tag { anchor: Vector, title: Text, detail: Text?, is_at_fault: Bool }
 // These suit the fonts in style.html.
 const title_character_width = 7.3
 const detail_character_width = 6.1
+
+const pixels_per_lane = 8.0
 
 fn segment_detail(segment: Segment, load: Load) -> Text {
   elevation: Text = if segment.is_level() {
@@ -91,20 +93,22 @@ fn Tag.mark(self, view: View) -> Rectangle {
   Rectangle { corner: view.pixel(@anchor) - reach, size: reach * 2.0 }
 }
 
+// Marks the bed between two cuts, in lanes that are too close for a tag to fit between them.
+fn mark_bed(edit page: Page, view: View, from: Cut, to: Cut) {
+  half_width = max(from.across.length(), to.across.length()) * view.scale
+  lanes = (half_width / pixels_per_lane).ceil().to_int() else panic("the drawing has a size")
+  for index in -lanes..=lanes {
+    lane = F64(index) / F64(lanes)
+    page.mark_tray(view.pixel(from.at(lane)), view.pixel(to.at(lane)))
+  }
+}
+
 fn page_with_trays(view: View, shaped: Shapes, tags: [Tag]) -> Page {
   var page = Page(view.size, tags.map(tag => tag.mark(view)))
-  for lane in [-1.0, 0.0, 1.0] {
-    for _, straight in shaped.straights {
-      page.mark_line(view.pixel(straight.from.at(lane)), view.pixel(straight.to.at(lane)))
-    }
-
-    for curve in shaped.curves {
-      for index in 1..curve.cuts.size {
-        page.mark_line(
-          view.pixel(curve.cuts[index - 1].at(lane)),
-          view.pixel(curve.cuts[index].at(lane)),
-        )
-      }
+  for _, straight in shaped.straights { mark_bed(edit page, view, straight.from, straight.to) }
+  for curve in shaped.curves {
+    for index in 1..curve.cuts.size {
+      mark_bed(edit page, view, curve.cuts[index - 1], curve.cuts[index])
     }
   }
 
@@ -125,7 +129,7 @@ pub fn paint(view: View, layout: Layout, shaped: Shapes, checked: Review) -> Blo
   var page = page_with_trays(view, shaped, tags), leaders = List<Html>(), boxes = List<Html>()
   for tag in tags {
     anchor = view.pixel(tag.anchor)
-    area = page.place(anchor, tag.size())
+    area = page.place(tag.mark(view), tag.size())
     end = area.nearest(anchor)
     state = if tag.is_at_fault { "fault" } else { "sound" }
     leaders.push("""
