@@ -52,14 +52,14 @@ fn heading(checked: Review, width: F64) -> Block {
 }
 
 fn picture(layout: Layout, checked: Review) -> Block {
-  view = views.of(layout)
   shaped = shapes.of(layout)
+  tagged = tags.arrange(layout, shaped, checked)
+  view = tagged.view
   painted = ribbons.paint(view, shaped, lanes.of(checked))
-  tagged = tags.paint(view, layout, shaped, checked)
   Block {
-    markup: "{floor(view, layout)}{painted}{tagged.markup}",
-    width: tagged.width,
-    height: tagged.height + 16.0,
+    markup: "{floor(view, layout)}{painted}{tagged.paint()}",
+    width: tagged.size.x,
+    height: tagged.size.y + 16.0,
   }
 }
 

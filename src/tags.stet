@@ -2,14 +2,13 @@
 import markup
 import unicode
 import vectors
-import ./listing { Block }
 import ./placement { Page, Rectangle }
 import ./report { number }
 import ./review { Load, Review }
 import ./routes { Blocked }
 import ./shapes { Cut, Shapes }
 import ./trays { Layout, Point, Segment, Vector }
-import ./view { Pixel, View, px }
+import ./view as views { Pixel, View, px }
 
 // `is_at_fault` means that a cable was rejected here.
 data Tag { anchor: Vector, title: Text, detail: Text?, is_at_fault: Bool }
@@ -124,12 +123,38 @@ fn Tag.size(self) -> Pixel {
   )
 }
 
-pub fn paint(view: View, layout: Layout, shaped: Shapes, checked: Review) -> Block {
+// The tags, each with its place in a view. `size` holds them all, and the view too.
+pub type Arrangement {
+  pub readonly view: View,
+  pub readonly size: Pixel,
+  placed: List<(Tag, Rectangle)>,
+  flaws: Size,
+}
+
+fn arrange_in(view: View, shaped: Shapes, tags: [Tag]) -> Arrangement {
+  var page = page_with_trays(view, shaped, tags)
+  placed = tags.map(tag => (tag, page.place(tag.mark(view), tag.size())))
+  Arrangement { view, size: page.size().max(view.size), placed, flaws: page.flaws }
+}
+
+// Enlarges the view until the tags have no flaws, or else takes the one in which they have fewest.
+pub fn arrange(layout: Layout, shaped: Shapes, checked: Review) -> Arrangement {
   tags = tags_of(layout, shaped, checked)
-  var page = page_with_trays(view, shaped, tags), leaders = List<Html>(), boxes = List<Html>()
-  for tag in tags {
-    anchor = view.pixel(tag.anchor)
-    area = page.place(tag.mark(view), tag.size())
+  usual = views.of(layout)
+  var best = arrange_in(usual, shaped, tags)
+  for view in usual.enlargements() {
+    if best.flaws == 0 { break }
+    larger = arrange_in(view, shaped, tags)
+    if larger.flaws < best.flaws { best = larger }
+  }
+
+  best
+}
+
+pub fn Arrangement.paint(self) -> Html {
+  var leaders = List<Html>(), boxes = List<Html>()
+  for (tag, area) in @placed {
+    anchor = @view.pixel(tag.anchor)
     end = area.nearest(anchor)
     state = if tag.is_at_fault { "fault" } else { "sound" }
     leaders.push("""
@@ -153,6 +178,5 @@ pub fn paint(view: View, layout: Layout, shaped: Shapes, checked: Review) -> Blo
       """)
   }
 
-  size = page.size().max(view.size)
-  Block { markup: "{leaders}{boxes}", width: size.x, height: size.y }
+  "{leaders}{boxes}"
 }

@@ -11,3 +11,8 @@ test "tags count the drawn cables, and mark where one was rejected" {
   expect tags[2].detail == "EL 3000, 40% full"
   expect tags[3].detail == "EL 3000 to 0, 50% full"
 }
+
+test "a plant whose tags have room isn't enlarged" {
+  arranged = arrange(plant(), shapes.of(plant()), review.run(plant(), []))
+  expect arranged.flaws == 0 and arranged.size == views.of(plant()).size
+}

@@ -20,6 +20,7 @@ const usual_size = 1200.0
 const largest_size = 30_000.0
 const pixels_per_typical_segment = 110.0  // This leaves room for the tags.
 const margin = 60.0
+const zooms = [1.5, 2.0, 2.5, 3.0, 4.0, 5.0, 6.0]
 
 // Seen from above and from the south-east, so north is up and to the right.
 fn isometric_camera() -> space.Mat4<F64> {
@@ -78,6 +79,14 @@ pub fn of(layout: Layout) -> View {
   size = vectors.vec2(max(extent.x * scale, usual_size), extent.y * scale)
     + vectors.vec2(margin, margin) * 2.0
   View { camera, offset: size / 2.0 - flat.center().xy() * scale, scale, size, floor }
+}
+
+// Returns larger views, in order, for a plant whose tags need more room.
+pub fn View.enlargements(self) -> List<View> {
+  most = largest_size / @size.max_abs_component()
+  zooms
+    .filter(zoom => zoom <= most)
+    .map(zoom => View { ..self, offset: @offset * zoom, scale: @scale * zoom, size: @size * zoom })
 }
 
 pub fn View.pixel(self, point: Vector) -> Pixel { flatten(@camera, point) * @scale + @offset }

@@ -20,3 +20,21 @@ test "every segment is on the page" (first: trays.Segment, second: trays.Segment
     expect 0.0 < pixel.x < view.size.x and 0.0 < pixel.y < view.size.y
   }
 }
+
+test "an enlargement shows the same picture, and is never over the largest size" {
+  segment = trays.Segment {
+    from: trays.Point { x: 0, y: 0, z: 0 },
+    to: trays.Point { x: each(3000, 1_000_000, 1_000_000_000), y: 0, z: 0 },
+    width: 300,
+    rated_fill: 0,
+  }
+
+  var layout = plant()
+  layout.segments["YARD"] = segment
+  usual = of(layout)
+  for view in usual.enlargements() {
+    expect usual.size.x < view.size.x and view.size.max_abs_component() <= 30_000.0
+    end = segment.to.vector()
+    expect (view.pixel(end).over(view.size) - usual.pixel(end).over(usual.size)).length() < 0.000001
+  }
+}
