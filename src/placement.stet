@@ -17,15 +17,15 @@ fn Rectangle.center(self) -> Pixel { @corner + @size / 2.0 }
 table Ink | tag_cost: Int | leader_cost: Int {
   blank   | 0             | 0
   tray    | flaw_cost     | 2
-  leader  | 2 * flaw_cost | flaw_cost
   mark    | 2 * flaw_cost | flaw_cost
+  leader  | 2 * flaw_cost | flaw_cost
   tag     | 2 * flaw_cost | 2 * flaw_cost
 }
 
 // `flaws` counts the tags that hide a tray or a leader, or whose own leader is hard to follow.
 pub type Page { room: Room, ink: List<List<Ink>>, pub readonly flaws: Size = 0 }
 
-const flaw_cost = 250
+const flaw_cost = 400  // A leader this long is a flaw by itself.
 const cell_size = 5.0
 const padding = vectors.vec2(3.0, 3.0)  // This is left clear around each tag and mark.
 
@@ -116,7 +116,8 @@ fn Page.cost_of(self, area: Area, mark: Rectangle, size: Pixel, limit: Int) -> I
 
   own = area_around(mark)
   for_each_cell(anchor, end, (x, y) => {
-    if not own.has(x, y) and @ink.get(y)?.get(x) is some(ink) { total += ink.leader_cost }
+    ink = @ink.get(y)?.get(x) else return
+    if not (ink is :mark and own.has(x, y)) { total += ink.leader_cost }
   })
 
   total
@@ -127,7 +128,8 @@ data Place { area: Area, cost: Int }
 // Tries places in ever wider rings. Once any leader would be too long, the nearest ring will do.
 fn Page.best_place(self, mark: Rectangle, size: Pixel) -> Place? {
   var best: Place? = none, gap = 20
-  while gap < (if best is some(found) { min(found.cost, flaw_cost) } else { @farthest() }) {
+  while F64(gap) < @size().max_abs_component() {
+    if best is some(found) and gap >= min(found.cost, flaw_cost) { break }
     for bearing in bearings {
       toward = space.direction_from_degrees(bearing)
       center =
@@ -145,8 +147,6 @@ fn Page.best_place(self, mark: Rectangle, size: Pixel) -> Place? {
   best
 }
 
-fn Page.farthest(self) -> Int { max(@ink.size, @ink[0].size) * 5 }
-
 // Takes room for a tag and for its leader line. A tag with no free place asks for its own mark's,
 // and so is sent under the picture.
 pub fn Page.place(edit self, mark: Rectangle, size: Pixel) -> Rectangle {
@@ -157,6 +157,12 @@ pub fn Page.place(edit self, mark: Rectangle, size: Pixel) -> Rectangle {
   area = @room.add(best.area)
   placed = rectangle_in(area, size)
   @mark_area(area, :tag)
-  for_each_cell(anchor, placed.nearest(anchor), (x, y) => @mark_cell(x, y, :leader))
+
+  // It's two cells wide, or another leader could cross it between two that only meet at a corner.
+  for_each_cell(anchor, placed.nearest(anchor), (x, y) => {
+    @mark_cell(x, y, :leader)
+    @mark_cell(x + 1, y, :leader)
+  })
+
   placed
 }

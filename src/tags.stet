@@ -19,6 +19,10 @@ const detail_character_width = 6.1
 
 const pixels_per_lane = 8.0
 
+// A large plant gets fewer tries, so that it still takes only seconds.
+const most_tries_per_view = 12
+const placements_per_view = 5000
+
 fn segment_detail(segment: Segment, load: Load) -> Text {
   elevation: Text = if segment.is_level() {
     number(segment.from.z)
@@ -131,24 +135,40 @@ pub type Arrangement {
   flaws: Size,
 }
 
-fn arrange_in(view: View, shaped: Shapes, tags: [Tag]) -> Arrangement {
-  var page = page_with_trays(view, shaped, tags)
-  placed = tags.map(tag => (tag, page.place(tag.mark(view), tag.size())))
-  Arrangement { view, size: page.size().max(view.size), placed, flaws: page.flaws }
+// `misses` counts how often each tag's place has had a flaw, and those with the most choose first.
+fn arrange_on(take page: Page, view: View, tags: [Tag], edit misses: List<Int>) -> Arrangement {
+  var placed = List<(Size, Rectangle)>()
+  for index in List.filled_by(tags.size, index => index).sorted_by(index => -misses[index]) {
+    flaws_before = page.flaws
+    placed.push((index, page.place(tags[index].mark(view), tags[index].size())))
+    misses[index] += page.flaws - flaws_before
+  }
+
+  placed.sort_by(each => each.0)
+  Arrangement {
+    view,
+    size: page.size().max(view.size),
+    placed: placed.map(((index, area)) => (tags[index], area)),
+    flaws: page.flaws,
+  }
 }
 
 // Enlarges the view until the tags have no flaws, or else takes the one in which they have fewest.
 pub fn arrange(layout: Layout, shaped: Shapes, checked: Review) -> Arrangement {
   tags = tags_of(layout, shaped, checked)
+  tries = (placements_per_view / tags.size).clamp(1, most_tries_per_view)
+  var best: Arrangement? = none, misses = List.filled(tags.size, 0)
   usual = views.of(layout)
-  var best = arrange_in(usual, shaped, tags)
-  for view in usual.enlargements() {
-    if best.flaws == 0 { break }
-    larger = arrange_in(view, shaped, tags)
-    if larger.flaws < best.flaws { best = larger }
+  for view in [usual] + usual.enlargements() {
+    page = page_with_trays(view, shaped, tags)
+    for _ in 0..tries {
+      tried = arrange_on(page, view, tags, edit misses)
+      if tried.flaws == 0 { return tried }
+      if best is not some(fewest) or tried.flaws < fewest.flaws { best = tried }
+    }
   }
 
-  best
+  best else panic("the usual view was tried")
 }
 
 pub fn Arrangement.paint(self) -> Html {
