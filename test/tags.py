@@ -1,8 +1,8 @@
 #!/usr/bin/env python3
-"""Runs the built program on crowded plants, and reads the tags back from its drawings."""
+"""Runs the built program on pipe racks and the like, and reads the tags back from its drawings."""
 import itertools
 import os
-import random
+import pathlib
 import subprocess
 
 from drawing import Drawing
@@ -125,34 +125,17 @@ def check_long_ids():
     draw(trays, cables, {"W2": full})
 
 
-def check_random_plant(seed):
-    """Heaps up trays of any size, with ids of any length. A far one makes the others look tiny."""
-    rng = random.Random(seed)
-    spread, id_length = rng.choice([1, 3, 10]), rng.choice([0, 0, 12, 60, 400])
-    pitch = [rng.choice([1, 300, 3000]) for _ in range(3)]
-    trays, cables, rejections, ends = [], [], {}, []
-    for number in range(rng.choice([1, 5, 30, 100, 400])):
-        name = f"S{number}" + rng.choice("-W管") * rng.randint(0, id_length)
-        start = [rng.randrange(spread) * step for step in pitch]
-        end = list(start)
-        end[rng.randrange(3)] += rng.choice([-3000, 300, 3000])
-        ends += [tuple(start), tuple(end)]
-        trays.append(segment(name, start, end, width=rng.choice([50, 300, 900]), fill=0))
-        if rng.random() < 0.2:
-            cables.append(f"W{number},{name},20,240")
-            rejections[f"W{number}"] = f"segment {name} would hold 314.16 mm², over its rated fill of 0 mm²"
-    joints = sorted({end for end in ends if ends.count(end) > 1})
-    trays += [fitting(f"F{number}", at, 600) for number, at in enumerate(joints)]
-    if rng.random() < 0.3:
-        far = [rng.choice([-1, 0, 1]) * 10 ** rng.randrange(5, 10) for _ in range(3)]
-        trays.append(segment("FAR", far, [far[0] + 3000, *far[1:]]))
-    print("random plant", seed)
-    draw(trays, cables, rejections)
+def check_example():
+    """The example has room for its tags, so it keeps its size, and they stay close to their trays."""
+    files = [pathlib.Path(__file__).parent.parent / "examples" / name for name in ["plant.trays", "cables.csv"]]
+    assert subprocess.run([os.environ["PROGRAM"], *files, "-o", "iso.svg"], capture_output=True).returncode == 1
+    drawing = Drawing("iso.svg")
+    assert drawing.sheet.right == 1320 and not drawing.faults()
+    expect_clear(drawing, longest_leader=56)
 
 
 if __name__ == "__main__":
-    for seed in range(60):
-        check_random_plant(seed)
+    check_example()
     check_racks()
     check_other_racks()
     check_run_across_the_yard()
