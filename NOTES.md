@@ -40,3 +40,4 @@ None.
   10^12 mm².
 - The drawing never replaces an input file.
 - The view is from above and from the south-east. The floor that's drawn is at the lowest tray end.
+- A segment's leader points to the middle of its straight part, even if a nearer tray is in front of it.
