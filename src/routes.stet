@@ -68,15 +68,69 @@ pub spec fn is_first_obstacle(layout: Layout, cable: Cable, blocked: Blocked) ->
     and is_real(layout, cable, blocked.step, blocked.obstacle)
 }
 
+// Whether the cable would have to reverse in a tray, to go on from the point where two meet.
+spec fn doubles_back_at(
+  layout: Layout,
+  route: [Text],
+  step: Int,
+  before: Segment,
+  at: Point,
+  after: Segment,
+) -> Bool {
+  passes(layout, route, step - 1, at)
+    or (after.ends_at(before.from) and after.ends_at(before.to))
+    or trays.turn(before, at, after).is_reversal()
+}
+
+// Whether this is what stops the cable at this step, with the right fitting and the right turn.
 spec fn is_real(layout: Layout, cable: Cable, step: Int, obstacle: Obstacle) -> Bool {
+  route = cable.route
+  if not (0 <= step < route.size) { return false }
+  after = layout.segments.get(route[step]) else return obstacle is :unknown_segment
+  if step == 0 { return false }
+  before = layout.segments.get(route[step - 1]) else return false
+  if not after.ends_at(before.from) and not after.ends_at(before.to) { return obstacle is :gap }
+
+  at = if after.ends_at(before.from) { before.from } else { before.to }
   match obstacle {
-    :too_tight(named, _) => named.radius < cable.min_radius
+    :unknown_segment | :gap => false
+    :doubles_back => doubles_back_at(layout, route, step, before, at, after)
+    :bare_corner(turn) => not doubles_back_at(layout, route, step, before, at, after)
+      and not layout.fittings.has(at)
+      and identical(turn, trays.turn(before, at, after))
+      and not turn.is_straight()
+    :too_tight(named, turn) => not doubles_back_at(layout, route, step, before, at, after)
+      and layout.fittings.get(at) == named
+      and identical(turn, trays.turn(before, at, after))
+      and named.radius < cable.min_radius
+  }
+}
+
+// No reason can be given for a step that the cable could take.
+pub proof fn obstacle_blocks_the_way(layout: Layout, cable: Cable, step: Int, obstacle: Obstacle) {
+  require is_real(layout, cable, step, obstacle)
+
+  claim if obstacle is :too_tight(named, _) {
+    connects(layout, cable.route, step)
+      and named.radius < cable.min_radius
       and any point, fitting in layout.fittings {
         fitting == named and passes(layout, cable.route, step, point)
       }
-    :unknown_segment | :gap | :doubles_back | :bare_corner(_) =>
-      not connects(layout, cable.route, step)
+  } else {
+    not connects(layout, cable.route, step)
   }
+
+  claim not is_clear(layout, cable, step)
+}
+
+// Only one rejection is right for a cable, so the claims leave no room for a wrong reason.
+pub proof fn first_obstacle_is_unique(layout: Layout, cable: Cable, one: Blocked, other: Blocked) {
+  require is_first_obstacle(layout, cable, one) and is_first_obstacle(layout, cable, other)
+
+  claim identical(one, other)
+
+  obstacle_blocks_the_way(layout, cable, one.step, one.obstacle)
+  obstacle_blocks_the_way(layout, cable, other.step, other.obstacle)
 }
 
 // Returns an end that the two segments have in common.
