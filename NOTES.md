@@ -23,7 +23,8 @@ None.
 - A riser that's too short for its fittings gets a warning, on standard error and on the drawing. It
   changes no verdict, and not the exit code.
 - Two ends meet only if their coordinates are exactly equal. They count as a straight line if they
-  turn by 0.1° or less, and any sharper turn needs a fitting.
+  turn by 0.1° or less, and any sharper turn needs a fitting. A turn within 0.1° of 180° doubles back,
+  and no fitting allows it.
 - A cable runs the whole length of each segment, so it can't leave by the end that it came in by.
 - A cable passes only the fittings between two segments of its route. It doesn't pass one at either
   end of the route, or one that joins other segments partway along its own.

@@ -2,7 +2,8 @@
 import ./cables { Cable }
 import ./review { Outcome, Overfill, Review }
 import ./routes { Blocked }
-import ./trays { Layout, Turn }
+import ./trays { Layout }
+import ./turns { Turn }
 
 // Writes a number without trailing zeros.
 pub fn number<D: Decimal>(value: D) -> Text { value.text().without_trailing_zeros() }

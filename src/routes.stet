@@ -1,6 +1,7 @@
 // Follows one cable along its route, and finds the first place that it can't pass.
 import ./cables { Cable }
-import ./trays { Fitting, Layout, Point, Segment, Turn }
+import ./trays { Fitting, Layout, Point, Segment }
+import ./turns { Turn }
 import ./units { Length }
 
 // Why a cable can't enter a segment of its route.
@@ -46,8 +47,8 @@ spec fn leads_on(
   after.ends_at(exit)
     and not after.ends_at(entry)
     and not passes(layout, route, step - 1, exit)
-    and not trays.turn(before, exit, after).is_reversal()
-    and (layout.fittings.has(exit) or trays.turn(before, exit, after).is_straight())
+    and not turns.reverses(before, exit, after)
+    and (layout.fittings.has(exit) or turns.goes_straight(before, exit, after))
 }
 
 // Whether any fitting that the cable passes at this step is wide enough for it.
@@ -79,7 +80,7 @@ spec fn doubles_back_at(
 ) -> Bool {
   passes(layout, route, step - 1, at)
     or (after.ends_at(before.from) and after.ends_at(before.to))
-    or trays.turn(before, at, after).is_reversal()
+    or turns.reverses(before, at, after)
 }
 
 // Whether this is what stops the cable at this step, with the right fitting and the right turn.
@@ -97,11 +98,11 @@ spec fn is_real(layout: Layout, cable: Cable, step: Int, obstacle: Obstacle) -> 
     :doubles_back => doubles_back_at(layout, route, step, before, at, after)
     :bare_corner(turn) => not doubles_back_at(layout, route, step, before, at, after)
       and not layout.fittings.has(at)
-      and identical(turn, trays.turn(before, at, after))
-      and not turn.is_straight()
+      and identical(turn, turns.of(before, at, after))
+      and not turns.goes_straight(before, at, after)
     :too_tight(named, turn) => not doubles_back_at(layout, route, step, before, at, after)
       and layout.fittings.get(at) == named
-      and identical(turn, trays.turn(before, at, after))
+      and identical(turn, turns.of(before, at, after))
       and named.radius < cable.min_radius
   }
 }
@@ -158,7 +159,7 @@ fn obstacle_at(layout: Layout, cable: Cable, step: Size) -> Obstacle? {
   before = layout.segments.get(cable.route[step - 1]) else panic("the last step found it")
   at = joint(before, after) else return :gap
 
-  turn = trays.turn(before, at, after)
+  turn = turns.of(before, at, after)
   shares_both_ends = after.ends_at(before.from) and after.ends_at(before.to)
   came_in_here = step >= 2
     and layout.segments.get(cable.route[step - 2]) is some(earlier)

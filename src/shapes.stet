@@ -3,6 +3,7 @@
 import vectors
 import extra/space
 import ./trays { Layout, Point, Segment, Vector }
+import ./turns
 import ./units
 
 // A cross-cut of a ribbon. `across` goes from its middle to one of its edges.
@@ -41,7 +42,7 @@ pub fn links_of(layout: Layout) -> List<Link> {
   for at, ids in layout.segments_by_end() {
     for index, first in ids {
       for second in ids[index + 1..] {
-        turn = trays.turn(layout.segment(first), at, layout.segment(second))
+        turn = turns.of(layout.segment(first), at, layout.segment(second))
         if not turn.is_reversal() and (turn.is_straight() or layout.fittings.has(at)) {
           links.push(Link { first, second, at })
         }
@@ -94,7 +95,7 @@ fn sides_of(layout: Layout, links: [Link]) -> Map<Text, Vector> {
 pub fn setbacks_of(layout: Layout, links: [Link]) -> Map<(Text, Point), F64> {
   var setbacks = Map<(Text, Point), F64>()
   for link in links {
-    turn = trays.turn(layout.segment(link.first), link.at, layout.segment(link.second))
+    turn = turns.of(layout.segment(link.first), link.at, layout.segment(link.second))
     radius = if layout.fittings.get(link.at) is some(fitting) {
       units.to_float(fitting.radius)
     } else {

@@ -1,6 +1,5 @@
 // The layout of a plant's trays.
 import vectors
-import extra/space
 import ./units { Area, Coordinate, Length }
 
 pub type Vector = vectors.Vec3<F64>
@@ -37,6 +36,10 @@ pub fn Point.vector(self) -> Vector {
 
 pub fn Segment.ends_at(self, point: Point) -> Bool { @from == point or @to == point }
 
+pub fn Segment.other_end(self, end: Point) -> Point {
+  if end == @from { @to } else { @from }
+}
+
 pub fn Segment.is_level(self) -> Bool { @from.z == @to.z }
 
 // Returns the vector from one of the segment's ends to the other.
@@ -48,21 +51,3 @@ pub fn Segment.span_from(self, end: Point) -> Vector {
   )
   if end == @from { span } else { span * -1.0 }
 }
-
-// How a cable bends as it goes from one segment to another. Straight on is 0 degrees.
-pub data Turn { degrees: F64, changes_elevation: Bool }
-
-// The pieces of a diagonal run are never quite in line, since their coordinates are rounded.
-const slack_degrees = 0.1
-
-pub fn turn(before: Segment, joint: Point, after: Segment) -> Turn {
-  between = space.angle_between(before.span_from(joint), after.span_from(joint))
-  Turn {
-    degrees: 180.0 - between.to_degrees(),
-    changes_elevation: not (before.is_level() and after.is_level()),
-  }
-}
-
-pub fn Turn.is_straight(self) -> Bool { @degrees <= slack_degrees }
-
-pub fn Turn.is_reversal(self) -> Bool { @degrees >= 180.0 - slack_degrees }
