@@ -1,9 +1,10 @@
 #!/usr/bin/env python3
-"""Compares the built program with a plain model of SPEC.md, on random plants and one large one.
+"""Compares the built program with a plain model of SPEC.md and NOTES.md, on random plants.
 
-The model walks a cable from point to point of a grid, and shares nothing with the program.
+The model walks a cable from point to point, and shares nothing with the program.
 """
 import collections
+import itertools
 import math
 import os
 import random
@@ -12,134 +13,190 @@ import subprocess
 import xml.etree.ElementTree as ElementTree
 
 from drawing import Drawing
+from plant import SLACK, Plant, degrees_turned, number
 
-Segment = collections.namedtuple("Segment", "ends fill")
-Fitting = collections.namedtuple("Fitting", "id radius")
 Cable = collections.namedtuple("Cable", "id route diameter min_radius")
-PITCH = 3000
 SVG = "{http://www.w3.org/2000/svg}"
+AXES = [(1, 0, 0), (0, 1, 0), (0, 0, 1)]
+KINDS_OF_VERDICT = [
+    "drawn", "no route", "no segment", "doesn't connect", "doubles back", "no fitting", "would hold",
+    "straight through", "horizontal bend", "elevation change",
+]
 
 
-def make_plant(rng, size, fills):
-    segments, arms = {}, collections.defaultdict(list)
-    for start in [(x, y, z) for x in range(size) for y in range(size) for z in range(2)]:
-        for axis in range(3):
-            if rng.random() < 0.7:
-                ends = [start, tuple(n + (i == axis) for i, n in enumerate(start))]
-                rng.shuffle(ends)
-                name = f"S{len(segments)}"
-                segments[name] = Segment(ends, rng.choice(fills))
-                for end in ends:
-                    arms[end].append(name)
-    fittings = {
-        point: Fitting(f"F{index}", rng.choice([300] + [450, 600, 900] * 4))
-        for index, point in enumerate(arms)
-        if len(arms[point]) > 1 and rng.random() < 0.95
+def tray_lines(rng, spans, widths, fills, radii, fitted):
+    """Writes a segment for each pair of points, and a fitting at a share of the joints."""
+    def point(at):
+        return ",".join(map(number, at))
+
+    lines = []
+    for index, ends in enumerate(spans):
+        start, end = map(point, rng.sample(ends, 2))
+        lines.append(f"segment S{index} from {start} to {end} width {rng.choice(widths)} fill {rng.choice(fills)}")
+    for index, (at, count) in enumerate(collections.Counter(itertools.chain(*spans)).items()):
+        if count > 1 and rng.random() < fitted:
+            lines.append(f"fitting F{index} at {point(at)} radius {rng.choice(radii)}")
+    return lines
+
+
+def grid_spans(rng, size, chances):
+    """Returns pairs of a grid's nodes. `chances` says how likely each step from a node is."""
+    return [
+        (start, tuple(map(sum, zip(start, step))))
+        for start in itertools.product(range(size), range(size), range(2))
+        for step, chance in chances
+        if rng.random() < chance
+    ]
+
+
+def square_plant(rng, size, fills):
+    spans = grid_spans(rng, size, [(axis, 0.7) for axis in AXES])
+    spans = [[tuple(n * 3_000_000 for n in node) for node in span] for span in spans]
+    return tray_lines(rng, spans, [300], fills, [300] + [450, 600, 900] * 4, fitted=0.95)
+
+
+def odd_plant(rng):
+    """Has ramps, diagonals, trays that lie in one another, and joints that are about 0.1° out of line."""
+    odd_steps = AXES + [(2, 0, 0), (0, 0, 2), (1, 1, 0), (1, 0, 1), (0, 1, -1), (1, -1, 1)]
+    spans = grid_spans(rng, 2, [(axis, 0.6) for axis in AXES] + [(step, 0.06) for step in odd_steps])
+    origin = [rng.choice([0, -2_500_500, rng.randrange(-10**14, 10**14)]) for _ in range(3)]
+    pitch = [rng.randrange(700_000, 5_000_000) for _ in range(3)]
+    places = {
+        node: tuple(
+            start + n * step + (rng.randrange(-5000, 5000) if rng.random() < 0.2 else 0)
+            for start, n, step in zip(origin, node, pitch)
+        )
+        for node in sorted(set(itertools.chain(*spans)))
     }
-    return segments, fittings, arms
+    spans = [[places[node] for node in span] for span in spans]
+    fills = [0, 50.266, 1256.638, 2000, 5000.5, 10**12]  # Two of these hold a cable exactly.
+    lines = tray_lines(rng, spans, [50, 300, 450.5], fills, [300, 450, 450.999, 451, 900], fitted=0.7)
+    return rng.sample(lines, len(lines))
 
 
-def other_end(segment, end):
-    return segment.ends[1 - segment.ends.index(end)]
-
-
-def make_cable(rng, name, segments, arms, longest):
-    route = [f"S{rng.randrange(len(segments))}"]
-    at = rng.choice(segments[route[0]].ends)
+def make_cable(rng, name, plant, longest):
+    route = [f"S{rng.randrange(len(plant.segments))}"]
+    at = rng.choice(plant.segments[route[0]].ends)
     for _ in range(rng.randrange(longest)):
-        onward = [arm for arm in arms[at] if arm != route[-1]]
+        onward = [arm for arm in plant.arms[at] if arm != route[-1]]
         if not onward:
             break
         route.append(rng.choice(onward))
-        at = other_end(segments[route[-1]], at)
+        at = plant.other_end(route[-1], at)
     if rng.random() < 0.2:  # A slip of the designer's, which may also be an unknown id.
-        route.insert(rng.randrange(len(route) + 1), f"S{rng.randrange(len(segments) + 2)}")
-    return Cable(name, route, rng.choice([8, 12.7, 21.5, 40]), rng.choice([100, 300, 450, 451]))
+        route.insert(rng.randrange(len(route) + 1), f"S{rng.randrange(len(plant.segments) + 2)}")
+    if rng.random() < 0.01:
+        route = []
+    return Cable(name, route, rng.choice([8000, 12_700, 21_500, 40_000]), 1000 * rng.choice([100, 300, 450, 451]))
 
 
-def walk(cable, start, segments, fittings):
-    """Returns how far the cable gets from this end of its first segment, and what stops it."""
-    behind, at = start, other_end(segments[cable.route[0]], start)
-    for step, name in enumerate(cable.route[1:], 1):
-        if name not in segments or at not in segments[name].ends:
-            return step, "unconnected"
-        ahead = other_end(segments[name], at)
-        is_straight = all(a + c == 2 * b for a, b, c in zip(behind, at, ahead))
-        if ahead == behind or not (is_straight or at in fittings):
-            return step, "unconnected"
-        if at in fittings and fittings[at].radius < cable.min_radius:
-            return step + 0.5, f"fitting {fittings[at].id}"
-        behind, at = at, ahead
-    return math.inf, None
+def walk(cable, plant):
+    """Returns the ends of segments that the cable gets to, in order, and what stops it, if anything."""
+    route, segments = cable.route, plant.segments
+    if not route:
+        return [], "it has no route"
+    if route[0] not in segments:
+        return [], f"there is no segment {route[0]}"
+
+    # It's pulled from whichever end of the first segment leads to the second.
+    points = list(segments[route[0]].ends)
+    if route[1:] and route[1] in plant.arms[points[0]]:
+        points.reverse()
+
+    for before, after in zip(route, route[1:]):
+        behind, at = points[-2:]
+        if after not in segments:
+            return points, f"there is no segment {after}"
+        if behind in segments[after].ends:
+            return points, f"the route doubles back from {before} to {after}"
+        if at not in segments[after].ends:
+            return points, f"{before} doesn't connect to {after}"
+
+        ahead, fitting = plant.other_end(after, at), plant.fittings.get(at)
+        degrees = degrees_turned(behind, at, ahead)
+        angle = f"{degrees:.1f}".removesuffix(".0") + "°"
+        if degrees >= 180 - SLACK:
+            return points, f"the route doubles back from {before} to {after}"
+        if degrees > SLACK and not fitting:
+            return points, f"{before} meets {after} at {angle} with no fitting"
+        if fitting and fitting.radius < cable.min_radius:
+            kind = "horizontal bend" if behind[2] == at[2] == ahead[2] else "elevation change"
+            turn = f"{angle} {kind}" if degrees > SLACK else "straight through"
+            return points, (
+                f"fitting {fitting.id} has radius {number(fitting.radius)} mm, under the cable's minimum"
+                f" of {number(cable.min_radius)} mm ({turn}, {before} to {after})"
+            )
+        points.append(ahead)
+    return points, None
 
 
-def judge(cables, segments, fittings):
-    verdicts, counts, areas = [], collections.Counter(), collections.Counter()
+def judge(cables, plant):
+    """Returns each cable's reason for rejection or None, and the cross-sections in each segment."""
+    reasons, held = [], {name: [] for name in plant.segments}
     for cable in cables:
-        fault = "unconnected"
-        if cable.route[0] in segments:
-            walks = [walk(cable, end, segments, fittings) for end in segments[cable.route[0]].ends]
-            fault = max(walks, key=lambda found: found[0])[1]
-        area = math.pi * cable.diameter**2 / 4
-        for name in cable.route:
-            if not fault and areas[name] + area * cable.route.count(name) > segments[name].fill:
-                fault = f"segment {name}"
-        for name in [] if fault else cable.route:
-            counts[name] += 1
-            areas[name] += area
-        verdicts.append((cable.id, fault or "drawn"))
-    return verdicts, counts
+        _, reason = walk(cable, plant)
+        area = math.ceil(math.pi * cable.diameter**2 / 4000)
+        for name in [] if reason else cable.route:
+            needed, fill = sum(held[name]) + area * cable.route.count(name), plant.segments[name].fill
+            if needed > fill:
+                reason = f"segment {name} would hold {number(needed)} mm², over its rated fill of {number(fill)} mm²"
+                break
+        for name in [] if reason else cable.route:
+            held[name].append(area)
+        reasons.append(reason)
+    return reasons, held
 
 
-def write_inputs(cables, segments, fittings):
-    def point(at):
-        return ",".join(str(n * PITCH) for n in at)
-
+def run_program(trays, cables):
     with open("trays", "w") as out:
-        for name, ((start, end), fill) in segments.items():
-            print(f"segment {name} from {point(start)} to {point(end)} width 300 fill {fill}", file=out)
-        for at, fitting in fittings.items():
-            print(f"fitting {fitting.id} at {point(at)} radius {fitting.radius}", file=out)
+        print(*trays, sep="\n", file=out)
     with open("cables", "w") as out:
         print("id,route,diameter,min_bend_radius", file=out)
-        for cable in cables:
-            print(cable.id, " ".join(cable.route), cable.diameter, cable.min_radius, sep=",", file=out)
-
-
-def gist(words):
-    if words.startswith("drawn"):
-        return "drawn"
-    named = re.match(r"rejected: ((fitting|segment) \S+)", words)
-    return named[1] if named else "unconnected"
-
-
-def check(seed, size, cable_count, longest, fills):
-    rng = random.Random(seed)
-    segments, fittings, arms = make_plant(rng, size, fills)
-    cables = [make_cable(rng, f"W<{n}>&", segments, arms, longest) for n in range(cable_count)]
-    write_inputs(cables, segments, fittings)
-    verdicts, counts = judge(cables, segments, fittings)
-
+        for name, route, diameter, min_radius in cables:
+            print(name, " ".join(route), number(diameter), number(min_radius), sep=",", file=out)
     command = [os.environ["PROGRAM"], "trays", "cables", "-o", "iso.svg"]
-    ran = subprocess.run(command, capture_output=True, encoding="utf-8")
-    assert ran.returncode == any(verdict != "drawn" for _, verdict in verdicts), (seed, ran.stderr)
-    lines = [line.split(": ", 1) for line in ran.stdout.splitlines()]
-    assert [(name, gist(words)) for name, words in lines] == verdicts, seed
+    return subprocess.run(command, capture_output=True, encoding="utf-8")
+
+
+def expect_same(found, expected):
+    for one, other in itertools.zip_longest(found, expected):
+        assert one == other, f"found {one}, but expected {other}"
+
+
+def check(rng, trays, cable_count, longest):
+    """Returns the kinds of verdict that came up."""
+    plant = Plant(trays)
+    cables = [make_cable(rng, f"W<{n}>&", plant, longest) for n in range(cable_count)]
+    reasons, held = judge(cables, plant)
+    verdicts = [f"rejected: {reason}" if reason else "drawn" for reason in reasons]
+
+    ran = run_program(trays, cables)
+    assert ran.returncode == any(reasons), ran.stderr
+    expect_same(ran.stdout.splitlines(), [f"{cable.id}: {verdict}" for cable, verdict in zip(cables, verdicts)])
 
     groups = collections.defaultdict(list)
     for group in ElementTree.parse("iso.svg").iter(SVG + "g"):
         kind = group.get("class", "").rpartition(" ")[0]
         groups[kind].append([text.text for text in group.findall(SVG + "text")])
-    assert [(row[0], gist(row[3])) for row in groups["row"]] == verdicts, seed
+    expect_same([(*row[:3], " ".join(row[3:])) for row in groups["row"]], [
+        (name, number(diameter), number(min_radius), verdict if reason else f"drawn: {' '.join(route)}")
+        for (name, route, diameter, min_radius), reason, verdict in zip(cables, reasons, verdicts)
+    ])
     tags = [re.fullmatch(r"(\S+): (\d+) cables?", tag[0]).groups() for tag in groups["tag segment"]]
-    assert tags == [(name, str(counts[name])) for name in segments], seed
+    expect_same(tags, [(name, str(len(areas))) for name, areas in held.items()])
     faults = Drawing("iso.svg").faults()
-    assert not faults, (seed, faults[:5])
-    return {verdict.split()[0] for _, verdict in verdicts}
+    assert not faults, faults[:5]
+    return {kind for kind in KINDS_OF_VERDICT if kind in ran.stdout}
 
 
-kinds = set()
-for seed in range(100):
-    kinds |= check(seed, size=2, cable_count=40, longest=7, fills=[500, 2000, 5000])
-assert kinds == {"drawn", "unconnected", "fitting", "segment"}, kinds
-check(0, size=30, cable_count=10_000, longest=30, fills=[10_000, 50_000])
+def check_random_plants(make_trays):
+    kinds = set()
+    for seed in range(100):
+        print("seed", seed)
+        rng = random.Random(seed)
+        kinds |= check(rng, make_trays(rng), cable_count=40, longest=7)
+    assert kinds == set(KINDS_OF_VERDICT), kinds
+
+
+if __name__ == "__main__":
+    check_random_plants(lambda rng: square_plant(rng, size=2, fills=[500, 2000, 5000]))

@@ -1,0 +1,5 @@
+#!/usr/bin/env python3
+"""Runs model.py's comparison on plants that aren't square."""
+from model import check_random_plants, odd_plant
+
+check_random_plants(odd_plant)

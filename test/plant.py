@@ -1,0 +1,54 @@
+"""A plain model of a tray file, which shares nothing with the program.
+
+Lengths and areas are whole thousandths of a millimetre or a square millimetre, so they're exact.
+"""
+import collections
+import decimal
+import math
+
+Segment = collections.namedtuple("Segment", "ends width fill")
+Fitting = collections.namedtuple("Fitting", "id radius")
+SLACK = 0.1  # A joint may be this many degrees out of line.
+
+
+def thousandths(text):
+    return int(decimal.Decimal(text) * 1000)
+
+
+def number(count):
+    """Writes a count of thousandths with no trailing zeros."""
+    return f"{decimal.Decimal(count) / 1000:f}"
+
+
+def minus(a, b):
+    return [p - q for p, q in zip(a, b)]
+
+
+def degrees_turned(behind, at, ahead):
+    (a, b, c), (d, e, f) = minus(at, behind), minus(ahead, at)
+    sideways = math.hypot(b * f - c * e, c * d - a * f, a * e - b * d)
+    return math.degrees(math.atan2(sideways, a * d + b * e + c * f))
+
+
+class Plant:
+    """`arms` lists the segments that end at each point."""
+
+    def __init__(self, lines):
+        def point(text):
+            return tuple(map(thousandths, text.split(",")))
+
+        self.segments, self.fittings, self.arms = {}, {}, collections.defaultdict(list)
+        for line in lines:
+            words = line.partition("#")[0].split()
+            if words[:1] == ["segment"]:
+                name, start, end, width, fill = words[1::2]
+                self.segments[name] = Segment((point(start), point(end)), thousandths(width), thousandths(fill))
+                for at in self.segments[name].ends:
+                    self.arms[at].append(name)
+            elif words:
+                name, at, radius = words[1::2]
+                self.fittings[point(at)] = Fitting(name, thousandths(radius))
+
+    def other_end(self, name, end):
+        ends = self.segments[name].ends
+        return ends[1 - ends.index(end)]
