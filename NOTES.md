@@ -20,8 +20,8 @@ None.
 - Cables get room in the order of the schedule, and one that doesn't fit is rejected. A later, thinner
   one may still fit.
 - A route with a gap, or a full segment, has no failing fitting, so the rejection names the segments.
-- A riser that's too short for its fittings gets a warning, on standard error and on the drawing. It
-  changes no verdict, and not the exit code.
+- A riser, or any other segment, that's over 1 mm too short for its fittings gets a warning, on standard
+  error and on the drawing. It changes no verdict, and not the exit code.
 - Two ends meet only if their coordinates are exactly equal. They count as a straight line if they
   turn by 0.1° or less, and any sharper turn needs a fitting. A turn within 0.1° of 180° doubles back,
   and no fitting allows it.

@@ -8,6 +8,7 @@ import ./review { Load, Review }
 import ./routes { Blocked }
 import ./shapes { Cut, Shapes }
 import ./trays { Layout, Point, Segment, Vector }
+import ./units { Area, SquareMm }
 import ./view as views { Pixel, View, px }
 
 // `is_at_fault` means that a cable was rejected here.
@@ -23,6 +24,15 @@ const pixels_per_lane = 8.0
 const most_tries_per_view = 12
 const placements_per_view = 5000
 
+// It's rounded up, so a tag never shows more room than there is.
+fn percent_full(used: SquareMm, rated_fill: Area) -> Int {
+  require 0 < used <= rated_fill
+  claim (result - 1) * rated_fill.units < 100 * used.units <= result * rated_fill.units
+  claim 1 <= result <= 100
+
+  used.units.mul_div(100, rated_fill.units, :up) else panic("it's 100 at most")
+}
+
 fn segment_detail(segment: Segment, load: Load) -> Text {
   elevation: Text = if segment.is_level() {
     number(segment.from.z)
@@ -31,11 +41,7 @@ fn segment_detail(segment: Segment, load: Load) -> Text {
   }
 
   if load.count == 0 { return "EL {elevation}" }
-
-  // A segment that holds a cable has some rated fill.
-  percent =
-    load.area.units.mul_div(100, segment.rated_fill.units, :up) else panic("it's 100 at most")
-  "EL {elevation}, {percent}% full"
+  "EL {elevation}, {percent_full(load.area, segment.rated_fill)}% full"
 }
 
 // Returns the ids of the fittings that were too tight, and of the segments that were too full.

@@ -12,6 +12,13 @@ test "tags count the drawn cables, and mark where one was rejected" {
   expect tags[3].detail == "EL 3000 to 0, 50% full"
 }
 
+test percent_full {
+  0.001, 1_000_000_000_000             => 1
+  250, 1000                            => 25
+  250.001, 1000                        => 26
+  1_000_000_000_000, 1_000_000_000_000 => 100
+}
+
 test "a plant whose tags have room isn't enlarged" {
   arranged = arrange(plant(), shapes.of(plant()), review.run(plant(), []))
   expect arranged.flaws == 0 and arranged.size == views.of(plant()).size

@@ -93,6 +93,7 @@ class Drawing:
         root = ElementTree.parse(path).getroot()
         self.sheet = Box(*numbers(root.get("viewBox")))
         self.tags, self.leaders, self.lettering, self.beds = [], [], [], []
+        self.notes, self.rows = [], []  # These are the words above the table, and those of each cable's row.
         self.read(root, 0, 0)
         self.tag_index = Index((grown(tag.box, STROKE), tag) for tag in self.tags)
 
@@ -110,8 +111,14 @@ class Drawing:
             box = Box(x, y, x + float(rect.get("width")), y + float(rect.get("height")))
             assert all(holds(box, text_box(text, x, y)) for text in texts), "words leave their tag"
             self.tags.append(Tag([text.text for text in texts], box))
+        elif kind in ("headings", "row"):
+            texts = element.findall(SVG + "text")
+            self.lettering += [text_box(text, x, y) for text in texts]
+            if kind == "row":
+                self.rows.append([text.text for text in texts])
         elif element.tag == SVG + "text":
             self.lettering.append(text_box(element, x, y))
+            self.notes.append(element.text)
         elif kind == "north":
             self.lettering.append(around(points(element.get("d"))))
         elif kind in ("level", "climbing"):
@@ -129,6 +136,9 @@ class Drawing:
 
     def ids(self):
         return [tag.words[0].split()[0].removesuffix(":") for tag in self.tags]
+
+    def ringed(self):
+        return {name for name, leader in zip(self.ids(), self.leaders) if leader.is_ring}
 
     def faults(self):
         """Returns each breach of the rules that hold in every drawing."""

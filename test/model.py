@@ -4,24 +4,22 @@
 The model walks a cable from point to point, and shares nothing with the program.
 """
 import collections
+import fractions
 import itertools
 import math
 import os
 import random
-import re
 import subprocess
-import xml.etree.ElementTree as ElementTree
 
 from drawing import Drawing
 from plant import SLACK, Plant, degrees_turned, number
 
 Cable = collections.namedtuple("Cable", "id route diameter min_radius")
-SVG = "{http://www.w3.org/2000/svg}"
 AXES = [(1, 0, 0), (0, 1, 0), (0, 0, 1)]
-KINDS_OF_VERDICT = [
+KINDS_OF_MESSAGE = {
     "drawn", "no route", "no segment", "doesn't connect", "doubles back", "no fitting", "would hold",
-    "straight through", "horizontal bend", "elevation change",
-]
+    "straight through", "horizontal bend", "elevation change", "warning",
+}
 
 
 def tray_lines(rng, spans, widths, fills, radii, fitted):
@@ -147,6 +145,33 @@ def judge(cables, plant):
     return reasons, held
 
 
+def counted(cables):
+    return f"{cables:,} cable{'s' * (cables != 1)}"
+
+
+def tags_of(plant, held):
+    for name, ((start, end), _, fill) in plant.segments.items():
+        detail = f"EL {number(start[2])}"
+        if start[2] != end[2]:
+            detail += f" to {number(end[2])}"
+        if held[name]:
+            detail += f", {math.ceil(fractions.Fraction(100 * sum(held[name]), fill))}% full"
+        yield [f"{name}: {counted(len(held[name]))}", detail]
+    for name, radius in plant.fittings.values():
+        yield [f"{name} r={number(radius)}"]
+
+
+def warnings_of(plant):
+    for name, segment in plant.segments.items():
+        length = plant.length(name) / 1000
+        needed = sum(plant.setbacks.get((name, end), 0) for end in segment.ends) / 1000
+        if needed > length + 1:
+            yield (
+                f"warning: segment {name} is {length:.0f} mm long,"
+                f" but its fittings need {needed:.0f} mm to turn at their radii"
+            )
+
+
 def run_program(trays, cables):
     with open("trays", "w") as out:
         print(*trays, sep="\n", file=out)
@@ -164,7 +189,7 @@ def expect_same(found, expected):
 
 
 def check(rng, trays, cable_count, longest):
-    """Returns the kinds of verdict that came up."""
+    """Returns the kinds of message that came up."""
     plant = Plant(trays)
     cables = [make_cable(rng, f"W<{n}>&", plant, longest) for n in range(cable_count)]
     reasons, held = judge(cables, plant)
@@ -174,29 +199,33 @@ def check(rng, trays, cable_count, longest):
     assert ran.returncode == any(reasons), ran.stderr
     expect_same(ran.stdout.splitlines(), [f"{cable.id}: {verdict}" for cable, verdict in zip(cables, verdicts)])
 
-    groups = collections.defaultdict(list)
-    for group in ElementTree.parse("iso.svg").iter(SVG + "g"):
-        kind = group.get("class", "").rpartition(" ")[0]
-        groups[kind].append([text.text for text in group.findall(SVG + "text")])
-    expect_same([(*row[:3], " ".join(row[3:])) for row in groups["row"]], [
+    rejected = sum(map(bool, reasons))
+    summary = f"{counted(len(cables) - rejected)} drawn, {rejected:,} rejected"
+    warnings = list(warnings_of(plant))
+    expect_same(ran.stderr.splitlines(), [*warnings, summary])
+
+    drawing = Drawing("iso.svg")
+    assert drawing.notes == ["Cable tray isometric", f"{summary}. Lengths are in mm.", "N", *warnings], drawing.notes
+    expect_same([(*row[:3], " ".join(row[3:])) for row in drawing.rows], [
         (name, number(diameter), number(min_radius), verdict if reason else f"drawn: {' '.join(route)}")
         for (name, route, diameter, min_radius), reason, verdict in zip(cables, reasons, verdicts)
     ])
-    tags = [re.fullmatch(r"(\S+): (\d+) cables?", tag[0]).groups() for tag in groups["tag segment"]]
-    expect_same(tags, [(name, str(len(areas))) for name, areas in held.items()])
-    faults = Drawing("iso.svg").faults()
+    expect_same(sorted(tag.words for tag in drawing.tags), sorted(tags_of(plant, held)))
+    blamed = {reason.split()[1] for reason in reasons if reason and reason.startswith(("fitting", "segment"))}
+    assert drawing.ringed() == blamed, drawing.ringed() ^ blamed
+    faults = drawing.faults()
     assert not faults, faults[:5]
-    return {kind for kind in KINDS_OF_VERDICT if kind in ran.stdout}
+    return {kind for kind in KINDS_OF_MESSAGE if kind in ran.stdout + ran.stderr}
 
 
-def check_random_plants(make_trays):
+def check_random_plants(make_trays, expected_kinds):
     kinds = set()
     for seed in range(100):
         print("seed", seed)
         rng = random.Random(seed)
         kinds |= check(rng, make_trays(rng), cable_count=40, longest=7)
-    assert kinds == set(KINDS_OF_VERDICT), kinds
+    assert kinds == expected_kinds, kinds
 
 
 if __name__ == "__main__":
-    check_random_plants(lambda rng: square_plant(rng, size=2, fills=[500, 2000, 5000]))
+    check_random_plants(lambda rng: square_plant(rng, size=2, fills=[500, 2000, 5000]), KINDS_OF_MESSAGE - {"warning"})

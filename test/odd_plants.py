@@ -1,5 +1,5 @@
 #!/usr/bin/env python3
 """Runs model.py's comparison on plants that aren't square."""
-from model import check_random_plants, odd_plant
+from model import KINDS_OF_MESSAGE, check_random_plants, odd_plant
 
-check_random_plants(odd_plant)
+check_random_plants(odd_plant, KINDS_OF_MESSAGE)

@@ -4,6 +4,8 @@ Lengths and areas are whole thousandths of a millimetre or a square millimetre, 
 """
 import collections
 import decimal
+import functools
+import itertools
 import math
 
 Segment = collections.namedtuple("Segment", "ends width fill")
@@ -52,3 +54,26 @@ class Plant:
     def other_end(self, name, end):
         ends = self.segments[name].ends
         return ends[1 - ends.index(end)]
+
+    def length(self, name):
+        return math.hypot(*minus(*self.segments[name].ends))
+
+    def links(self, at):
+        """Returns each pair of segments that a cable can pass between at a point, and its turn."""
+        pairs = [
+            (one, other, degrees_turned(self.other_end(one, at), at, self.other_end(other, at)))
+            for one, other in itertools.combinations(self.arms[at], 2)
+        ]
+        sharpest = 180 - SLACK if at in self.fittings else SLACK
+        return [pair for pair in pairs if pair[2] <= sharpest]
+
+    @functools.cached_property
+    def setbacks(self):
+        """How much of a segment its longest arc takes, by the segment and the end that has one."""
+        found = {}
+        for at in self.arms:
+            radius = self.fittings[at].radius if at in self.fittings else 0
+            for *names, degrees in self.links(at):
+                for name in names:
+                    found[name, at] = max(found.get((name, at), 0), radius * math.tan(math.radians(degrees / 2)))
+        return found

@@ -76,8 +76,7 @@ def draw(trays, cables, rejections):
 
     drawing = Drawing("iso.svg")
     assert sorted(drawing.ids()) == sorted(line.split()[1] for line in trays)
-    rings = {name for name, leader in zip(drawing.ids(), drawing.leaders) if leader.is_ring}
-    assert rings == {reason.split()[1] for reason in rejections.values()}
+    assert drawing.ringed() == {reason.split()[1] for reason in rejections.values()}
     faults = drawing.faults()
     assert not faults, f"{len(faults)} faults, such as {faults[:5]}"
     return drawing
