@@ -14,6 +14,7 @@ Tag = collections.namedtuple("Tag", "words box")
 Leader = collections.namedtuple("Leader", "start end dot is_ring")
 SVG = "{http://www.w3.org/2000/svg}"
 FONT_SIZES = {"heading": 20, "detail": 10}
+PICTURE = {"floor", "plan", "plumb", "level", "climbing", "level-rail", "climbing-rail", "rung", "cable", "leader"}
 RAIL = 2  # A rail reaches this far beyond its tray's bed.
 STROKE = 1  # No outline of a tag or a ring reaches farther than this from its path.
 
@@ -106,6 +107,11 @@ class Drawing:
             found = numbers(text)
             return [(x + px, y + py) for px, py in zip(found[::2], found[1::2])]
 
+        if kind in PICTURE:
+            assert not self.tags, f"a {kind} is painted over the tags"
+        if kind in PICTURE - {"leader"}:
+            assert not self.leaders, f"a {kind} is painted over the leaders"
+
         if kind == "tag":
             rect, *texts = element
             box = Box(x, y, x + float(rect.get("width")), y + float(rect.get("height")))
@@ -119,12 +125,13 @@ class Drawing:
         elif element.tag == SVG + "text":
             self.lettering.append(text_box(element, x, y))
             self.notes.append(element.text)
+        elif kind == "floor":
+            self.floor = points(element.get("points"))
         elif kind == "north":
             self.lettering.append(around(points(element.get("d"))))
         elif kind in ("level", "climbing"):
             self.beds.append(points(element.get("points")))
         elif kind == "leader":
-            assert not self.tags, "a leader is painted over the tags"
             path, circle = element
             start, end = points(path.get("d"))
             assert [start] == points(f"{circle.get('cx')} {circle.get('cy')}")

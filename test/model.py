@@ -12,6 +12,7 @@ import random
 import subprocess
 
 from drawing import Drawing
+from picture import Picture
 from plant import SLACK, Plant, degrees_turned, number
 
 Cable = collections.namedtuple("Cable", "id route diameter min_radius")
@@ -213,7 +214,7 @@ def check(rng, trays, cable_count, longest):
     expect_same(sorted(tag.words for tag in drawing.tags), sorted(tags_of(plant, held)))
     blamed = {reason.split()[1] for reason in reasons if reason and reason.startswith(("fitting", "segment"))}
     assert drawing.ringed() == blamed, drawing.ringed() ^ blamed
-    faults = drawing.faults()
+    faults = drawing.faults() + Picture(drawing, plant).stray_leaders()
     assert not faults, faults[:5]
     return {kind for kind in KINDS_OF_MESSAGE if kind in ran.stdout + ran.stderr}
 

@@ -26,6 +26,10 @@ def minus(a, b):
     return [p - q for p, q in zip(a, b)]
 
 
+def mix(a, b, share):
+    return tuple(p + (q - p) * share for p, q in zip(a, b))
+
+
 def degrees_turned(behind, at, ahead):
     (a, b, c), (d, e, f) = minus(at, behind), minus(ahead, at)
     sideways = math.hypot(b * f - c * e, c * d - a * f, a * e - b * d)
@@ -77,3 +81,10 @@ class Plant:
                 for name in names:
                     found[name, at] = max(found.get((name, at), 0), radius * math.tan(math.radians(degrees / 2)))
         return found
+
+    def straight_part(self, name):
+        """Returns where the straight part stops, by each end. Curves that are too long are shrunk."""
+        ends, width, _ = self.segments[name]
+        taken = {end: max(self.setbacks[name, end], width / 2) if (name, end) in self.setbacks else 0 for end in ends}
+        whole = max(self.length(name), sum(taken.values()))
+        return {end: mix(end, self.other_end(name, end), taken[end] / whole) for end in ends}

@@ -6,6 +6,8 @@ import pathlib
 import subprocess
 
 from drawing import Drawing
+from picture import Picture
+from plant import Plant
 
 # Each cable of a rack is given by the drop that it ends in, and its diameter.
 LONG_RACK_CABLES = """
@@ -77,7 +79,7 @@ def draw(trays, cables, rejections):
     drawing = Drawing("iso.svg")
     assert sorted(drawing.ids()) == sorted(line.split()[1] for line in trays)
     assert drawing.ringed() == {reason.split()[1] for reason in rejections.values()}
-    faults = drawing.faults()
+    faults = drawing.faults() + Picture(drawing, Plant(trays)).stray_leaders()
     assert not faults, f"{len(faults)} faults, such as {faults[:5]}"
     return drawing
 
@@ -130,6 +132,7 @@ def check_example():
     assert subprocess.run([os.environ["PROGRAM"], *files, "-o", "iso.svg"], capture_output=True).returncode == 1
     drawing = Drawing("iso.svg")
     assert drawing.sheet.right == 1320 and not drawing.faults()
+    assert not Picture(drawing, Plant(files[0].read_text().splitlines())).stray_leaders()
     expect_clear(drawing, longest_leader=56)
 
 

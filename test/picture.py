@@ -1,0 +1,80 @@
+"""Checks that what a drawing shows is where the tray file puts it. It shares nothing with the program."""
+import math
+
+from drawing import Index, around, grown
+from plant import minus, mix
+
+ROUNDING = 0.15  # Points are written to 0.1 pixel, so two that are the same may seem this far apart.
+
+
+def isometric(point):
+    """Looks down from the south-east. The page's y runs down."""
+    east, north, up = point
+    return (east + north) * math.sqrt(3) / 2, (east - north) / 2 - up
+
+
+def distance_to(line, point):
+    along, offset = minus(line[1], line[0]), minus(point, line[0])
+    share = (along[0] * offset[0] + along[1] * offset[1]) / (math.hypot(*along) ** 2 or 1)
+    return math.dist(point, mix(*line, min(max(share, 0), 1)))
+
+
+def cuts_of(bed):
+    """Returns the lines across a bed, whose outline goes up one rail and back down the other."""
+    return list(zip(bed[: len(bed) // 2], reversed(bed)))
+
+
+class Picture:
+    """The floor, which lies just around the trays at the lowest end, gives the scale and the origin."""
+
+    def __init__(self, drawing, plant):
+        self.drawing, self.plant = drawing, plant
+        self.beds = Index((grown(around(bed), ROUNDING), bed) for bed in drawing.beds)
+
+        edges = [
+            (x + side * segment.width // 2, y + side * segment.width // 2, z)
+            for segment in plant.segments.values()
+            for x, y, z in segment.ends
+            for side in (-1, 1)
+        ]
+        self.corner = tuple(map(min, zip(*edges)))
+        east, north, _ = minus(map(max, zip(*edges)), self.corner)
+        self.origin, far = min(drawing.floor), max(drawing.floor)
+        self.floor_width = far[0] - self.origin[0]
+        self.scale = self.floor_width / isometric((east, north, 0))[0]
+
+    def pixel(self, point):
+        x, y = isometric(minus(point, self.corner))
+        return self.origin[0] + x * self.scale, self.origin[1] + y * self.scale
+
+    def is_on(self, line, pixel):
+        """Whether the pixel is on a line of the plant. The floor's rounding grows with the distance."""
+        slack = ROUNDING * (1 + math.dist(pixel, self.origin) / self.floor_width)
+        return distance_to([self.pixel(end) for end in line], pixel) <= slack
+
+    def is_mid_tray(self, pixel):
+        for bed in self.beds.touching(around([pixel])):
+            middles = [mix(*cut, 0.5) for cut in cuts_of(bed)]
+            if any(distance_to(line, pixel) <= ROUNDING for line in zip(middles, middles[1:])):
+                return True
+        return False
+
+    def stray_leaders(self):
+        """Returns each tag whose dot or ring isn't on the segment or the fitting that it names."""
+        plant, places = self.plant, {}
+        for name in plant.segments:
+            middle = mix(*plant.straight_part(name).values(), 0.5)
+            places[name] = [(middle, middle)]
+
+        # The middle of a curve is between the fitting's point and the middle of its chord.
+        for at, fitting in plant.fittings.items():
+            chords = [[plant.straight_part(name)[at] for name in names] for *names, _ in plant.links(at)]
+            places[fitting.id] = [(at, mix(*chord, 0.5)) for chord in chords] or [(at, at)]
+
+        found = []
+        for name, leader in zip(self.drawing.ids(), self.drawing.leaders, strict=True):
+            if not any(self.is_on(line, leader.start) for line in places[name]):
+                found.append(f"the leader of {name} points somewhere else")
+            elif not self.is_mid_tray(leader.start):
+                found.append(f"the leader of {name} points to no tray")
+        return found
