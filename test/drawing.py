@@ -12,6 +12,8 @@ import xml.etree.ElementTree as ElementTree
 Box = collections.namedtuple("Box", "left top right bottom")
 Tag = collections.namedtuple("Tag", "words box")
 Leader = collections.namedtuple("Leader", "start end dot is_ring")
+Piece = collections.namedtuple("Piece", "color start end")  # A cable is painted in many of these.
+Row = collections.namedtuple("Row", "words color")
 SVG = "{http://www.w3.org/2000/svg}"
 FONT_SIZES = {"heading": 20, "detail": 10}
 PICTURE = {"floor", "plan", "plumb", "level", "climbing", "level-rail", "climbing-rail", "rung", "cable", "leader"}
@@ -93,8 +95,8 @@ class Drawing:
     def __init__(self, path):
         root = ElementTree.parse(path).getroot()
         self.sheet = Box(*numbers(root.get("viewBox")))
-        self.tags, self.leaders, self.lettering, self.beds = [], [], [], []
-        self.notes, self.rows = [], []  # These are the words above the table, and those of each cable's row.
+        self.tags, self.leaders, self.lettering, self.beds, self.pieces = [], [], [], [], []
+        self.notes, self.rows = [], []  # The notes are the heading and the warnings.
         self.read(root, 0, 0)
         self.tag_index = Index((grown(tag.box, STROKE), tag) for tag in self.tags)
 
@@ -121,10 +123,13 @@ class Drawing:
             texts = element.findall(SVG + "text")
             self.lettering += [text_box(text, x, y) for text in texts]
             if kind == "row":
-                self.rows.append([text.text for text in texts])
+                self.rows.append(Row([text.text for text in texts], element.find(SVG + "path").get("stroke")))
         elif element.tag == SVG + "text":
             self.lettering.append(text_box(element, x, y))
             self.notes.append(element.text)
+        elif kind == "cable":
+            path = points(element.get("d"))
+            self.pieces.append(Piece(element.get("stroke"), path[0], path[-1]))
         elif kind == "floor":
             self.floor = points(element.get("points"))
         elif kind == "north":

@@ -12,7 +12,7 @@ import random
 import subprocess
 
 from drawing import Drawing
-from picture import Picture
+from picture import Drawn, Picture
 from plant import SLACK, Plant, degrees_turned, number
 
 Cable = collections.namedtuple("Cable", "id route diameter min_radius")
@@ -207,14 +207,26 @@ def check(rng, trays, cable_count, longest):
 
     drawing = Drawing("iso.svg")
     assert drawing.notes == ["Cable tray isometric", f"{summary}. Lengths are in mm.", "N", *warnings], drawing.notes
-    expect_same([(*row[:3], " ".join(row[3:])) for row in drawing.rows], [
+    expect_same([(*words[:3], " ".join(words[3:])) for words, _ in drawing.rows], [
         (name, number(diameter), number(min_radius), verdict if reason else f"drawn: {' '.join(route)}")
         for (name, route, diameter, min_radius), reason, verdict in zip(cables, reasons, verdicts)
     ])
     expect_same(sorted(tag.words for tag in drawing.tags), sorted(tags_of(plant, held)))
     blamed = {reason.split()[1] for reason in reasons if reason and reason.startswith(("fitting", "segment"))}
     assert drawing.ringed() == blamed, drawing.ringed() ^ blamed
-    faults = drawing.faults() + Picture(drawing, plant).stray_leaders()
+
+    # A drawn cable is painted in the color of its row's key, and a rejected one has no color.
+    drawn = []
+    for cable, reason, row in zip(cables, reasons, drawing.rows):
+        assert (row.color is None) == bool(reason), row
+        if not reason:
+            points, _ = walk(cable, plant)
+            drawn.append(Drawn(row.color, cable.route, points[0], points[-1]))
+    assert {piece.color for piece in drawing.pieces} == {cable.color for cable in drawn}
+
+    picture = Picture(drawing, plant)
+    faults = drawing.faults() + picture.stray_leaders()
+    faults += picture.miscounted_segments(drawn) + picture.broken_cables(drawn)
     assert not faults, faults[:5]
     return {kind for kind in KINDS_OF_MESSAGE if kind in ran.stdout + ran.stderr}
 

@@ -1,9 +1,11 @@
 """Checks that what a drawing shows is where the tray file puts it. It shares nothing with the program."""
+import collections
 import math
 
 from drawing import Index, around, grown
 from plant import minus, mix
 
+Drawn = collections.namedtuple("Drawn", "color route start end")  # A cable, and where its route ends.
 ROUNDING = 0.15  # Points are written to 0.1 pixel, so two that are the same may seem this far apart.
 
 
@@ -78,3 +80,59 @@ class Picture:
             elif not self.is_mid_tray(leader.start):
                 found.append(f"the leader of {name} points to no tray")
         return found
+
+    def miscounted_segments(self, drawn):
+        """Returns each segment whose painted cables aren't those that `drawn` routes through it."""
+        expected = collections.defaultdict(collections.Counter)
+        for cable in drawn:
+            for name in cable.route:
+                expected[name][cable.color] += 1
+
+        pieces = Index((around([piece.start]), piece) for piece in self.drawing.pieces)
+        lines = {name: [self.pixel(end) for end in segment.ends] for name, segment in self.plant.segments.items()}
+        segments = Index((grown(around(line), 1), name) for name, line in lines.items())
+
+        def colors_on(first, last):
+            return collections.Counter(
+                piece.color
+                for piece in pieces.touching(grown(around(first), ROUNDING))
+                if distance_to(first, piece.start) <= ROUNDING and distance_to(last, piece.end) <= ROUNDING
+            )
+
+        found = []
+        for name in self.plant.segments:
+            straight = list(self.plant.straight_part(name).values())
+            middle = self.pixel(mix(*straight, 0.5))
+            slices = [
+                cuts
+                for cuts in map(cuts_of, self.beds.touching(around([middle])))
+                if len(cuts) == 2 and all(self.is_on(straight, mix(*cut, 0.5)) for cut in cuts)
+            ]
+            painted = [colors_on(*cuts) for cuts in slices]
+
+            # Pieces of another tray on the same line of sight can't be told from this one's, and nor
+            # can its neighbors' if a slice is seen edge on or has no length. There, only missing cables show.
+            near = segments.touching(around([middle]))
+            is_in_line = any(other != name and distance_to(lines[other], middle) <= 1 for other in near)
+            is_blurred = is_in_line or any(distance_to(first, mix(*last, 0.5)) <= ROUNDING for first, last in slices)
+            if not any(colors >= expected[name] if is_blurred else colors == expected[name] for colors in painted):
+                found.append(f"{name} should have the cables {expected[name]}, but has {painted}")
+        return found
+
+    def broken_cables(self, drawn):
+        """Returns each place where a painted cable stops, unless a route of its color ends there."""
+        stops = collections.defaultdict(list)
+        for cable in drawn:
+            for name, end in [(cable.route[0], cable.start), (cable.route[-1], cable.end)]:
+                # No direction looks longer than a level one that runs across the page.
+                reach = self.plant.segments[name].width / 2 * self.scale * math.sqrt(1.5)
+                stops[cable.color].append((self.pixel(self.plant.straight_part(name)[end]), reach + ROUNDING))
+
+        ends = collections.Counter((color, end) for color, *both in self.drawing.pieces for end in both)
+        loose = Index((around([end]), (color, end)) for (color, end), count in ends.items() if count % 2)
+        return [
+            f"a {color} cable stops at {end}"
+            for box, (color, end) in loose.entries
+            if sum(other == color for other, _ in loose.touching(grown(box, ROUNDING))) == 1
+            and not any(math.dist(end, stop) <= reach for stop, reach in stops[color])
+        ]
