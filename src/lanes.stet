@@ -1,5 +1,5 @@
 // Lays the drawn cables side by side in each segment, and finds the curves that they follow.
-import ./review { Review }
+import ./review { Outcome, Review }
 
 // A cable's way along one piece of tray. `cable` is its position in the schedule, and its lanes go
 // from -1 at one rail to 1 at the other.
@@ -17,13 +17,42 @@ pub fn Lanes.between(self, first: Text, second: Text) -> [Strand] {
   @by_curve.get((first, second)) else []
 }
 
+// Whether the cable at this position is drawn, and its route goes through the segment.
+spec fn runs_in(outcomes: [Outcome], cable: Int, segment: Text) -> Bool {
+  0 <= cable < outcomes.size
+    and outcomes[cable].verdict is :drawn
+    and outcomes[cable].cable.route.has(segment)
+}
+
 pub fn of(checked: Review) -> Lanes {
+  // A cable gets a lane in each segment of its route if it's drawn, and no other lane.
+  claim every id: Text {
+    every cable: Size {
+      result.along(id).any(strand => strand.cable == cable) == runs_in(checked.outcomes, cable, id)
+    }
+  }
+
   var lanes = Lanes { by_segment: Map(), by_curve: Map() }
   for cable, outcome in checked.outcomes {
+    invariant every id: Text {
+      every each: Size {
+        lanes.along(id).any(strand => strand.cable == each)
+          == (each < cable and runs_in(checked.outcomes, each, id))
+      }
+    }
+
     if outcome.verdict is not :drawn { continue }
     route = outcome.cable.route
     var last_lane = 0.0
     for step, id in route {
+      invariant every other: Text {
+        every each: Size {
+          lanes.along(other).any(strand => strand.cable == each)
+            == ((each < cable and runs_in(checked.outcomes, each, other))
+              or (each == cable and route[..step].has(other)))
+        }
+      }
+
       count = review.load_of(checked.loads, id).count
       edit strands = lanes.by_segment.get_or_insert(id, [])
       lane = 2.0 * F64(strands.size + 1) / F64(count + 1) - 1.0
