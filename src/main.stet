@@ -23,12 +23,23 @@ Options is cli.Cli { trays as "TRAYS", cables as "CABLES", out as "-o --out SVG"
 // Each case holds the message for the user.
 type Failure = bad_input(Text) | write_failed(Text)
 
+// No file is written but the drawing.
+claim never uses files except [files.read, save_drawing]
+
 fn read_input<T: Owned>(file: cli.File, parse: fn(Str) -> T fails BadLine) -> T {
   text = io.read_text(file.path()) catch e { fail Failure.bad_input(e.unquoted()) }
   parse(text) catch e { fail Failure.bad_input("{file}:{e.line}: {e.message}") }
 }
 
 fn save_drawing(options: Options, drawing: Str) {
+  // The drawing never replaces an input.
+  claim never uses files except [io.is_same_file, io.save_or_print]
+  claim before io.save_or_print(target, _) {
+    io.is_same_file(options.out.path(), options.trays.path()) returned false
+      and io.is_same_file(options.out.path(), options.cables.path()) returned false
+      and identical(target, options.out.path())
+  }
+
   out = options.out.path()
   {
     if io.is_same_file(out, options.trays.path()) or io.is_same_file(out, options.cables.path()) {
@@ -43,6 +54,18 @@ fn save_drawing(options: Options, drawing: Str) {
 
 // Returns whether every cable is drawn.
 fn run(options: Options) -> Bool {
+  // The drawing, the report and the result all come from one review.
+  claim review.run.calls.size <= 1
+  claim if succeeds {
+    any review.run(layout, _) returned checked {
+      result == (every outcome in checked.outcomes { outcome.verdict is :drawn })
+        and io.write_stdout(report.text(layout, checked).bytes) returned _
+        and any sheet.draw(_, shown, _) returned drawing {
+          identical(shown, checked) and save_drawing(_, drawing) returned _
+        }
+    }
+  }
+
   layout = read_input(options.trays, tray_file.read)
   schedule = read_input(options.cables, cable_file.read)
   checked = review.run(layout, schedule)

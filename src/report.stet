@@ -56,15 +56,21 @@ pub fn summary(checked: Review) -> Text {
   "{(checked.outcomes.size - rejected).with_noun("cable", "cables")} drawn, {rejected.with_commas()} rejected"
 }
 
+fn line_of(layout: Layout, outcome: Outcome) -> Text {
+  claim (result == "{outcome.cable.id}: drawn\n") == (outcome.verdict is :drawn)
+  claim result.starts_with("{outcome.cable.id}: rejected: ") == (outcome.verdict is not :drawn)
+
+  match rejection(layout, outcome) {
+    some(reason) => "{outcome.cable.id}: rejected: {reason}\n"
+    none => "{outcome.cable.id}: drawn\n"
+  }
+}
+
 // Returns a line for each cable, in the order of the schedule.
 pub fn text(layout: Layout, checked: Review) -> Text {
-  var lines = ""
-  for outcome in checked.outcomes {
-    lines.add(match rejection(layout, outcome) {
-      some(reason) => "{outcome.cable.id}: rejected: {reason}\n"
-      none => "{outcome.cable.id}: drawn\n"
-    })
-  }
+  claim result.bytes == checked.outcomes.flat_map(outcome => line_of(layout, outcome).bytes)
 
+  var lines = ""
+  for outcome in checked.outcomes { lines.add(line_of(layout, outcome)) }
   lines
 }

@@ -37,5 +37,15 @@ expect_text iso.svg '</svg>'
 expect_exit 2 "$PROGRAM" trays missing -o iso.svg
 expect_text err 'no such file or folder'
 
+# The drawing doesn't replace an input that has another name, either.
+ln -s trays soft-link
+ln cables hard-link
+for link in soft-link hard-link; do
+  expect_exit 2 "$PROGRAM" trays cables -o $link
+  expect_text err 'is an input'
+done
+expect_text trays 'segment S1'
+expect_text cables 'W1,S1 D1'
+
 expect_exit 0 "$PROGRAM" --help
 expect_text out usage
