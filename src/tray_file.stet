@@ -73,6 +73,12 @@ pub fn read(text: Str) -> Layout {
   var layout = Layout { segments: Map(), fittings: Map() }, lines_by_id = Map<Text, Int>()
   for index, written in text.trim_prefix("\u{feff}").lines() {
     line = index + 1
+
+    // An editor shows a new line there, so a comment could swallow a fitting unnoticed.
+    if written.trim().has('\r') {
+      fail BadLine { line, message: "a CR isn't followed by an LF" }
+    }
+
     words = words_before_comment(written)
     if words.is_empty() { continue }
     entry = read_entry(words) catch e { fail BadLine { line, message: e.message } }

@@ -41,6 +41,14 @@ test "a number that's out of range or would be rounded is refused" {
   expect_refusal("segment S2 from 0,0,0 to 1,0,0 width 1 fill -1", "the fill must be")
 }
 
+test "a lone CR can't hide the next line in a comment" {
+  expect_refusal(
+    "# The foot of the drop\rfitting F2 at 6000,0,0 radius 1",
+    "a CR isn't followed by an LF",
+  )
+  expect read(corner + each("\r", "\r\r\n")) == read(corner)
+}
+
 test "a layout that's ambiguous or can't be built is refused" {
   expect_refusal("segment S2 from 1,1,1 to 1,1,1 width 1 fill 1", "same point")
   expect_refusal("segment S1 from 0,0,0 to 1,0,0 width 1 fill 1", "S1 is already the id on line 4")
