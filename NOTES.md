@@ -35,7 +35,7 @@ None.
 - A cross-section is that of a circle, rounded up to 0.001 mm². A tag's percentage is rounded up too.
 - The tray file is refused if it has no segments, an id is used twice, a segment has no length, two
   fittings share a point, or a fitting isn't where two or more segments end. The schedule is refused
-  if an id is used twice. Ids are case-sensitive, and can't have control characters.
+  if an id or a column's name is used twice. Ids are case-sensitive, and can't have control characters.
 - Lines end in LF or CR LF. A file with a lone CR between two lines is refused.
 - A number with more than three decimals is refused, and never rounded. Coordinates are within
   10^12 mm of 0, widths and radii are at most 1 km, a diameter is at most 1 m, and a fill is at most

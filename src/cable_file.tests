@@ -8,6 +8,13 @@ test "cables are read in order" {
   expect read(header).is_empty()
 }
 
+test "a size at either end of its range is read, and ids may differ only in case" {
+  expect read(header + "w,s,0.001,1000000\nW,S,1000,0.001\n") == [
+    Cable { id: "w", route: ["s"], diameter: 0.001, min_radius: 1_000_000 },
+    Cable { id: "W", route: ["S"], diameter: 1000, min_radius: 0.001 },
+  ]
+}
+
 test "a spreadsheet's export is read" {
   text = "\u{feff}Route, ID,Service,Min_Bend_Radius,Diameter\r\nS1, W 1 ,\"Pump, east\",90, 9\r\n,,,,\r\n"
   expect read(text) == [Cable { id: "W 1", route: ["S1"], diameter: 9, min_radius: 90 }]
@@ -21,6 +28,11 @@ fn refusal(text: Str) -> Text {
 test "a schedule needs its header" {
   expect refusal(each("", "W1,S1,10,100\n")) == "1: the header has no column named id"
   expect refusal("id,route,diameter\n") == "1: the header has no column named min_bend_radius"
+}
+
+test "a column can't be given twice" {
+  expect refusal("id,route,diameter,min_bend_radius,Min_Bend_Radius\nW,S,1,100,900\n")
+    == "1: two columns have the same name"
 }
 
 test "a bad row is refused with its line" {

@@ -45,6 +45,14 @@ test "segments have to exist and meet" {
   expect verdict(plant(), "X A") == "1: corner of 90.0"
 }
 
+test "ends that are a micrometre apart don't meet" {
+  layout = tray_file.read("""
+    segment P from 0,0,0 to 3000,0,0 width 300 fill 1
+    segment Q from {each("3000.001,0,0", "3000,0.001,0", "3000,0,0.001")} to 6000,0,0 width 300 fill 1
+    """)
+  expect verdict(layout, each("P Q", "Q P")) == "1: gap"
+}
+
 test "a cable can't leave a segment by the end that it came in by" {
   expect verdict(plant(), each("B D C", "A B A", "D B C")) == "2: doubles back"
   expect verdict(plant(), "A A") == "1: doubles back"

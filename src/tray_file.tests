@@ -15,6 +15,22 @@ test "segments and fittings are read" {
   expect layout.fittings == Map.of_pairs([(top, Fitting { id: "F#1", radius: 600 })])
 }
 
+test "a number at either end of its range is read exactly" {
+  layout = read("""
+    segment A from -1000000000000,0,0 to 0,0.001,0 width 0.001 fill 0
+    segment a from 0,0.001,0 to 0,1000000000000,-999999999999.999 width 1000000 fill 1000000000000
+    fitting F at 0,0.001,0 radius 1000000
+    """)
+  at = Point { x: 0, y: 0.001, z: 0 }
+  west = Point { x: -1_000_000_000_000, y: 0, z: 0 }
+  north = Point { x: 0, y: 1_000_000_000_000, z: -999_999_999_999.999 }
+  expect layout.segments.values() == [
+    Segment { from: west, to: at, width: 0.001, rated_fill: 0 },
+    Segment { from: at, to: north, width: 1_000_000, rated_fill: 1_000_000_000_000 },
+  ]
+  expect layout.fittings.get(at) == Fitting { id: "F", radius: 1_000_000 }
+}
+
 fn expect_refusal(last_line: Str, words: Str) {
   _ = read("{corner}\n{last_line}") catch e {
     expect e.line == 6
@@ -33,12 +49,17 @@ test "a malformed line is refused" {
 }
 
 test "a number that's out of range or would be rounded is refused" {
-  point = each("0,0", "0,0,0,0", "0,0,x", "0,0,0.0001", "1000000000001,0,0")
+  point =
+    each("0,0", "0,0,0,0", "0,0,x", "0,0,0.0001", "1000000000001,0,0", "0,-1000000000000.001,0")
   expect_refusal("fitting F2 at {point} radius 1", "isn't a point")
   length = each("0", "-1", "1000001", "299.9999", "NaN")
   expect_refusal("fitting F2 at 0,0,0 radius {length}", "the radius must be")
   expect_refusal("segment S2 from 0,0,0 to 1,0,0 width {length} fill 1", "the width must be")
-  expect_refusal("segment S2 from 0,0,0 to 1,0,0 width 1 fill -1", "the fill must be")
+}
+
+test "a fill that's out of range or would be rounded is refused" {
+  fill = each("-1", "1000000000000.001", "0.0001")
+  expect_refusal("segment S2 from 0,0,0 to 1,0,0 width 1 fill {fill}", "the fill must be")
 }
 
 test "a lone CR can't hide the next line in a comment" {

@@ -34,7 +34,13 @@ pub fn Point.vector(self) -> Vector {
   vectors.vec3(units.to_float(@x), units.to_float(@y), units.to_float(@z))
 }
 
-pub fn Segment.ends_at(self, point: Point) -> Bool { @from == point or @to == point }
+pub fn Segment.ends_at(self, point: Point) -> Bool {
+  // The claims about routes rely on this one: ends meet only where all three coordinates are equal.
+  claim result
+    == any end in [@from, @to] { end.x == point.x and end.y == point.y and end.z == point.z }
+
+  @from == point or @to == point
+}
 
 pub fn Segment.other_end(self, end: Point) -> Point {
   if end == @from { @to } else { @from }
