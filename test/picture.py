@@ -34,7 +34,7 @@ class Picture:
         self.beds = Index((grown(around(bed), ROUNDING), bed) for bed in drawing.beds)
 
         edges = [
-            (x + side * segment.width // 2, y + side * segment.width // 2, z)
+            (x + side * segment.width / 2, y + side * segment.width / 2, z)
             for segment in plant.segments.values()
             for x, y, z in segment.ends
             for side in (-1, 1)
@@ -105,7 +105,7 @@ class Picture:
             middle = self.pixel(mix(*straight, 0.5))
             slices = [
                 cuts
-                for cuts in map(cuts_of, self.beds.touching(around([middle])))
+                for cuts in map(cuts_of, self.beds.touching(grown(around([middle]), 1)))
                 if len(cuts) == 2 and all(self.is_on(straight, mix(*cut, 0.5)) for cut in cuts)
             ]
             painted = [colors_on(*cuts) for cuts in slices]
