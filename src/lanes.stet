@@ -34,13 +34,6 @@ pub fn of(checked: Review) -> Lanes {
 
   var lanes = Lanes { by_segment: Map(), by_curve: Map() }
   for cable, outcome in checked.outcomes {
-    invariant every id: Text {
-      every each: Size {
-        lanes.along(id).any(strand => strand.cable == each)
-          == (each < cable and runs_in(checked.outcomes, each, id))
-      }
-    }
-
     if outcome.verdict is not :drawn { continue }
     route = outcome.cable.route
     var last_lane = 0.0

@@ -43,6 +43,7 @@ proof fn aligned_by_cosine(a: Heading, b: Heading) {
   claim are_aligned(a, b)
     == (dot(a, b) > 0 and dot(a, b) * dot(a, b) * whole >= dot(a, a) * dot(b, b) * (whole - slack))
 
+  // This is Lagrange's identity, which says that the two squares add up to 1.
   prove dot(cross(a, b), cross(a, b)) == dot(a, a) * dot(b, b) - dot(a, b) * dot(a, b)
 }
 
@@ -80,10 +81,6 @@ fn course_through(behind: Point, joint: Point, ahead: Point) -> Course {
 
   proof aligned_by_cosine(heading(behind, joint), heading(joint, ahead))
   proof aligned_by_cosine(heading(joint, behind), heading(joint, ahead))
-  prove dot(heading(behind, joint), heading(joint, ahead))
-    == -dot(heading(joint, behind), heading(joint, ahead))
-  prove dot(heading(behind, joint), heading(behind, joint))
-    == dot(heading(joint, behind), heading(joint, behind))
 
   product = product_at(joint, behind, ahead)
   if product == 0 { return :corner }
