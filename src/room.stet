@@ -24,11 +24,10 @@ spec fn Grid.has_taken(self, area: Area) -> Bool {
 }
 
 fn Grid.is_free(self, area: Area) -> Bool {
-  claim if result {
-    is_within(area, @width, @is_taken.size) and every y in area.top..area.bottom {
+  claim result
+    == (is_within(area, @width, @is_taken.size) and every y in area.top..area.bottom {
       every x in area.left..area.right { not @is_taken[y][x] }
-    }
-  }
+    })
 
   if area.left < 0 or area.right > @width or area.top < 0 or area.bottom > @is_taken.size {
     return false
@@ -103,6 +102,7 @@ pub fn Room.is_free(self, area: Area) -> Bool { @grid.is_free(area) }
 // Gives a tag the area that it wants if that's free, or else one as large under the picture.
 pub fn Room.add(edit self, wanted: Area) -> Area {
   claim @tags == old @tags + [result] and @marks == old @marks
+  claim if (old self).is_free(wanted) { result == wanted }
   claim result.right - result.left == wanted.right - wanted.left
   claim result.bottom - result.top == wanted.bottom - wanted.top
 
