@@ -13,10 +13,11 @@ None.
 7. Every segment's id and cable count can be read on the drawing, with nothing over it. No tag overlaps
    another, runs off the sheet, or touches the heading or the table.
 8. No tag hides the place that a tag points to, or a red ring.
+9. A rejection gives the true reason, and a tag points to the segment or fitting that it names.
 
 ## Other rules
 - Every fitting that a cable passes counts, even a horizontal bend or a tee that it goes straight
-  through. The rejection says which kind of turn it was.
+  through. The rejection says which kind of turn it was, and rounds its angle to 0.1°.
 - Cables get room in the order of the schedule, and one that doesn't fit is rejected. A later, thinner
   one may still fit.
 - A route with a gap, or a full segment, has no failing fitting, so the rejection names the segments.
@@ -29,7 +30,8 @@ None.
 - A cable passes only the fittings between two segments of its route. It doesn't pass one at either
   end of the route, or one that joins other segments partway along its own.
 - A rejection names the first fault along the route, whether that's a gap or a tight fitting. Fill is
-  only checked once the whole route is clear, and a rejected cable takes no room.
+  only checked once the whole route is clear, and the first segment on it that's too full is named. A
+  rejected cable takes no room.
 - An empty route or an unknown segment id rejects that cable alone.
 - A route may loop through a segment again, and then counts again in its fill and its cable count.
 - A cross-section is that of a circle, rounded up to 0.001 mm². A tag's percentage is rounded up too.
