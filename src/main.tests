@@ -118,6 +118,16 @@ test "a riser that's too short for its fittings gets only a warning" with scenar
   })
 }
 
+test "a fitting after a comment and a soft line break isn't overlooked" with scenarios {
+  with_schedule("W1,B C,10,900\n", () => {
+    write_file("trays", plant_text.replace("fitting TEE", "# The drop\u{2028}fitting TEE"))
+    expect run_command("trays cables -o iso.svg") == CommandResult {
+      exit_code: 2,
+      stderr: "tray-iso: trays:9: the line has a break in it (U+2028) that isn't an LF\n",
+    }
+  })
+}
+
 // Changes one byte of a file, or cuts the file off there.
 test "damaged input is refused or drawn, and never crashes" (
   is_trays: Bool,
