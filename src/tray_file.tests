@@ -1,3 +1,5 @@
+import unicode
+
 const corner = """
   # A run that turns down.
   fitting F#1 at 6000.0,0,4500 radius 600  # It may come before its segments.
@@ -68,6 +70,21 @@ test "a lone CR can't hide the next line in a comment" {
     "a CR isn't followed by an LF",
   )
   expect read(corner + each("\r", "\r\r\n")) == read(corner)
+}
+
+test "a comment may hold any character, except white space that can start a new line" {
+  for code in 0..=0xffff {
+    c = Char.of(u32(code)) else continue
+    if c == '\n' { continue }
+
+    stays_on_line = not c.is_space() or c == '\t' or unicode.category(c) is :space_separator
+    text = "segment A from 0,0,0 to 1,0,0 width 1 fill 1 # a{c}b"
+    if stays_on_line {
+      expect read(text).segments.size == 1
+    } else {
+      expect read(text) fails BadLine { line: 1, .. }
+    }
+  }
 }
 
 test "a layout that's ambiguous or can't be built is refused" {
