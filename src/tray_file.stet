@@ -2,6 +2,7 @@
 //
 //     segment S1 from 0,0,4500 to 6000,0,4500 width 450 fill 18000
 //     fitting F1 at 6000,0,4500 radius 600  # A comment runs to the end of its line.
+import unicode
 import ./input { BadLine }
 import ./trays { Fitting, Layout, Point, Segment }
 import ./units { Area, Coordinate, Length, Mm, SquareMm }
@@ -64,6 +65,15 @@ fn read_entry(words: [Str]) -> Entry {
 
 // A # inside a word, as in the id T#4, doesn't begin a comment.
 fn words_before_comment(line: Str) -> List<Str> {
+  // An editor shows a new line at each of these, so a comment could swallow a fitting unnoticed.
+  for c in unicode.trim(line).chars {
+    if c == '\r' { fail Mistake { message: "a CR isn't followed by an LF" } }
+    if c is '\u{b}' | '\u{c}' | '\u{85}' | '\u{2028}' | '\u{2029}' {
+      code = Int(c).hex(4).upper_ascii()
+      fail Mistake { message: "the line has a break in it (U+{code}) that isn't an LF" }
+    }
+  }
+
   var words = line.words().list()
   if words.find_where(word => word.starts_with("#")) is some(comment) { words.truncate(comment) }
   words
@@ -74,12 +84,7 @@ pub fn read(text: Str) -> Layout {
   for index, written in text.trim_prefix("\u{feff}").lines() {
     line = index + 1
 
-    // An editor shows a new line there, so a comment could swallow a fitting unnoticed.
-    if written.trim().has('\r') {
-      fail BadLine { line, message: "a CR isn't followed by an LF" }
-    }
-
-    words = words_before_comment(written)
+    words = words_before_comment(written) catch e { fail BadLine { line, message: e.message } }
     if words.is_empty() { continue }
     entry = read_entry(words) catch e { fail BadLine { line, message: e.message } }
 

@@ -1,5 +1,3 @@
-import unicode
-
 const corner = """
   # A run that turns down.
   fitting F#1 at 6000.0,0,4500 radius 600  # It may come before its segments.
