@@ -20,6 +20,11 @@ test "a spreadsheet's export is read" {
   expect read(text) == [Cable { id: "W 1", route: ["S1"], diameter: 9, min_radius: 90 }]
 }
 
+test "columns that are ignored may share a name" {
+  expect read("id,Tag,route,Tag,diameter,min_bend_radius\nW1,MCC-1,S1,P-101,9,90\n")
+    == [Cable { id: "W1", route: ["S1"], diameter: 9, min_radius: 90 }]
+}
+
 fn refusal(text: Str) -> Text {
   _ = read(text) catch e { return "{e.line}: {e.message}" }
   "accepted"
