@@ -40,6 +40,25 @@ test "a column can't be given twice" {
     == "1: two columns have the same name"
 }
 
+data Extra { position: u8, name: ExtraName, cell: Text }
+type ExtraName = Int where 0 <= it < 4
+
+test "other columns and blank rows never change what's read" (extras: List<Extra>, commas: u8) {
+  var names: List<Text> = ["id", "route", "diameter", "min_bend_radius"]
+  var cells: List<Text> = ["W1", "S1 S2", "9", "90"]
+  for extra in extras {
+    at = Int(extra.position) % (names.size + 1)
+    names.insert(at, ["", "Tag", " tag", "id 2"][extra.name])
+    cells.insert(at, extra.cell)
+  }
+
+  var writer = csv.Writer.for_programs(',')
+  blank: List<Text> = List.filled(Int(commas) % 8 + 1, " ")
+  for row in [blank, names, blank, cells, blank] { writer.write_row(row) }
+  expect read(writer.take_text())
+    == [Cable { id: "W1", route: ["S1", "S2"], diameter: 9, min_radius: 90 }]
+}
+
 test "a bad row is refused with its line" {
   expect refusal(header + "W1,S1,1,1\nW1,S2,1,1") == "3: W1 is already the id on line 2"
   expect refusal(header + each(",S1,1,1", "\"W\n1\",S1,1,1", "W1,S\u{7},1,1"))
