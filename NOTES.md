@@ -37,12 +37,13 @@ None.
 - A cross-section is that of a circle, rounded up to 0.001 mm². A tag's percentage is rounded up too.
 - The tray file is refused if it has no segments, an id is used twice, a segment has no length, two
   fittings share a point, or a fitting isn't where two or more segments end. The schedule is refused
-  if an id or a column's name is used twice. Ids are case-sensitive, and can't have control characters.
+  if an id is used twice, or one of its four columns is. Its blank rows are skipped. Ids are
+  case-sensitive, and can't have control characters.
 - Lines end in LF or CR LF. A file with a lone CR between two lines is refused, and so is a tray file
   with any other kind of line break there, such as U+2028.
-- A number with more than three decimals is refused, and never rounded. Coordinates are within
-  10^12 mm of 0, widths and radii are at most 1 km, a diameter is at most 1 m, and a fill is at most
-  10^12 mm².
+- A number that needs more than three decimals is refused, and never rounded. So is one in the schedule
+  with an exponent. Coordinates are within 10^12 mm of 0, widths and radii are at most 1 km, a diameter
+  is at most 1 m, and a fill is at most 10^12 mm².
 - The drawing never replaces an input file.
 - The view is from above and from the south-east. The floor that's drawn is at the lowest tray end.
 - A segment's leader points to the middle of its straight part, even if a nearer tray is in front of it.

@@ -4,58 +4,88 @@
 //     W1,S1 S2 D1,21.5,260
 import csv
 import ./cables { Cable }
-import ./input { BadLine }
-import ./units { Diameter, Length }
+import ./input { BadLine, Mistake }
+import ./units { Diameter, Length, Mm }
 
-data Row { id: Text, route: Text, diameter: Diameter, min_bend_radius: Length }
-Row is csv.Csv
+// The position of each cell that's used, and how many cells a row has.
+data Columns { id: Size, route: Size, diameter: Size, min_radius: Size, count: Size }
 
-pub fn read(text: Str) -> List<Cable> {
-  read_rows(text) catch e {
-    match e {
-      BadLine(bad) => fail bad
-      csv.ParseError(bad) => fail BadLine { line: bad.line, message: "{bad.kind.message()}" }
-      csv.RecordError(bad) => fail BadLine {
-        line: bad.line,
-        message: "{bad.column}: {bad.message}",
-      }
-    }
+fn find_column(names: [Text], name: Str) -> Size {
+  if names.count(each => each == name) > 1 {
+    fail Mistake { message: "two columns have the same name" }
+  }
+
+  names.find_where(each => each == name)
+    else fail Mistake { message: "the header has no column named {name}" }
+}
+
+fn read_header(cells: [Text]) -> Columns {
+  names = cells.map(cell => cell.trim().lower_ascii())
+  Columns {
+    id: find_column(names, "id"),
+    route: find_column(names, "route"),
+    diameter: find_column(names, "diameter"),
+    min_radius: find_column(names, "min_bend_radius"),
+    count: names.size,
   }
 }
 
-fn read_rows(text: Str) -> List<Cable> {
-  var reader = csv.named_reader(text, ',')
-  reader.rename_columns(name => name.trim().lower_ascii())
+// An exponent is refused, since a spreadsheet drops digits when it writes 1234 as 1.23E+03.
+fn read_mm(column: Str, cell: Str) -> Mm {
+  if not cell.lower_ascii().has('e') and Mm.read(cell.trim()) is some(number) { return number }
+  fail Mistake { message: "{column}: must be a number with at most 3 decimal places" }
+}
 
-  // Without this, a file of one line would pass as a schedule with nothing wrong in it.
-  for column in csv.column_names<Row>() {
-    if not reader.names.has(column) {
-      fail BadLine { line: reader.line, message: "the header has no column named {column}" }
-    }
+fn read_cable(columns: Columns, cells: [Text]) -> Cable {
+  if cells.size != columns.count {
+    fail Mistake { message: "a row has a different number of cells than the header" }
   }
 
-  var schedule = List<Cable>(), lines_by_id = Map<Text, Int>()
+  diameter = Diameter.of(read_mm("diameter", cells[columns.diameter]))
+    else fail Mistake { message: "diameter: must be more than 0 and at most 1000" }
+  min_radius = Length.of(read_mm("min_bend_radius", cells[columns.min_radius]))
+    else fail Mistake { message: "min_bend_radius: must be more than 0 and at most 1000000" }
+
+  id = cells[columns.id].trim()
+  route: List<Text> = cells[columns.route].words().map(word => copy word)
+  if not units.is_id(id) or not route.all(step => units.is_id(step)) {
+    fail Mistake { message: "an id can't be empty or have control characters" }
+  }
+
+  Cable { id, route, diameter, min_radius }
+}
+
+// Moves to the next row that isn't blank, since spreadsheets leave such rows.
+fn next_row(edit reader: csv.Reader) -> Bool {
   while reader.next() {
-    if reader.row.all(cell => cell.is_blank()) { continue }  // Spreadsheets leave such rows.
-    line = reader.line
-    row = reader.decode<Row>(csv.RecordOptions { trim_cells: true })
-    route: List<Text> = row.route.words().map(word => copy word)
-    if not units.is_id(row.id) or not route.all(id => units.is_id(id)) {
-      fail BadLine { line, message: "an id can't be empty or have control characters" }
+    if not reader.row.all(cell => cell.is_blank()) { return true }
+  }
+
+  false
+}
+
+fn read_rows(edit reader: csv.Reader) -> List<Cable> {
+  columns = read_header(if next_row(edit reader) { reader.row } else { [] })
+  var schedule = List<Cable>(), lines_by_id = Map<Text, Int>()
+  while next_row(edit reader) {
+    cable = read_cable(columns, reader.row)
+    if lines_by_id.get(cable.id) is some(first) {
+      fail Mistake { message: "{cable.id} is already the id on line {first}" }
     }
 
-    if lines_by_id.get(row.id) is some(first) {
-      fail BadLine { line, message: "{row.id} is already the id on line {first}" }
-    }
-
-    lines_by_id[row.id] = line
-    schedule.push(Cable {
-      id: row.id,
-      route,
-      diameter: row.diameter,
-      min_radius: row.min_bend_radius,
-    })
+    lines_by_id[cable.id] = reader.line
+    schedule.push(cable)
   }
 
   schedule
+}
+
+pub fn read(text: Str) -> List<Cable> {
+  var reader = csv.reader(text, ',')
+  read_rows(edit reader) catch e {
+    match e {
+      Mistake(mistake) => fail BadLine { line: reader.line, message: mistake.message }
+      csv.ParseError(bad) => fail BadLine { line: bad.line, message: "{bad.kind.message()}" }
+    }
+  }
 }

@@ -67,7 +67,7 @@ test "a bad row is refused with its line" {
 }
 
 test "a size that's missing, out of range or would be rounded is refused" {
-  size = each("", "0", "-1", "1000001", "1.0001", "wide")
+  size = each("", "0", "-1", "1000001", "1.0001", "wide", "1.23E+02", "1e2")
   expect refusal(header + "W1,S1,{size},1").starts_with("2: diameter: ")
   expect refusal(header + "W1,S1,1,{size}").starts_with("2: min_bend_radius: ")
 }

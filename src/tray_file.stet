@@ -3,12 +3,9 @@
 //     segment S1 from 0,0,4500 to 6000,0,4500 width 450 fill 18000
 //     fitting F1 at 6000,0,4500 radius 600  # A comment runs to the end of its line.
 import unicode
-import ./input { BadLine }
+import ./input { BadLine, Mistake }
 import ./trays { Fitting, Layout, Point, Segment }
 import ./units { Area, Coordinate, Length, Mm, SquareMm }
-
-// A mistake whose line isn't known yet.
-data Mistake { message: Text }
 
 type Entry = segment(id: Text, segment: Segment) | fitting(at: Point, fitting: Fitting)
 
