@@ -128,6 +128,18 @@ test "a fitting after a comment and a soft line break isn't overlooked" with sce
   })
 }
 
+test "a no-break space, or any other, counts as a space in both files" with scenarios {
+  gap = each("\u{a0}", "\u{202f}", "\u{3000}")
+  with_schedule("", () => {
+    write_file("cables", header + "W1,A B{gap},10,100\nW2{gap},A{gap}B,10,100\n")
+    expect run_command("trays cables -o iso.svg").stdout == "W1: drawn\nW2: drawn\n"
+
+    write_file("trays", plant_text.replace(" ", gap))
+    write_file("cables", (header + "W1,A B,10,100\n,,\n").replace(",", "{gap},{gap}"))
+    expect run_command("trays cables -o iso.svg").stdout == "W1: drawn\n"
+  })
+}
+
 // Changes one byte of a file, or cuts the file off there.
 test "damaged input is refused or drawn, and never crashes" (
   is_trays: Bool,
