@@ -39,6 +39,7 @@ None.
   fittings share a point, or a fitting isn't where two or more segments end. The schedule is refused
   if an id is used twice, or one of its four columns is. Its blank rows are skipped. Ids are
   case-sensitive, and can't have control characters.
+- Any Unicode space counts as a space, such as a no-break one, so a segment's id can't hold one.
 - Lines end in LF or CR LF. A file with a lone CR between two lines is refused, and so is a tray file
   with any other kind of line break there, such as U+2028.
 - A number that needs more than three decimals is refused, and never rounded. So is one in the schedule

@@ -3,6 +3,7 @@
 //     id,route,diameter,min_bend_radius
 //     W1,S1 S2 D1,21.5,260
 import csv
+import unicode
 import ./cables { Cable }
 import ./input { BadLine, Mistake }
 import ./units { Diameter, Length, Mm }
@@ -20,7 +21,7 @@ fn find_column(names: [Text], name: Str) -> Size {
 }
 
 fn read_header(cells: [Text]) -> Columns {
-  names = cells.map(cell => cell.trim().lower_ascii())
+  names = cells.map(cell => unicode.trim(cell).lower_ascii())
   Columns {
     id: find_column(names, "id"),
     route: find_column(names, "route"),
@@ -32,7 +33,10 @@ fn read_header(cells: [Text]) -> Columns {
 
 // An exponent is refused, since a spreadsheet drops digits when it writes 1234 as 1.23E+03.
 fn read_mm(column: Str, cell: Str) -> Mm {
-  if not cell.lower_ascii().has('e') and Mm.read(cell.trim()) is some(number) { return number }
+  if not cell.lower_ascii().has('e') and Mm.read(unicode.trim(cell)) is some(number) {
+    return number
+  }
+
   fail Mistake { message: "{column}: must be a number with at most 3 decimal places" }
 }
 
@@ -46,8 +50,8 @@ fn read_cable(columns: Columns, cells: [Text]) -> Cable {
   min_radius = Length.of(read_mm("min_bend_radius", cells[columns.min_radius]))
     else fail Mistake { message: "min_bend_radius: must be more than 0 and at most 1000000" }
 
-  id = cells[columns.id].trim()
-  route: List<Text> = cells[columns.route].words().map(word => copy word)
+  id = unicode.trim(cells[columns.id])
+  route: List<Text> = unicode.words(cells[columns.route]).map(word => copy word)
   if not units.is_id(id) or not route.all(step => units.is_id(step)) {
     fail Mistake { message: "an id can't be empty or have control characters" }
   }
@@ -58,7 +62,7 @@ fn read_cable(columns: Columns, cells: [Text]) -> Cable {
 // Moves to the next row that isn't blank, since spreadsheets leave such rows.
 fn next_row(edit reader: csv.Reader) -> Bool {
   while reader.next() {
-    if not reader.row.all(cell => cell.is_blank()) { return true }
+    if not reader.row.all(cell => unicode.trim(cell).is_empty()) { return true }
   }
 
   false

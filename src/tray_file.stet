@@ -71,7 +71,7 @@ fn words_before_comment(line: Str) -> List<Str> {
     }
   }
 
-  var words = line.words().list()
+  var words = unicode.words(line)
   if words.find_where(word => word.starts_with("#")) is some(comment) { words.truncate(comment) }
   words
 }
