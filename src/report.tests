@@ -1,4 +1,6 @@
 import ./helpers { cable, plant }
+import ./tray_file
+import ./units { Mm }
 
 fn line_for(one: Cable) -> Text { text(plant(), review.run(plant(), [one])) }
 
@@ -19,6 +21,19 @@ test "each other verdict has its words" {
   expect line_for(cable("A X")) == "W: rejected: A meets X at 90° with no fitting\n"
   expect line_for(cable("C D", diameter: 30))
     == "W: rejected: segment D would hold 706.859 mm², over its rated fill of 628.32 mm²\n"
+}
+
+// Returns the report on a splice whose second half ends this far to one side, after 3 m.
+fn line_for_splice(aside: Mm) -> Text {
+  layout = tray_file.read("""
+    segment A from 0,0,0 to 3000,0,0 width 300 fill 999
+    segment B from 3000,0,0 to 6000,{aside},0 width 300 fill 999
+    """)
+  text(layout, review.run(layout, [cable("A B")]))
+}
+
+test "a corner that's just too sharp isn't said to be at the limit" {
+  expect line_for_splice(6) == "W: rejected: A meets B at just over 0.1° with no fitting\n"
 }
 
 test "the summary writes both counts alike" {
