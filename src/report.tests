@@ -36,6 +36,15 @@ test "a corner that's just too sharp isn't said to be at the limit" {
   expect line_for_splice(6) == "W: rejected: A meets B at just over 0.1° with no fitting\n"
 }
 
+test "the angle that's quoted for a bare corner is always one that needs a fitting" {
+  for micrometres in 0..20_000 by 50 {
+    line = line_for_splice(Mm.units(micrometres))
+    (_, some(rest)) = line.cut_text(" at ") else continue
+    (angle, _) = rest.cut_text("°")
+    expect angle == "just over 0.1" or (angle.to_float() is some(quoted) and quoted > 0.1)
+  }
+}
+
 test "the summary writes both counts alike" {
   schedule = List.filled(1000, cable("A", diameter: 1)) + List.filled(1001, cable(""))
   expect summary(review.run(plant(), schedule)) == "1,000 cables drawn, 1,001 rejected"
