@@ -17,7 +17,8 @@ None.
 
 ## Other rules
 - Every fitting that a cable passes counts, even a horizontal bend or a tee that it goes straight
-  through. The rejection says which kind of turn it was, and rounds its angle to 0.1°.
+  through. The rejection says which kind of turn it was, and rounds its angle to 0.1°. A corner
+  that would round to 0.1° is "just over 0.1°".
 - Cables get room in the order of the schedule, and one that doesn't fit is rejected. A later, thinner
   one may still fit.
 - A route with a gap, or a full segment, has no failing fitting, so the rejection names the segments.

@@ -8,7 +8,11 @@ import ./turns { Turn }
 // Writes a number without trailing zeros.
 pub fn number<D: Decimal>(value: D) -> Text { value.text().without_trailing_zeros() }
 
-pub fn degrees(turn: Turn) -> Text { "{turn.degrees.to_fixed(1).trim_suffix(".0")}°" }
+// Returns a corner's angle. A turn of 0.1° counts as straight, so no corner is said to be that.
+fn degrees(turn: Turn) -> Text {
+  rounded = turn.degrees.to_fixed(1)
+  if rounded == "0.1" { "just over 0.1°" } else { "{rounded.trim_suffix(".0")}°" }
+}
 
 fn describe_turn(turn: Turn) -> Text {
   if turn.is_straight() { return "straight through" }

@@ -113,7 +113,7 @@ def walk(cable, plant):
 
         ahead, fitting = plant.other_end(after, at), plant.fittings.get(at)
         degrees = degrees_turned(behind, at, ahead)
-        angle = f"{degrees:.1f}".removesuffix(".0") + "°"
+        angle = "just over 0.1°" if degrees < 0.15 else f"{degrees:.1f}".removesuffix(".0") + "°"
         if degrees >= 180 - SLACK:
             return points, f"the route doubles back from {before} to {after}"
         if degrees > SLACK and not fitting:
