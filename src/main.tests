@@ -140,6 +140,28 @@ test "a no-break space, or any other, counts as a space in both files" with scen
   })
 }
 
+test "a wye's two branches need room to be joined only if a drawn cable turns between them"
+    with scenarios {
+  trays = """
+    segment A from 0,0,4000 to 6000,0,4000 width 300 fill 9000
+    segment B from 6000,0,4000 to 12000,0,4000 width 300 fill 9000
+    segment RAMP from 6000,0,4000 to 12000,0,3000 width 300 fill 9000
+    fitting T at 6000,0,4000 radius 600
+    """
+  with_schedule("W1,A B,10,100\nW2,A RAMP,10,100\nW3,B RAMP,10,601\n", () => {
+    write_file("trays", trays)
+    expect run_command("trays cables -o iso.svg").stderr == "2 cables drawn, 1 rejected\n"
+
+    write_file("cables", header + "W3,{each("B RAMP", "RAMP B")},10,600\n")
+    expect run_command("trays cables -o iso.svg").stderr == """
+      warning: segment B is 6000 mm long, but its fittings need 7250 mm to turn at their radii
+      warning: segment RAMP is 6083 mm long, but its fittings need 7250 mm to turn at their radii
+      1 cable drawn, 0 rejected
+
+      """
+  })
+}
+
 // Changes one byte of a file, or cuts the file off there.
 test "damaged input is refused or drawn, and never crashes" (
   is_trays: Bool,
