@@ -39,3 +39,19 @@ test "curves that are too long for their segment meet inside it" {
   expect is_near(riser.from.middle, vectors.vec3(3000.0, 0.0, 300.0))
   expect is_near(riser.to.middle, riser.from.middle)
 }
+
+type Offset = Int where -9000 <= it <= 9000
+
+test "a branch in any direction adds tray only at its fitting" (x: Offset, y: Offset, z: Offset) {
+  if (x, y, z) == (0, 0, 0) { return }
+  shaped = of(tray_file.read("""
+    segment A from -9000,0,0 to 0,0,0 width 300 fill 1
+    segment B from 0,0,0 to 9000,0,0 width 300 fill 1
+    segment C from 0,0,0 to {x},{y},{z} width 300 fill 1
+    fitting T at 0,0,0 radius 600
+    """))
+
+  // A square tee reaches as far as its radius, and a skewed one a little farther.
+  expect shaped.curves.all(curve => curve.cuts.all(cut => cut.middle.length() < 750.0))
+  expect shaped.curves.any(curve => curve.link.second == "C")
+}
