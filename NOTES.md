@@ -24,6 +24,9 @@ None.
 - A route with a gap, or a full segment, has no failing fitting, so the rejection names the segments.
 - A riser, or any other segment, that's over 1 mm too short for its fittings gets a warning, on standard
   error and on the drawing. It changes no verdict, and not the exit code.
+- A fitting has a curve between each two of its segments, except across the crotch of a wye. That's a
+  turn of over 100° between two segments that each have a gentler way on. It's drawn, and counts toward
+  that warning, only if a drawn cable takes it.
 - Two ends meet only if their coordinates are exactly equal. They count as a straight line if they
   turn by 0.1° or less, and any sharper turn needs a fitting. A turn within 0.1° of 180° doubles back,
   and no fitting allows it.

@@ -2,6 +2,7 @@
 // and curves through each joint. Nothing here affects a verdict.
 import vectors
 import extra/space
+import ./review { Outcome }
 import ./trays { Layout, Point, Segment, Vector }
 import ./turns
 import ./units
@@ -16,7 +17,7 @@ pub fn Cut.mix(self, other: Cut, t: F64) -> Cut {
   Cut { middle: @middle.mix(other.middle, t), across: @across.mix(other.across, t) }
 }
 
-// Two segments that a cable can pass between.
+// Two segments that a curve joins.
 pub data Link { first: Text, second: Text, at: Point }
 
 // What's left of a segment between its curves.
@@ -29,6 +30,9 @@ pub data Shapes { straights: Map<Text, Straight>, curves: List<Curve> }
 
 const steps_per_curve = 8
 
+// A branch that a cable would turn into by more degrees than this makes a wye, and not a tee.
+const sharpest_tee = 100.0
+
 fn unit(vector: Vector) -> Vector { vector.normalize() else panic("it has a length") }
 
 // Carries a vector along as the tray's heading changes.
@@ -37,16 +41,51 @@ fn carry(vector: Vector, from: Vector, to: Vector) -> Vector {
   rotation.rotate(vector)
 }
 
-pub fn links_of(layout: Layout) -> List<Link> {
+// Returns each pair of segments that a cable could pass between at a point, and how far it turns.
+fn ways_at(layout: Layout, at: Point, ids: [Text]) -> List<(Link, F64)> {
+  var ways = List<(Link, F64)>()
+  for index, first in ids {
+    for second in ids[index + 1..] {
+      turn = turns.of(layout.segment(first), at, layout.segment(second))
+      if not turn.is_reversal() and (turn.is_straight() or layout.fittings.has(at)) {
+        ways.push((Link { first, second, at }, turn.degrees))
+      }
+    }
+  }
+
+  ways
+}
+
+// Returns each pair of segments that a drawn cable passes between, in both orders.
+fn passages_of(outcomes: [Outcome]) -> Set<(Text, Text)> {
+  var passages = Set<(Text, Text)>()
+  for outcome in outcomes {
+    if outcome.verdict is not :drawn { continue }
+    route = outcome.cable.route
+    for step in 1..route.size {
+      passages.add((route[step - 1], route[step]))
+      passages.add((route[step], route[step - 1]))
+    }
+  }
+
+  passages
+}
+
+// A wye joins each branch to its stem. It has no curve between the two branches, which would reach
+// far along them both, unless a cable is drawn that way.
+pub fn links_of(layout: Layout, outcomes: [Outcome]) -> List<Link> {
+  passages = passages_of(outcomes)
   var links = List<Link>()
   for at, ids in layout.segments_by_end() {
-    for index, first in ids {
-      for second in ids[index + 1..] {
-        turn = turns.of(layout.segment(first), at, layout.segment(second))
-        if not turn.is_reversal() and (turn.is_straight() or layout.fittings.has(at)) {
-          links.push(Link { first, second, at })
-        }
-      }
+    ways = ways_at(layout, at, ids)
+    var joined = Set<Text>()
+    for (link, degrees) in ways {
+      if degrees <= sharpest_tee { joined.extend([link.first, link.second]) }
+    }
+
+    for (link, degrees) in ways {
+      is_crotch = degrees > sharpest_tee and joined.has(link.first) and joined.has(link.second)
+      if not is_crotch or passages.has((link.first, link.second)) { links.push(link) }
     }
   }
 
@@ -153,8 +192,8 @@ fn curve_of(layout: Layout, link: Link, start: Cut, end: Cut) -> Curve {
   Curve { link, cuts, is_crossed }
 }
 
-pub fn of(layout: Layout) -> Shapes {
-  links = links_of(layout)
+pub fn of(layout: Layout, outcomes: [Outcome]) -> Shapes {
+  links = links_of(layout, outcomes)
   sides = sides_of(layout, links)
   setbacks = setbacks_of(layout, links)
 

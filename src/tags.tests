@@ -2,7 +2,7 @@ import ./helpers { cable, plant }
 
 test "tags count the drawn cables, and mark where one was rejected" {
   schedule = [cable("C D", diameter: 20), cable("B C"), cable("C R", 500), cable("D", diameter: 21)]
-  tags = tags_of(plant(), shapes.of(plant()), review.run(plant(), schedule))
+  tags = tags_of(plant(), shapes.of(plant(), []), review.run(plant(), schedule))
   expect tags.map(tag => tag.title).join("; ")
     == "A: 0 cables; B: 1 cable; C: 2 cables; D: 1 cable; R: 0 cables; U: 0 cables; V: 0 cables; "
       + "X: 0 cables; TEE r=600; FOOT r=450; HEAD r=300; BEND r=200"
@@ -20,6 +20,6 @@ test percent_full {
 }
 
 test "a plant whose tags have room isn't enlarged" {
-  arranged = arrange(plant(), shapes.of(plant()), review.run(plant(), []))
+  arranged = arrange(plant(), shapes.of(plant(), []), review.run(plant(), []))
   expect arranged.flaws == 0 and arranged.size == views.of(plant()).size
 }

@@ -194,6 +194,8 @@ def check(rng, trays, cable_count, longest):
     plant = Plant(trays)
     cables = [make_cable(rng, f"W<{n}>&", plant, longest) for n in range(cable_count)]
     reasons, held = judge(cables, plant)
+    routes = [cable.route for cable, reason in zip(cables, reasons) if not reason]
+    plant.passages = {frozenset(pair) for route in routes for pair in zip(route, route[1:])}
     verdicts = [f"rejected: {reason}" if reason else "drawn" for reason in reasons]
 
     ran = run_program(trays, cables)

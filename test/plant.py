@@ -11,6 +11,7 @@ import math
 Segment = collections.namedtuple("Segment", "ends width fill")
 Fitting = collections.namedtuple("Fitting", "id radius")
 SLACK = 0.1  # A joint may be this many degrees out of line.
+TEE = 100  # A sharper turn than this, between two branches, is the crotch of a wye.
 
 
 def thousandths(text):
@@ -37,13 +38,14 @@ def degrees_turned(behind, at, ahead):
 
 
 class Plant:
-    """`arms` lists the segments that end at each point."""
+    """`arms` lists the segments that end at each point, and `passages` the pairs that drawn cables join."""
 
     def __init__(self, lines):
         def point(text):
             return tuple(map(thousandths, text.split(",")))
 
         self.segments, self.fittings, self.arms = {}, {}, collections.defaultdict(list)
+        self.passages = set()
         for line in lines:
             words = line.partition("#")[0].split()
             if words[:1] == ["segment"]:
@@ -63,13 +65,19 @@ class Plant:
         return math.hypot(*minus(*self.segments[name].ends))
 
     def links(self, at):
-        """Returns each pair of segments that a cable can pass between at a point, and its turn."""
+        """Returns each pair of segments that a curve joins at a point, and its turn."""
         pairs = [
             (one, other, degrees_turned(self.other_end(one, at), at, self.other_end(other, at)))
             for one, other in itertools.combinations(self.arms[at], 2)
         ]
         sharpest = 180 - SLACK if at in self.fittings else SLACK
-        return [pair for pair in pairs if pair[2] <= sharpest]
+        pairs = [pair for pair in pairs if pair[2] <= sharpest]
+        gentlest = {name: min(pair[2] for pair in pairs if name in pair[:2]) for pair in pairs for name in pair[:2]}
+        return [
+            (one, other, degrees)
+            for one, other, degrees in pairs
+            if degrees <= TEE or max(gentlest[one], gentlest[other]) > TEE or frozenset([one, other]) in self.passages
+        ]
 
     @functools.cached_property
     def setbacks(self):
