@@ -2,7 +2,7 @@
 import collections
 import math
 
-from drawing import Index, around, grown
+from drawing import RAIL, Index, around, grown
 from plant import minus, mix
 
 Drawn = collections.namedtuple("Drawn", "color route start end")  # A cable, and where its route ends.
@@ -19,6 +19,13 @@ def distance_to(line, point):
     along, offset = minus(line[1], line[0]), minus(point, line[0])
     share = (along[0] * offset[0] + along[1] * offset[1]) / (math.hypot(*along) ** 2 or 1)
     return math.dist(point, mix(*line, min(max(share, 0), 1)))
+
+
+def distance_from(outline, point):
+    """Returns how far the point is outside a polygon, or 0 if it's inside."""
+    edges, (x, y) = list(zip(outline, outline[1:] + outline[:1])), point
+    passed = sum((a[1] > y) != (b[1] > y) and mix(a, b, (y - a[1]) / (b[1] - a[1]))[0] < x for a, b in edges)
+    return 0 if passed % 2 else min(distance_to(edge, point) for edge in edges)
 
 
 def cuts_of(bed):
@@ -45,14 +52,20 @@ class Picture:
         self.floor_width = far[0] - self.origin[0]
         self.scale = self.floor_width / isometric((east, north, 0))[0]
 
+        # A segment's centre line is its straight part, and a curve's is within the corner that it cuts.
+        self.centres = {name: [list(plant.straight_part(name).values())] for name in plant.segments}
+        for at, fitting in plant.fittings.items():
+            chords = [[plant.straight_part(name)[at] for name in names] for *names, _ in plant.links(at)]
+            self.centres[fitting.id] = [[at, *chord] for chord in chords]
+
     def pixel(self, point):
         x, y = isometric(minus(point, self.corner))
         return self.origin[0] + x * self.scale, self.origin[1] + y * self.scale
 
-    def is_on(self, line, pixel):
-        """Whether the pixel is on a line of the plant. The floor's rounding grows with the distance."""
+    def is_on(self, shape, pixel):
+        """Whether the pixel is on a line or a polygon of the plant. The floor's rounding grows with the distance."""
         slack = ROUNDING * (1 + math.dist(pixel, self.origin) / self.floor_width)
-        return distance_to([self.pixel(end) for end in line], pixel) <= slack
+        return distance_from([self.pixel(point) for point in shape], pixel) <= slack
 
     def is_mid_tray(self, pixel):
         for bed in self.beds.touching(around([pixel])):
@@ -60,6 +73,26 @@ class Picture:
             if any(distance_to(line, pixel) <= ROUNDING for line in zip(middles, middles[1:])):
                 return True
         return False
+
+    def is_bed_of(self, name, bed):
+        middles = [mix(*cut, 0.5) for cut in cuts_of(bed)]
+        return any(all(self.is_on(shape, middle) for middle in middles) for shape in self.centres[name])
+
+    def beds_near(self, pixel, reach):
+        """Returns the beds within reach of a pixel, in the order that they're painted."""
+        return [bed for bed in self.beds.touching(grown(around([pixel]), reach)) if distance_from(bed, pixel) <= reach]
+
+    def is_covered(self, name, pixel, reach):
+        """Whether the last bed that's painted within reach of the pixel is another tray's."""
+        return any(not self.is_bed_of(name, bed) for bed in self.beds_near(pixel, reach)[-1:])
+
+    def hidden_leaders(self):
+        """Returns each tag whose dot or ring seems to be on a nearer tray, or on its rail."""
+        return [
+            f"the leader of {name} ends on a nearer tray"
+            for name, leader in zip(self.drawing.ids(), self.drawing.leaders, strict=True)
+            if self.is_covered(name, leader.start, RAIL)
+        ]
 
     def stray_leaders(self):
         """Returns each tag whose dot or ring isn't on the segment or the fitting that it names."""

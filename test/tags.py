@@ -102,6 +102,13 @@ def check_racks():
     expect_clear(draw(rack(6), rack_cables(SHORT_RACK_CABLES), {"W29": too_tight(5)}))
 
 
+def check_dots_are_in_view():
+    """Drops pass behind the branches of higher tiers, and close tiers hide each other's centre lines."""
+    for trays in [rack(10), rack(7, "PCIE", 5000, 600), rack(7, spacing=300), rack(7, spacing=250)]:
+        hidden = Picture(draw(trays, [], {}), Plant(trays)).hidden_leaders()
+        assert not hidden, f"{len(hidden)} hidden, such as {hidden[:5]}"
+
+
 def check_other_racks():
     for bays, tiers, pitch, spacing in itertools.product([2, 7, 20], ["PC", "PCI", "PCIE"], [5000, 8000], [300, 600]):
         print("rack", bays, tiers, pitch, spacing)
@@ -139,6 +146,7 @@ def check_example():
 if __name__ == "__main__":
     check_example()
     check_racks()
+    check_dots_are_in_view()
     check_other_racks()
     check_run_across_the_yard()
     check_long_ids()
