@@ -7,6 +7,7 @@ from plant import minus, mix
 
 Drawn = collections.namedtuple("Drawn", "color route start end")  # A cable, and where its route ends.
 ROUNDING = 0.15  # Points are written to 0.1 pixel, so two that are the same may seem this far apart.
+CLEAR = 8  # A dot that's this many pixels from any other tray can't be mistaken.
 
 
 def isometric(point):
@@ -58,6 +59,9 @@ class Picture:
             chords = [[plant.straight_part(name)[at] for name in names] for *names, _ in plant.links(at)]
             self.centres[fitting.id] = [[at, *chord] for chord in chords]
 
+        self.lines = {name: [self.pixel(end) for end in segment.ends] for name, segment in plant.segments.items()}
+        self.segments = Index((grown(around(line), 1), name) for name, line in self.lines.items())
+
     def pixel(self, point):
         x, y = isometric(minus(point, self.corner))
         return self.origin[0] + x * self.scale, self.origin[1] + y * self.scale
@@ -86,6 +90,16 @@ class Picture:
         """Whether the last bed that's painted within reach of the pixel is another tray's."""
         return any(not self.is_bed_of(name, bed) for bed in self.beds_near(pixel, reach)[-1:])
 
+    def is_in_line(self, name, pixel):
+        """Whether another segment is on the same line of sight, so that their beds can't be told apart."""
+        near = self.segments.touching(around([pixel]))
+        return any(other != name and distance_to(self.lines[other], pixel) <= 1 for other in near)
+
+    def is_in_the_open(self, name, share):
+        """Whether no other tray is seen near the point that's this far along a segment's straight part."""
+        pixel = self.pixel(mix(*self.centres[name][0], share))
+        return not self.is_in_line(name, pixel) and all(self.is_bed_of(name, bed) for bed in self.beds_near(pixel, CLEAR))
+
     def hidden_leaders(self):
         """Returns each tag whose dot or ring seems to be on a nearer tray, or on its rail."""
         return [
@@ -112,6 +126,9 @@ class Picture:
                 found.append(f"the leader of {name} points somewhere else")
             elif not self.is_mid_tray(leader.start):
                 found.append(f"the leader of {name} points to no tray")
+            elif name in plant.segments and self.is_covered(name, leader.start, 0):
+                if any(self.is_in_the_open(name, share) for share in (0.25, 0.5, 0.75)):
+                    found.append(f"the leader of {name} ends on a nearer tray, though its own is in view")
         return found
 
     def miscounted_segments(self, drawn):
@@ -122,8 +139,6 @@ class Picture:
                 expected[name][cable.color] += 1
 
         pieces = Index((around([piece.start]), piece) for piece in self.drawing.pieces)
-        lines = {name: [self.pixel(end) for end in segment.ends] for name, segment in self.plant.segments.items()}
-        segments = Index((grown(around(line), 1), name) for name, line in lines.items())
 
         def colors_on(first, last):
             return collections.Counter(
@@ -145,9 +160,8 @@ class Picture:
 
             # Pieces of another tray on the same line of sight can't be told from this one's, and nor
             # can its neighbors' if a slice is seen edge on or has no length. There, only missing cables show.
-            near = segments.touching(around([middle]))
-            is_in_line = any(other != name and distance_to(lines[other], middle) <= 1 for other in near)
-            is_blurred = is_in_line or any(distance_to(first, mix(*last, 0.5)) <= ROUNDING for first, last in slices)
+            is_edge_on = any(distance_to(first, mix(*last, 0.5)) <= ROUNDING for first, last in slices)
+            is_blurred = is_edge_on or self.is_in_line(name, middle)
             if not any(colors >= expected[name] if is_blurred else colors == expected[name] for colors in painted):
                 found.append(f"{name} should have the cables {expected[name]}, but has {painted}")
         return found
