@@ -72,11 +72,11 @@ class Plant:
         ]
         sharpest = 180 - SLACK if at in self.fittings else SLACK
         pairs = [pair for pair in pairs if pair[2] <= sharpest]
-        gentlest = {name: min(pair[2] for pair in pairs if name in pair[:2]) for pair in pairs for name in pair[:2]}
+        gentle = {name for *names, degrees in pairs if degrees <= TEE for name in names}
         return [
             (one, other, degrees)
             for one, other, degrees in pairs
-            if degrees <= TEE or max(gentlest[one], gentlest[other]) > TEE or frozenset([one, other]) in self.passages
+            if degrees <= TEE or not {one, other} <= gentle or frozenset([one, other]) in self.passages
         ]
 
     @functools.cached_property
