@@ -51,4 +51,6 @@ None.
   is at most 1 m, and a fill is at most 10^12 mm².
 - The drawing never replaces an input file.
 - The view is from above and from the south-east. The floor that's drawn is at the lowest tray end.
-- A segment's leader points to the middle of its straight part, even if a nearer tray is in front of it.
+- A leader points to the middle of its segment's straight part, or of its fitting's curve. If another
+  tray is in the way, it moves along or across its own to a point that's in view. If it finds none, it
+  stays in the middle.

@@ -6,7 +6,8 @@ import ./placement { Page, Rectangle }
 import ./report { number }
 import ./review { Load, Review }
 import ./routes { Blocked }
-import ./shapes { Cut, Shapes }
+import ./shapes { Curve, Cut, Shapes, Straight }
+import ./sight as sights { Sight }
 import ./trays { Layout, Point, Segment, Vector }
 import ./units { Area, SquareMm }
 import ./view as views { Pixel, View, px }
@@ -58,31 +59,43 @@ fn at_fault(checked: Review) -> Set<Text> {
   ids
 }
 
-fn tags_of(layout: Layout, shaped: Shapes, checked: Review) -> List<Tag> {
+// Returns cuts along the straight, from its middle outward.
+fn cuts_along(straight: Straight) -> List<Cut> {
+  List
+    .filled_by(15, index => index + 1)
+    .sorted_by(sixteenths => (sixteenths - 8).abs())
+    .map(sixteenths => straight.from.mix(straight.to, F64(sixteenths) / 16.0))
+}
+
+// Returns cuts of the curves, from their middles outward. A bend's own point is out in the air, so
+// the curve that's nearest to it comes first.
+fn cuts_through(curves: [Curve], at: Point) -> List<Cut> {
+  nearest =
+    curves.sorted_by(curve => (curve.cuts[curve.cuts.size / 2].middle - at.vector()).length())
+  [0, -1, 1, -2, 2].flat_map(
+    offset => nearest.map(curve => curve.cuts[curve.cuts.size / 2 + offset])
+  )
+}
+
+fn tags_of(layout: Layout, shaped: Shapes, checked: Review, sight: Sight, view: View) -> List<Tag> {
   faults = at_fault(checked)
   var tags = List<Tag>()
   for id, straight in shaped.straights {
     load = review.load_of(checked.loads, id)
+    cuts = cuts_along(straight)
     tags.push(Tag {
-      anchor: straight.from.mix(straight.to, 0.5).middle,
+      anchor: sight.spot(view, :segment(id), cuts) else cuts[0].middle,
       title: "{id}: {load.count.with_noun("cable", "cables")}",
       detail: segment_detail(layout.segment(id), load),
       is_at_fault: faults.has(id),
     })
   }
 
-  // A bend's own point is out in the air, so its tag points to the nearest part of the curve.
-  var anchors = Map<Point, Vector>()
-  for curve in shaped.curves {
-    middle = curve.cuts[curve.cuts.size / 2].middle
-    corner = curve.link.at.vector()
-    edit anchor = anchors.get_or_insert(curve.link.at, middle)
-    if (middle - corner).length() < (anchor - corner).length() { anchor = middle }
-  }
-
+  curves_by_joint = shaped.curves.group_by(curve => curve.link.at)
   for at, fitting in layout.fittings {
+    cuts = cuts_through(curves_by_joint.get(at) else [], at)
     tags.push(Tag {
-      anchor: anchors.get(at) else at.vector(),
+      anchor: sight.spot(view, :joint(at), cuts) else cuts.first()?.middle else at.vector(),
       title: "{fitting.id} r={number(fitting.radius)}",
       detail: none,
       is_at_fault: faults.has(fitting.id),
@@ -161,11 +174,12 @@ fn arrange_on(take page: Page, view: View, tags: [Tag], edit misses: List<Int>) 
 
 // Enlarges the view until the tags have no flaws, or else takes the one in which they have fewest.
 pub fn arrange(layout: Layout, shaped: Shapes, checked: Review) -> Arrangement {
-  tags = tags_of(layout, shaped, checked)
-  tries = (placements_per_view / tags.size).clamp(1, most_tries_per_view)
-  var best: Arrangement? = none, misses = List.filled(tags.size, 0)
-  usual = views.of(layout)
+  count = layout.segments.size + layout.fittings.size
+  tries = (placements_per_view / count).clamp(1, most_tries_per_view)
+  var best: Arrangement? = none, misses = List.filled(count, 0)
+  (usual, sight) = (views.of(layout), sights.of(shaped))
   for view in [usual] + usual.enlargements() {
+    tags = tags_of(layout, shaped, checked, sight, view)
     page = page_with_trays(view, shaped, tags)
     for _ in 0..tries {
       tried = arrange_on(page, view, tags, edit misses)

@@ -2,7 +2,9 @@ import ./helpers { cable, plant }
 
 test "tags count the drawn cables, and mark where one was rejected" {
   schedule = [cable("C D", diameter: 20), cable("B C"), cable("C R", 500), cable("D", diameter: 21)]
-  tags = tags_of(plant(), shapes.of(plant(), []), review.run(plant(), schedule))
+  shaped = shapes.of(plant(), [])
+  tags =
+    tags_of(plant(), shaped, review.run(plant(), schedule), sights.of(shaped), views.of(plant()))
   expect tags.map(tag => tag.title).join("; ")
     == "A: 0 cables; B: 1 cable; C: 2 cables; D: 1 cable; R: 0 cables; U: 0 cables; V: 0 cables; "
       + "X: 0 cables; TEE r=600; FOOT r=450; HEAD r=300; BEND r=200"

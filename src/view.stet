@@ -91,6 +91,11 @@ pub fn View.enlargements(self) -> List<View> {
 
 pub fn View.pixel(self, point: Vector) -> Pixel { flatten(@camera, point) * @scale + @offset }
 
+// Returns the step in the plant that goes this many pixels right, up and toward the viewer.
+pub fn View.step(self, pixels: Vector) -> Vector {
+  @camera.transpose().transform_vector(pixels) / @scale
+}
+
 // Returns the points as an SVG polygon or polyline lists them.
 pub fn View.points(self, points: [Vector]) -> Text {
   points

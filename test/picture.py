@@ -2,7 +2,7 @@
 import collections
 import math
 
-from drawing import RAIL, Index, around, grown
+from drawing import RAIL, Index, around, grown, holds
 from plant import minus, mix
 
 Drawn = collections.namedtuple("Drawn", "color route start end")  # A cable, and where its route ends.
@@ -54,10 +54,11 @@ class Picture:
         self.scale = self.floor_width / isometric((east, north, 0))[0]
 
         # A segment's centre line is its straight part, and a curve's is within the corner that it cuts.
-        self.centres = {name: [list(plant.straight_part(name).values())] for name in plant.segments}
+        stops = {name: {at: self.pixel(stop) for at, stop in plant.straight_part(name).items()} for name in plant.segments}
+        self.centres = {name: [tuple(stops[name].values())] for name in plant.segments}
         for at, fitting in plant.fittings.items():
-            chords = [[plant.straight_part(name)[at] for name in names] for *names, _ in plant.links(at)]
-            self.centres[fitting.id] = [[at, *chord] for chord in chords]
+            corners = {(self.pixel(at), stops[one][at], stops[other][at]) for one, other, _ in plant.links(at)}
+            self.centres[fitting.id] = list(corners)
 
         self.lines = {name: [self.pixel(end) for end in segment.ends] for name, segment in plant.segments.items()}
         self.segments = Index((grown(around(line), 1), name) for name, line in self.lines.items())
@@ -66,10 +67,13 @@ class Picture:
         x, y = isometric(minus(point, self.corner))
         return self.origin[0] + x * self.scale, self.origin[1] + y * self.scale
 
-    def is_on(self, shape, pixel):
-        """Whether the pixel is on a line or a polygon of the plant. The floor's rounding grows with the distance."""
-        slack = ROUNDING * (1 + math.dist(pixel, self.origin) / self.floor_width)
-        return distance_from([self.pixel(point) for point in shape], pixel) <= slack
+    def slack(self, pixel):
+        """The floor's rounding grows with the distance."""
+        return ROUNDING * (1 + math.dist(pixel, self.origin) / self.floor_width)
+
+    def is_on(self, line, pixel):
+        """Whether the pixel is on a line of the plant."""
+        return distance_to([self.pixel(end) for end in line], pixel) <= self.slack(pixel)
 
     def is_mid_tray(self, pixel):
         for bed in self.beds.touching(around([pixel])):
@@ -80,15 +84,28 @@ class Picture:
 
     def is_bed_of(self, name, bed):
         middles = [mix(*cut, 0.5) for cut in cuts_of(bed)]
-        return any(all(self.is_on(shape, middle) for middle in middles) for shape in self.centres[name])
+        slack, box = max(map(self.slack, middles)), around(middles)
+        return any(
+            holds(grown(around(shape), slack), box) and all(distance_from(shape, middle) <= slack for middle in middles)
+            for shape in self.centres[name]
+        )
 
     def beds_near(self, pixel, reach):
-        """Returns the beds within reach of a pixel, in the order that they're painted."""
-        return [bed for bed in self.beds.touching(grown(around([pixel]), reach)) if distance_from(bed, pixel) <= reach]
+        """Yields the beds within reach of a pixel, from the last that's painted to the first."""
+        beds = self.beds.touching(grown(around([pixel]), reach))
+        return (bed for bed in reversed(beds) if distance_from(bed, pixel) <= reach)
+
+    def is_on_bed_of(self, name, pixel):
+        """A bed that twists out of view is painted as a bow tie, so its cuts count as well."""
+        return any(
+            self.is_bed_of(name, bed) and any(distance_from(shape, pixel) <= ROUNDING for shape in [bed, *cuts_of(bed)])
+            for bed in self.beds.touching(around([pixel]))
+        )
 
     def is_covered(self, name, pixel, reach):
         """Whether the last bed that's painted within reach of the pixel is another tray's."""
-        return any(not self.is_bed_of(name, bed) for bed in self.beds_near(pixel, reach)[-1:])
+        top = next(self.beds_near(pixel, reach), None)
+        return top is not None and not self.is_bed_of(name, top)
 
     def is_in_line(self, name, pixel):
         """Whether another segment is on the same line of sight, so that their beds can't be told apart."""
@@ -97,7 +114,7 @@ class Picture:
 
     def is_in_the_open(self, name, share):
         """Whether no other tray is seen near the point that's this far along a segment's straight part."""
-        pixel = self.pixel(mix(*self.centres[name][0], share))
+        pixel = mix(*self.centres[name][0], share)
         return not self.is_in_line(name, pixel) and all(self.is_bed_of(name, bed) for bed in self.beds_near(pixel, CLEAR))
 
     def hidden_leaders(self):
@@ -122,13 +139,16 @@ class Picture:
 
         found = []
         for name, leader in zip(self.drawing.ids(), self.drawing.leaders, strict=True):
-            if not any(self.is_on(line, leader.start) for line in places[name]):
+            dot = leader.start
+            is_central = any(self.is_on(line, dot) for line in places[name]) and self.is_mid_tray(dot)
+            if not is_central and not self.is_on_bed_of(name, dot):
                 found.append(f"the leader of {name} points somewhere else")
-            elif not self.is_mid_tray(leader.start):
-                found.append(f"the leader of {name} points to no tray")
-            elif name in plant.segments and self.is_covered(name, leader.start, 0):
-                if any(self.is_in_the_open(name, share) for share in (0.25, 0.5, 0.75)):
-                    found.append(f"the leader of {name} ends on a nearer tray, though its own is in view")
+            elif name not in plant.segments:
+                continue
+            elif not is_central and self.is_in_the_open(name, 0.5):
+                found.append(f"the leader of {name} is off its middle, though that's in view")
+            elif self.is_covered(name, dot, 0) and any(self.is_in_the_open(name, share) for share in (0.25, 0.5, 0.75)):
+                found.append(f"the leader of {name} ends on a nearer tray, though its own is in view")
         return found
 
     def miscounted_segments(self, drawn):
