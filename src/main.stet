@@ -54,14 +54,21 @@ fn save_drawing(options: Options, drawing: Str) {
 
 // Returns whether every cable is drawn.
 fn run(options: Options) -> Bool {
-  // The drawing, the report and the result all come from one review.
+  // The drawing, the report and the result all come from one review, of all that was read.
   claim review.run.calls.size <= 1
+  claim before review.run(layout, schedule) {
+    (any tray_file.read(_) returned trays { identical(layout, trays) })
+      and any cable_file.read(_) returned cables { identical(schedule, cables[..]) }
+  }
+
   claim if succeeds {
     any review.run(layout, _) returned checked {
       result == (every outcome in checked.outcomes { outcome.verdict is :drawn })
         and io.write_stdout(report.text(layout, checked).bytes) returned _
-        and any sheet.draw(_, shown, _) returned drawing {
-          identical(shown, checked) and save_drawing(_, drawing) returned _
+        and any sheet.draw(drawn, shown, _) returned drawing {
+          identical(drawn, layout)
+            and identical(shown, checked)
+            and save_drawing(_, drawing) returned _
         }
     }
   }
