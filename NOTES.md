@@ -1,7 +1,19 @@
 # Notes
 
 ## Open questions
-None.
+- **Should a cable be allowed across the crotch of a wye?** One that comes along a run and turns 170°
+  back down a ramp is judged by the fitting's radius alone, and drawn. It gets a warning if the trays are
+  too short for that arc. A real wye has no such arc, so the route could be rejected as doubling back.
+- **Should a fitting count if it's partway along a segment?** If two branches and their fitting meet on
+  a run that wasn't split there, a cable along the run is drawn whatever that fitting's radius. On a split
+  run it would be rejected. Such a file could be refused, or get a warning.
+- **Should an arc that's made of many splices count as a bend?** Each may turn by 0.1°, so 1,100 pieces of
+  5 mm make a drop of radius 3.5 m with no fitting, and a cable that needs 5 m is drawn through it.
+- **Does an installer need a second view?** A tray that's wholly behind another can't be seen, and its dot
+  is on the one in front. A drop from a run that heads north-east is seen edge on, as one line.
+- **Do ids need more than a monospace font gives?** A tag's last letters overrun its box for an id such as
+  TRAY-Ⅷ-Ⅻ, and after a Hebrew or Arabic id the count comes to the id's left. The text could be squeezed to
+  fit, and the id set apart.
 
 ## Rules that must always hold
 1. A cable is drawn only if each segment of its route connects to the next.
@@ -43,13 +55,15 @@ None.
   fittings share a point, or a fitting isn't where two or more segments end. The schedule is refused
   if an id is used twice, or one of its four columns is. Its blank rows are skipped. Ids are
   case-sensitive, and can't have control characters.
-- Any Unicode space counts as a space, such as a no-break one, so a segment's id can't hold one.
+- Any Unicode space counts as a space, such as a no-break one, so a segment's id can't hold one. Ids that
+  only look alike are different, as they are if one has a zero-width character.
 - Lines end in LF or CR LF. A file with a lone CR between two lines is refused, and so is a tray file
   with any other kind of line break there, such as U+2028.
 - A number that needs more than three decimals is refused, and never rounded. So is one in the schedule
   with an exponent. Coordinates are within 10^12 mm of 0, widths and radii are at most 1 km, a diameter
   is at most 1 m, and a fill is at most 10^12 mm².
 - The drawing never replaces an input file.
+- A cable is painted from the straight part of its first segment to that of its last.
 - The view is from above and from the south-east. The floor that's drawn is at the lowest tray end.
 - A leader points to the middle of its segment's straight part, or of its fitting's curve. If another
   tray is in the way, it moves along or across its own to a point that's in view. If it finds none, it
