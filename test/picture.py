@@ -61,7 +61,7 @@ class Picture:
             self.centres[fitting.id] = list(corners)
 
         self.lines = {name: [self.pixel(end) for end in segment.ends] for name, segment in plant.segments.items()}
-        self.segments = Index((grown(around(line), 1), name) for name, line in self.lines.items())
+        self.segments = Index((around(line), name) for name, line in self.lines.items())
 
     def pixel(self, point):
         x, y = isometric(minus(point, self.corner))
@@ -107,15 +107,17 @@ class Picture:
         top = next(self.beds_near(pixel, reach), None)
         return top is not None and not self.is_bed_of(name, top)
 
-    def is_in_line(self, name, pixel):
+    def is_in_line(self, name, pixel, reach=1):
         """Whether another segment is on the same line of sight, so that their beds can't be told apart."""
-        near = self.segments.touching(around([pixel]))
-        return any(other != name and distance_to(self.lines[other], pixel) <= 1 for other in near)
+        near = self.segments.touching(grown(around([pixel]), reach))
+        return any(other != name and distance_to(self.lines[other], pixel) <= reach for other in near)
 
     def is_in_the_open(self, name, share):
         """Whether no other tray is seen near the point that's this far along a segment's straight part."""
         pixel = mix(*self.centres[name][0], share)
-        return not self.is_in_line(name, pixel) and all(self.is_bed_of(name, bed) for bed in self.beds_near(pixel, CLEAR))
+        if self.is_in_line(name, pixel, CLEAR + 2 * self.slack(pixel)):
+            return False
+        return all(self.is_bed_of(name, bed) for bed in self.beds_near(pixel, CLEAR))
 
     def hidden_leaders(self):
         """Returns each tag whose dot or ring seems to be on a nearer tray, or on its rail."""
