@@ -3,6 +3,7 @@ import ./cables { Cable }
 import ./trays { Fitting, Layout, Point, Segment }
 import ./turns { Turn }
 import ./units { Length }
+import ./wyes
 
 // Why a cable can't enter a segment of its route.
 pub type Obstacle =
@@ -58,8 +59,20 @@ pub spec fn bends_gently(layout: Layout, cable: Cable, step: Int) -> Bool {
   }
 }
 
+// Whether the cable goes from one branch of a wye to the other at this step.
+spec fn crosses_crotch(layout: Layout, route: [Text], step: Int) -> Bool {
+  1 <= step < route.size
+    and layout.segments.get(route[step - 1]) is some(before)
+    and layout.segments.get(route[step]) is some(after)
+    and any at in [before.from, before.to] {
+      after.ends_at(at) and wyes.is_crotch(layout, before, at, after)
+    }
+}
+
 pub spec fn is_clear(layout: Layout, cable: Cable, step: Int) -> Bool {
-  connects(layout, cable.route, step) and bends_gently(layout, cable, step)
+  connects(layout, cable.route, step)
+    and not crosses_crotch(layout, cable.route, step)
+    and bends_gently(layout, cable, step)
 }
 
 // Whether the obstacle is really there, and everything before it is clear.

@@ -59,6 +59,14 @@ pub spec fn reverses(before: Segment, joint: Point, after: Segment) -> Bool {
   are_aligned(heading(joint, far_end(before, joint)), heading(joint, far_end(after, joint)))
 }
 
+// Whether a cable turns by over 100°. The long number is the square of that angle's cosine.
+pub spec fn is_over_100(before: Segment, joint: Point, after: Segment) -> Bool {
+  (a, b) = (heading(far_end(before, joint), joint), heading(joint, far_end(after, joint)))
+  dot(a, b) < 0
+    and dot(a, b) * dot(a, b) * 1_000_000_000_000_000_000
+      > dot(a, a) * dot(b, b) * 30_153_689_607_045_808
+}
+
 // Returns the dot product of the steps from the joint to two points, in square micrometres.
 fn product_at(joint: Point, a: Point, b: Point) -> i128 {
   claim never panics

@@ -9,6 +9,7 @@ import itertools
 import math
 import os
 import random
+import re
 import subprocess
 
 from drawing import Drawing
@@ -17,9 +18,10 @@ from plant import SLACK, Plant, degrees_turned, number
 
 Cable = collections.namedtuple("Cable", "id route diameter min_radius")
 AXES = [(1, 0, 0), (0, 1, 0), (0, 0, 1)]
+BLAME = r"(?:segment|fitting|the route crosses the crotch of fitting) (\S+)"  # What's named like this is ringed.
 KINDS_OF_MESSAGE = {
     "drawn", "no route", "no segment", "doesn't connect", "doubles back", "no fitting", "would hold",
-    "straight through", "horizontal bend", "elevation change", "warning",
+    "straight through", "horizontal bend", "elevation change", "warning", "crotch",
 }
 
 
@@ -73,6 +75,21 @@ def odd_plant(rng):
     return rng.sample(lines, len(lines))
 
 
+def forked_plant(rng):
+    """Has joints of two to five arms, which point anywhere, or turn from one another by 0° or about 100°."""
+    spans = []
+    for joint in range(4):
+        at, tilt, bearings = (joint * 20_000_000, 0, 0), rng.choice([0, 0, math.pi / 2, rng.random()]), [rng.uniform(0, 360)]
+        for _ in range(rng.randint(1, 4)):
+            turn = rng.choice([0, rng.uniform(0, 180), 100 + rng.uniform(-0.1, 0.1), 100 + rng.uniform(-1e-4, 1e-4)])
+            bearings.append(rng.choice(bearings) + 180 + rng.choice([-1, 1]) * turn)
+        for bearing in map(math.radians, bearings):
+            step = (math.cos(bearing), math.sin(bearing) * math.cos(tilt), math.sin(bearing) * math.sin(tilt))
+            length = rng.randrange(3_000_000, 9_000_000)
+            spans.append([at, tuple(start + round(length * share) for start, share in zip(at, step))])
+    return tray_lines(rng, spans, [300], [2000, 10**6], [300, 450, 900], fitted=0.9)
+
+
 def make_cable(rng, name, plant, longest):
     route = [f"S{rng.randrange(len(plant.segments))}"]
     at = rng.choice(plant.segments[route[0]].ends)
@@ -118,8 +135,11 @@ def walk(cable, plant):
             return points, f"the route doubles back from {before} to {after}"
         if degrees > SLACK and not fitting:
             return points, f"{before} meets {after} at {angle} with no fitting"
+        kind = "horizontal bend" if behind[2] == at[2] == ahead[2] else "elevation change"
+        if plant.is_crotch(before, at, after):
+            turn = f"{'just over ' * (angle == '100°')}{angle} {kind}"
+            return points, f"the route crosses the crotch of fitting {fitting.id} ({turn}, {before} to {after})"
         if fitting and fitting.radius < cable.min_radius:
-            kind = "horizontal bend" if behind[2] == at[2] == ahead[2] else "elevation change"
             turn = f"{angle} {kind}" if degrees > SLACK else "straight through"
             return points, (
                 f"fitting {fitting.id} has radius {number(fitting.radius)} mm, under the cable's minimum"
@@ -194,8 +214,6 @@ def check(rng, trays, cable_count, longest):
     plant = Plant(trays)
     cables = [make_cable(rng, f"W<{n}>&", plant, longest) for n in range(cable_count)]
     reasons, held = judge(cables, plant)
-    routes = [cable.route for cable, reason in zip(cables, reasons) if not reason]
-    plant.passages = {frozenset(pair) for route in routes for pair in zip(route, route[1:])}
     verdicts = [f"rejected: {reason}" if reason else "drawn" for reason in reasons]
 
     ran = run_program(trays, cables)
@@ -214,7 +232,7 @@ def check(rng, trays, cable_count, longest):
         for (name, route, diameter, min_radius), reason, verdict in zip(cables, reasons, verdicts)
     ])
     expect_same(sorted(tag.words for tag in drawing.tags), sorted(tags_of(plant, held)))
-    blamed = {reason.split()[1] for reason in reasons if reason and reason.startswith(("fitting", "segment"))}
+    blamed = {found[1] for reason in reasons if (found := re.match(BLAME, reason or ""))}
     assert drawing.ringed() == blamed, drawing.ringed() ^ blamed
 
     # A drawn cable is painted in the color of its row's key, and a rejected one has no color.
@@ -227,7 +245,7 @@ def check(rng, trays, cable_count, longest):
     assert {piece.color for piece in drawing.pieces} == {cable.color for cable in drawn}
 
     picture = Picture(drawing, plant)
-    faults = drawing.faults() + picture.stray_leaders()
+    faults = drawing.faults() + picture.stray_leaders() + picture.stray_beds()
     faults += picture.miscounted_segments(drawn) + picture.broken_cables(drawn)
     assert not faults, faults[:5]
     return {kind for kind in KINDS_OF_MESSAGE if kind in ran.stdout + ran.stderr}
@@ -243,4 +261,5 @@ def check_random_plants(make_trays, expected_kinds):
 
 
 if __name__ == "__main__":
-    check_random_plants(lambda rng: square_plant(rng, size=2, fills=[500, 2000, 5000]), KINDS_OF_MESSAGE - {"warning"})
+    kinds = KINDS_OF_MESSAGE - {"warning", "crotch"}
+    check_random_plants(lambda rng: square_plant(rng, size=2, fills=[500, 2000, 5000]), kinds)

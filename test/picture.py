@@ -56,9 +56,12 @@ class Picture:
         # A segment's centre line is its straight part, and a curve's is within the corner that it cuts.
         stops = {name: {at: self.pixel(stop) for at, stop in plant.straight_part(name).items()} for name in plant.segments}
         self.centres = {name: [tuple(stops[name].values())] for name in plant.segments}
+        self.corners = {
+            at: {(self.pixel(at), stops[one][at], stops[other][at]) for one, other, _ in plant.links(at)}
+            for at in plant.arms
+        }
         for at, fitting in plant.fittings.items():
-            corners = {(self.pixel(at), stops[one][at], stops[other][at]) for one, other, _ in plant.links(at)}
-            self.centres[fitting.id] = list(corners)
+            self.centres[fitting.id] = list(self.corners[at])
 
         self.lines = {name: [self.pixel(end) for end in segment.ends] for name, segment in plant.segments.items()}
         self.segments = Index((around(line), name) for name, line in self.lines.items())
@@ -83,12 +86,26 @@ class Picture:
         return False
 
     def is_bed_of(self, name, bed):
+        return self.is_centred_in(self.centres[name], bed)
+
+    def is_centred_in(self, shapes, bed):
         middles = [mix(*cut, 0.5) for cut in cuts_of(bed)]
         slack, box = max(map(self.slack, middles)), around(middles)
         return any(
             holds(grown(around(shape), slack), box) and all(distance_from(shape, middle) <= slack for middle in middles)
-            for shape in self.centres[name]
+            for shape in shapes
         )
+
+    def stray_beds(self):
+        """Returns each piece of tray that's painted where the plant has none, as across a crotch."""
+        shapes = [shape for name in self.plant.segments for shape in self.centres[name]]
+        shapes += [shape for corners in self.corners.values() for shape in corners]
+        index = Index((around(shape), shape) for shape in shapes)
+        return [
+            f"there should be no tray at {bed[0]}"
+            for bed in self.drawing.beds
+            if not self.is_centred_in(index.touching(grown(around(bed), self.slack(bed[0]))), bed)
+        ]
 
     def beds_near(self, pixel, reach):
         """Yields the beds within reach of a pixel, from the last that's painted to the first."""

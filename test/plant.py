@@ -38,14 +38,13 @@ def degrees_turned(behind, at, ahead):
 
 
 class Plant:
-    """`arms` lists the segments that end at each point, and `passages` the pairs that drawn cables join."""
+    """`arms` lists the segments that end at each point."""
 
     def __init__(self, lines):
         def point(text):
             return tuple(map(thousandths, text.split(",")))
 
         self.segments, self.fittings, self.arms = {}, {}, collections.defaultdict(list)
-        self.passages = set()
         for line in lines:
             words = line.partition("#")[0].split()
             if words[:1] == ["segment"]:
@@ -64,19 +63,29 @@ class Plant:
     def length(self, name):
         return math.hypot(*minus(*self.segments[name].ends))
 
+    def turn(self, one, at, other):
+        return degrees_turned(self.other_end(one, at), at, self.other_end(other, at))
+
+    @functools.cached_property
+    def ways_on(self):
+        """Each segment and end from which a cable can go on, by a turn that's no sharper than a tee's."""
+        return {
+            (name, at)
+            for at, names in self.arms.items()
+            for name in names
+            if any(self.turn(name, at, other) <= TEE for other in names)
+        }
+
+    def is_crotch(self, one, at, other):
+        return at in self.fittings and self.turn(one, at, other) > TEE and {(one, at), (other, at)} <= self.ways_on
+
     def links(self, at):
         """Returns each pair of segments that a curve joins at a point, and its turn."""
-        pairs = [
-            (one, other, degrees_turned(self.other_end(one, at), at, self.other_end(other, at)))
-            for one, other in itertools.combinations(self.arms[at], 2)
-        ]
         sharpest = 180 - SLACK if at in self.fittings else SLACK
-        pairs = [pair for pair in pairs if pair[2] <= sharpest]
-        gentle = {name for *names, degrees in pairs if degrees <= TEE for name in names}
         return [
             (one, other, degrees)
-            for one, other, degrees in pairs
-            if degrees <= TEE or not {one, other} <= gentle or frozenset([one, other]) in self.passages
+            for one, other in itertools.combinations(self.arms[at], 2)
+            if (degrees := self.turn(one, at, other)) <= sharpest and not self.is_crotch(one, at, other)
         ]
 
     @functools.cached_property
