@@ -1,9 +1,6 @@
 # Notes
 
 ## Open questions
-- **Should a cable be allowed across the crotch of a wye?** One that comes along a run and turns 170°
-  back down a ramp is judged by the fitting's radius alone, and drawn. It gets a warning if the trays are
-  too short for that arc. A real wye has no such arc, so the route could be rejected as doubling back.
 - **Should a fitting count if it's partway along a segment?** If two branches and their fitting meet on
   a run that wasn't split there, a cable along the run is drawn whatever that fitting's radius. On a split
   run it would be rejected. Such a file could be refused, or get a warning.
@@ -20,12 +17,14 @@
 2. Every fitting that a drawn cable passes has a radius of at least that cable's minimum.
 3. The cross-sections of the cables in a segment never add up to more than its rated fill.
 4. Every cable appears once in the output, either drawn or rejected.
-5. A cable that's rejected for a bend is rejected at the first fitting on its route that's too tight.
+5. A cable that's rejected for a bend is rejected at the first fitting on its route that it can't pass.
 6. No cable is rejected without cause.
 7. Every segment's id and cable count can be read on the drawing, with nothing over it. No tag overlaps
    another, runs off the sheet, or touches the heading or the table.
 8. No tag hides the place that a tag points to, or a red ring.
 9. A rejection gives the true reason, and a tag points to the segment or fitting that it names.
+10. No drawn cable crosses the crotch of a wye, and the picture shows no tray there.
+11. A cable is rejected for a crotch only if it really crosses one, and nothing earlier on its route stops it.
 
 ## Other rules
 - Every fitting that a cable passes counts, even a horizontal bend or a tee that it goes straight
@@ -36,18 +35,19 @@
 - A route with a gap, or a full segment, has no failing fitting, so the rejection names the segments.
 - A riser, or any other segment, that's over 1 mm too short for its fittings gets a warning, on standard
   error and on the drawing. It changes no verdict, and not the exit code.
-- A fitting has a curve between each two of its segments, except across the crotch of a wye. That's a
-  turn of over 100° between two segments that each have a gentler way on. It's drawn, and counts toward
-  that warning, only if a drawn cable takes it.
+- A fitting has a curve between each two of its segments, except across a crotch, which never counts
+  toward that warning.
+- If one fitting is both crossed at its crotch and too tight, the crotch is named. Doubling back, and a
+  corner with no fitting, are never called a crotch. A crotch that would round to 100° is "just over 100°".
 - Two ends meet only if their coordinates are exactly equal. They count as a straight line if they
   turn by 0.1° or less, and any sharper turn needs a fitting. A turn within 0.1° of 180° doubles back,
   and no fitting allows it.
 - A cable runs the whole length of each segment, so it can't leave by the end that it came in by.
 - A cable passes only the fittings between two segments of its route. It doesn't pass one at either
   end of the route, or one that joins other segments partway along its own.
-- A rejection names the first fault along the route, whether that's a gap or a tight fitting. Fill is
-  only checked once the whole route is clear, and the first segment on it that's too full is named. A
-  rejected cable takes no room.
+- A rejection names the first fault along the route, whether that's a gap, a crotch or a tight fitting.
+  Fill is only checked once the whole route is clear, and the first segment on it that's too full is
+  named. A rejected cable takes no room.
 - An empty route or an unknown segment id rejects that cable alone.
 - A route may loop through a segment again, and then counts again in its fill and its cable count.
 - A cross-section is that of a circle, rounded up to 0.001 mm². A tag's percentage is rounded up too.

@@ -76,7 +76,7 @@ fn run(options: Options) -> Bool {
   layout = read_input(options.trays, tray_file.read)
   schedule = read_input(options.cables, cable_file.read)
   checked = review.run(layout, schedule)
-  doubts = warnings.of(layout, checked.outcomes)
+  doubts = warnings.of(layout)
 
   save_drawing(options, sheet.draw(layout, checked, doubts))
   io.write_stdout(report.text(layout, checked)) catch e {

@@ -23,6 +23,11 @@ fn describe_turn(turn: Turn) -> Text {
   }
 }
 
+// A turn of 100° makes a tee, so no crotch is said to be that.
+fn describe_crotch(turn: Turn) -> Text {
+  if degrees(turn) == "100°" { "just over {describe_turn(turn)}" } else { describe_turn(turn) }
+}
+
 fn describe_blocked(cable: Cable, blocked: Blocked) -> Text {
   after = cable.route[blocked.step]
   if blocked.step == 0 { return "there is no segment {after}" }
@@ -32,6 +37,8 @@ fn describe_blocked(cable: Cable, blocked: Blocked) -> Text {
     :gap => "{before} doesn't connect to {after}"
     :doubles_back => "the route doubles back from {before} to {after}"
     :bare_corner(turn) => "{before} meets {after} at {degrees(turn)} with no fitting"
+    :crotch(fitting, turn) => "the route crosses the crotch of fitting {fitting.id} "
+      + "({describe_crotch(turn)}, {before} to {after})"
     :too_tight(fitting, turn) => "fitting {fitting.id} has radius {number(fitting.radius)} mm, "
       + "under the cable's minimum of {number(cable.min_radius)} mm "
       + "({describe_turn(turn)}, {before} to {after})"

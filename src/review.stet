@@ -3,6 +3,7 @@ import ./cables { Cable }
 import ./routes { Blocked }
 import ./trays { Layout }
 import ./units { SquareMm }
+import ./wyes { Wyes }
 
 pub type Verdict = drawn | no_route | blocked(Blocked) | overfills(Overfill)
 
@@ -94,7 +95,8 @@ spec fn fits(layout: Layout, loads: Map<Text, Load>) -> Bool {
 }
 
 // Adds the cable to `loads` if it's drawn.
-fn place(layout: Layout, edit loads: Map<Text, Load>, cable: Cable) -> Verdict {
+fn place(layout: Layout, forks: Wyes, edit loads: Map<Text, Load>, cable: Cable) -> Verdict {
+  proved require forks.are_of(layout)
   claim is_justified(layout, cable, result)
   claim if result is :overfills(full) {
     full.needed.units
@@ -116,7 +118,7 @@ fn place(layout: Layout, edit loads: Map<Text, Load>, cable: Cable) -> Verdict {
   if cable.route.is_empty() { return :no_route }
 
   // A bend comes before fill, so that a tight fitting is named even if a segment is also full.
-  if routes.first_obstacle(layout, cable) is some(blocked) { return :blocked(blocked) }
+  if routes.first_obstacle(layout, forks, cable) is some(blocked) { return :blocked(blocked) }
 
   demand = demand_of(cable)
   for id in cable.route {
@@ -149,6 +151,7 @@ pub fn run(layout: Layout, schedule: [Cable]) -> Review {
       and load_of(result.loads, id).area.units == drawn_area(result.outcomes, id)
   }
 
+  forks = wyes.of(layout)
   var outcomes = List<Outcome>(), loads = Map<Text, Load>()
   for done, cable in schedule {
     invariant outcomes.size == done and fits(layout, loads) and overfills_add_up(outcomes)
@@ -158,7 +161,7 @@ pub fn run(layout: Layout, schedule: [Cable]) -> Review {
         and load_of(loads, id).area.units == drawn_area(outcomes, id)
     }
 
-    verdict = place(layout, edit loads, cable)
+    verdict = place(layout, forks, edit loads, cable)
     outcomes.push(Outcome { cable, verdict })
   }
 

@@ -8,7 +8,7 @@ test "a tray is painted over the one that it crosses above, whichever is listed 
   low = "segment L from -900,0,0 to 900,0,0 width 100 fill 1"
   layout = tray_file.read(each("{high}\n{low}", "{low}\n{high}"))
   seen = views.of(layout)
-  shaped = shapes.of(layout, [])
+  shaped = shapes.of(layout)
   beds = paint(seen, shaped, lanes.of(review.run(layout, [])))
     .filter(stroke => stroke.text().contains("<polygon"))
 
@@ -32,8 +32,7 @@ fn loose_ends(painted: Str, position: Size) -> Int {
 
 test "a drawn cable is one unbroken line, and a rejected one isn't painted" {
   schedule = [cable("A B C R U V"), cable("C R", 999), cable("U R C D"), cable("D B"), cable("C")]
-  strokes =
-    paint(views.of(plant()), shapes.of(plant(), []), lanes.of(review.run(plant(), schedule)))
+  strokes = paint(views.of(plant()), shapes.of(plant()), lanes.of(review.run(plant(), schedule)))
   painted = Html.join(strokes).into_text()
   expect loose_ends(painted, each(0, 2, 3, 4)) == 2
   expect not painted.contains(lanes.color(1))
@@ -46,7 +45,7 @@ test "a cable keeps to its lane where a tee swaps the tray's sides" {
     segment C from 3000,0,0 to 3000,3000,0 width 300 fill 999
     fitting T at 3000,0,0 radius 300
     """)
-  shaped = shapes.of(tee, [])
+  shaped = shapes.of(tee)
   expect shaped.curves.any(curve => curve.is_crossed)
   laid = lanes.of(review.run(tee, [cable("A C"), cable("C B"), cable("B A")]))
   expect loose_ends(Html.join(paint(views.of(tee), shaped, laid)).text(), each(0..3)) == 2

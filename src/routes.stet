@@ -3,7 +3,7 @@ import ./cables { Cable }
 import ./trays { Fitting, Layout, Point, Segment }
 import ./turns { Turn }
 import ./units { Length }
-import ./wyes
+import ./wyes { Wyes }
 
 // Why a cable can't enter a segment of its route.
 pub type Obstacle =
@@ -11,6 +11,7 @@ pub type Obstacle =
   | gap                // The segment has no end in common with the one before.
   | doubles_back       // The cable would have to reverse inside a tray.
   | bare_corner(Turn)  // The two meet at an angle, with no fitting.
+  | crotch(Fitting, Turn)
   | too_tight(Fitting, Turn)
 
 // `step` is the position in the route of the segment that the cable can't enter.
@@ -113,7 +114,12 @@ spec fn is_real(layout: Layout, cable: Cable, step: Int, obstacle: Obstacle) -> 
       and not layout.fittings.has(at)
       and identical(turn, turns.of(before, at, after))
       and not turns.goes_straight(before, at, after)
+    :crotch(named, turn) => not doubles_back_at(layout, route, step, before, at, after)
+      and layout.fittings.get(at) == named
+      and identical(turn, turns.of(before, at, after))
+      and wyes.is_crotch(layout, before, at, after)
     :too_tight(named, turn) => not doubles_back_at(layout, route, step, before, at, after)
+      and not wyes.is_crotch(layout, before, at, after)
       and layout.fittings.get(at) == named
       and identical(turn, turns.of(before, at, after))
       and named.radius < cable.min_radius
@@ -126,10 +132,13 @@ pub proof fn obstacle_blocks_the_way(layout: Layout, cable: Cable, step: Int, ob
 
   claim if obstacle is :too_tight(named, _) {
     connects(layout, cable.route, step)
+      and not crosses_crotch(layout, cable.route, step)
       and named.radius < cable.min_radius
       and any point, fitting in layout.fittings {
         fitting == named and passes(layout, cable.route, step, point)
       }
+  } else if obstacle is :crotch(_, _) {
+    connects(layout, cable.route, step) and crosses_crotch(layout, cable.route, step)
   } else {
     not connects(layout, cable.route, step)
   }
@@ -158,8 +167,9 @@ pub fn joint(before: Segment, after: Segment) -> Point? {
   }
 }
 
-fn obstacle_at(layout: Layout, cable: Cable, step: Size) -> Obstacle? {
+fn obstacle_at(layout: Layout, forks: Wyes, cable: Cable, step: Size) -> Obstacle? {
   require step < cable.route.size
+  proved require forks.are_of(layout)
   proved require step == 0 or layout.segments.has(cable.route[step - 1])
   claim if result is some(obstacle) {
     is_real(layout, cable, step, obstacle)
@@ -180,7 +190,10 @@ fn obstacle_at(layout: Layout, cable: Cable, step: Size) -> Obstacle? {
   if shares_both_ends or came_in_here or turn.is_reversal() { return :doubles_back }
 
   match layout.fittings.get(at) {
-    some(fitting) => if fitting.radius < cable.min_radius {
+    // A crotch comes first, since a larger fitting wouldn't help.
+    some(fitting) => if forks.has_crotch(before, at, after) {
+      :crotch(fitting, turn)
+    } else if fitting.radius < cable.min_radius {
       :too_tight(fitting, turn)
     } else {
       none
@@ -189,7 +202,8 @@ fn obstacle_at(layout: Layout, cable: Cable, step: Size) -> Obstacle? {
   }
 }
 
-pub fn first_obstacle(layout: Layout, cable: Cable) -> Blocked? {
+pub fn first_obstacle(layout: Layout, forks: Wyes, cable: Cable) -> Blocked? {
+  proved require forks.are_of(layout)
   claim if result is some(blocked) {
     is_first_obstacle(layout, cable, blocked)
   } else {
@@ -197,7 +211,9 @@ pub fn first_obstacle(layout: Layout, cable: Cable) -> Blocked? {
   }
 
   for step in 0..cable.route.size {
-    if obstacle_at(layout, cable, step) is some(obstacle) { return Blocked { step, obstacle } }
+    if obstacle_at(layout, forks, cable, step) is some(obstacle) {
+      return Blocked { step, obstacle }
+    }
   }
 
   none

@@ -2,12 +2,13 @@ import ./helpers { cable, plant }
 import ./tray_file
 
 fn verdict(layout: Layout, route: Str, min_radius: Length = 100) -> Text {
-  blocked = first_obstacle(layout, cable(route, min_radius)) else return "clear"
+  blocked = first_obstacle(layout, wyes.of(layout), cable(route, min_radius)) else return "clear"
   what: Text = match blocked.obstacle {
     :unknown_segment => "unknown"
     :gap => "gap"
     :doubles_back => "doubles back"
     :bare_corner(turn) => "corner of {turn.degrees.to_fixed(1)}"
+    :crotch(fitting, _) => "crotch of {fitting.id}"
     :too_tight(fitting, turn) => {
       kind = if turn.changes_elevation { "vertical" } else { "level" }
       "{fitting.id} {kind} {turn.degrees.to_fixed(0)}"

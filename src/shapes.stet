@@ -2,10 +2,10 @@
 // and curves through each joint. Nothing here affects a verdict.
 import vectors
 import extra/space
-import ./review { Outcome }
 import ./trays { Layout, Point, Segment, Vector }
 import ./turns
 import ./units
+import ./wyes { Wyes }
 
 // A cross-cut of a ribbon. `across` goes from its middle to one of its edges.
 pub data Cut { middle: Vector, across: Vector }
@@ -30,9 +30,6 @@ pub data Shapes { straights: Map<Text, Straight>, curves: List<Curve> }
 
 const steps_per_curve = 8
 
-// A branch that a cable would turn into by more degrees than this makes a wye, and not a tee.
-const sharpest_tee = 100.0
-
 fn unit(vector: Vector) -> Vector { vector.normalize() else panic("it has a length") }
 
 // Carries a vector along as the tray's heading changes.
@@ -41,51 +38,36 @@ fn carry(vector: Vector, from: Vector, to: Vector) -> Vector {
   rotation.rotate(vector)
 }
 
-// Returns each pair of segments that a cable could pass between at a point, and how far it turns.
-fn ways_at(layout: Layout, at: Point, ids: [Text]) -> List<(Link, F64)> {
-  var ways = List<(Link, F64)>()
-  for index, first in ids {
-    for second in ids[index + 1..] {
-      turn = turns.of(layout.segment(first), at, layout.segment(second))
-      if not turn.is_reversal() and (turn.is_straight() or layout.fittings.has(at)) {
-        ways.push((Link { first, second, at }, turn.degrees))
-      }
-    }
-  }
-
-  ways
+spec fn spans_crotch(layout: Layout, link: Link) -> Bool {
+  layout.segments.get(link.first) is some(before)
+    and before.ends_at(link.at)
+    and layout.segments.get(link.second) is some(after)
+    and after.ends_at(link.at)
+    and wyes.is_crotch(layout, before, link.at, after)
 }
 
-// Returns each pair of segments that a drawn cable passes between, in both orders.
-fn passages_of(outcomes: [Outcome]) -> Set<(Text, Text)> {
-  var passages = Set<(Text, Text)>()
-  for outcome in outcomes {
-    if outcome.verdict is not :drawn { continue }
-    route = outcome.cable.route
-    for step in 1..route.size {
-      passages.add((route[step - 1], route[step]))
-      passages.add((route[step], route[step - 1]))
-    }
-  }
+fn is_passable(layout: Layout, forks: Wyes, link: Link) -> Bool {
+  proved require forks.are_of(layout)
+  claim if result { not spans_crotch(layout, link) }
 
-  passages
+  (before, after) = (layout.segment(link.first), layout.segment(link.second))
+  turn = turns.of(before, link.at, after)
+  if turn.is_reversal() or forks.has_crotch(before, link.at, after) { return false }
+  turn.is_straight() or layout.fittings.has(link.at)
 }
 
-// A wye joins each branch to its stem. It has no curve between the two branches, which would reach
-// far along them both, unless a cable is drawn that way.
-pub fn links_of(layout: Layout, outcomes: [Outcome]) -> List<Link> {
-  passages = passages_of(outcomes)
+// Returns each pair of segments that a cable could pass between.
+pub fn links_of(layout: Layout) -> List<Link> {
+  claim every link in result { not spans_crotch(layout, link) }
+
+  forks = wyes.of(layout)
   var links = List<Link>()
   for at, ids in layout.segments_by_end() {
-    ways = ways_at(layout, at, ids)
-    var joined = Set<Text>()
-    for (link, degrees) in ways {
-      if degrees <= sharpest_tee { joined.extend([link.first, link.second]) }
-    }
-
-    for (link, degrees) in ways {
-      is_crotch = degrees > sharpest_tee and joined.has(link.first) and joined.has(link.second)
-      if not is_crotch or passages.has((link.first, link.second)) { links.push(link) }
+    for index, first in ids {
+      for second in ids[index + 1..] {
+        link = Link { first, second, at }
+        if is_passable(layout, forks, link) { links.push(link) }
+      }
     }
   }
 
@@ -192,8 +174,10 @@ fn curve_of(layout: Layout, link: Link, start: Cut, end: Cut) -> Curve {
   Curve { link, cuts, is_crossed }
 }
 
-pub fn of(layout: Layout, outcomes: [Outcome]) -> Shapes {
-  links = links_of(layout, outcomes)
+pub fn of(layout: Layout) -> Shapes {
+  claim every curve in result.curves { not spans_crotch(layout, curve.link) }
+
+  links = links_of(layout)
   sides = sides_of(layout, links)
   setbacks = setbacks_of(layout, links)
 

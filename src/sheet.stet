@@ -52,7 +52,7 @@ fn heading(checked: Review, width: F64) -> Block {
 }
 
 fn picture(layout: Layout, checked: Review) -> Block {
-  shaped = shapes.of(layout, checked.outcomes)
+  shaped = shapes.of(layout)
   tagged = tags.arrange(layout, shaped, checked)
   view = tagged.view
   painted = ribbons.paint(view, shaped, lanes.of(checked))

@@ -5,7 +5,6 @@ import vectors
 import ./placement { Page, Rectangle }
 import ./report { number }
 import ./review { Load, Review }
-import ./routes { Blocked }
 import ./shapes { Curve, Cut, Shapes, Straight }
 import ./sight as sights { Sight }
 import ./trays { Layout, Point, Segment, Vector }
@@ -45,11 +44,12 @@ fn segment_detail(segment: Segment, load: Load) -> Text {
   "EL {elevation}, {percent_full(load.area, segment.rated_fill)}% full"
 }
 
-// Returns the ids of the fittings that were too tight, and of the segments that were too full.
+// Returns the ids of the fittings that stopped a cable, and of the segments that were too full.
 fn at_fault(checked: Review) -> Set<Text> {
   var ids = Set<Text>()
   for outcome in checked.outcomes {
-    if outcome.verdict is :blocked(Blocked { obstacle: :too_tight(fitting, _), .. }) {
+    if outcome.verdict is :blocked(blocked)
+        and blocked.obstacle is :crotch(fitting, _) | :too_tight(fitting, _) {
       ids.add(fitting.id)
     }
 

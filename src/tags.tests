@@ -2,7 +2,7 @@ import ./helpers { cable, plant }
 
 test "tags count the drawn cables, and mark where one was rejected" {
   schedule = [cable("C D", diameter: 20), cable("B C"), cable("C R", 500), cable("D", diameter: 21)]
-  shaped = shapes.of(plant(), [])
+  shaped = shapes.of(plant())
   tags =
     tags_of(plant(), shaped, review.run(plant(), schedule), sights.of(shaped), views.of(plant()))
   expect tags.map(tag => tag.title).join("; ")
@@ -22,6 +22,6 @@ test percent_full {
 }
 
 test "a plant whose tags have room isn't enlarged" {
-  arranged = arrange(plant(), shapes.of(plant(), []), review.run(plant(), []))
+  arranged = arrange(plant(), shapes.of(plant()), review.run(plant(), []))
   expect arranged.flaws == 0 and arranged.size == views.of(plant()).size
 }

@@ -22,9 +22,24 @@ pub fn Layout.segment(self, id: Str) -> Segment {
 
 // Returns the ids of the segments that end at each point.
 pub fn Layout.segments_by_end(self) -> Map<Point, List<Text>> {
+  claim every at: Point {
+    every id: Text {
+      (result.get(at) is some(ids) and ids.has(id))
+        == (@segments.get(id) is some(segment) and segment.ends_at(at))
+    }
+  }
+
   var ids_by_end = Map<Point, List<Text>>()
   for id, segment in @segments {
-    for end in [segment.from, segment.to] { ids_by_end.get_or_insert(end, []).push(id) }
+    invariant every at: Point {
+      every other: Text {
+        (ids_by_end.get(at) is some(ids) and ids.has(other))
+          == (not _rest.has(other) and @segments.get(other) is some(done) and done.ends_at(at))
+      }
+    }
+
+    ids_by_end.get_or_insert(segment.from, []).push(id)
+    ids_by_end.get_or_insert(segment.to, []).push(id)
   }
 
   ids_by_end

@@ -14,6 +14,10 @@ pub data Turn { course: Course, degrees: F64, changes_elevation: Bool }
 const slack = 3_046_171_104_809
 const whole = 1_000_000_000_000_000_000
 
+// A branch that a cable would turn into by over 100° makes a wye, and not a tee. This is the square
+// of that angle's cosine, in parts of `whole`.
+const sharpest_tee = 30_153_689_607_045_808
+
 // A step from one point to another, in micrometres.
 spec data Heading { x: Int, y: Int, z: Int }
 
@@ -110,6 +114,17 @@ pub fn of(before: Segment, joint: Point, after: Segment) -> Turn {
     degrees: 180.0 - between.to_degrees(),
     changes_elevation: not (before.is_level() and after.is_level()),
   }
+}
+
+pub fn is_sharp(before: Segment, joint: Point, after: Segment) -> Bool {
+  claim result == is_over_100(before, joint, after)
+
+  (behind, ahead) = (before.other_end(joint), after.other_end(joint))
+  product = product_at(joint, behind, ahead)
+  if product <= 0 { return false }
+
+  most = times(product_at(joint, behind, behind), product_at(joint, ahead, ahead), sharpest_tee)
+  times(product, product, whole).compare(most) > 0
 }
 
 pub fn Turn.is_straight(self) -> Bool { @course is :straight }

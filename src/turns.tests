@@ -41,6 +41,23 @@ test course_after {
   -1_000_000_000_000, -1_745_331_024.189 => :corner
 }
 
+fn is_sharp_after(run: Coordinate, rise: Coordinate) -> Bool {
+  origin = Point { x: 0, y: 0, z: 0 }
+  before = segment(Point { ..origin, x: -3000 }, origin)
+  is_sharp(before, origin, segment(origin, Point { x: run, y: 0, z: rise }))
+}
+
+// The tangent of 100° is -5.671 281 819 617 709 5.
+test is_sharp_after {
+  3000, 0                               => false
+  0, 3000                               => false
+  -1, 0                                 => true
+  -1000, 5671.282                       => false
+  -1000, 5671.281                       => true
+  -100_000_000_000, 567_128_181_961.771 => false
+  -100_000_000_000, 567_128_181_961.770 => true
+}
+
 fn point_near(vector: Vector) -> Point {
   [x, y, z] = [vector.x, vector.y, vector.z].map(mm => {
     Coordinate(Mm.units((mm * 1000.0).round().to_int() else panic("it's in range")))
@@ -86,6 +103,12 @@ test "the course agrees with the angle that's reported" (
 ) {
   if joint == behind or joint == ahead { return }
   turn = turn_through(behind, joint, ahead)
+  expect if is_sharp(segment(behind, joint), joint, segment(ahead, joint)) {
+    turn.degrees > 99.999_999_999
+  } else {
+    turn.degrees < 100.000_000_001
+  }
+
   expect match turn.course {
     :straight => turn.degrees < 0.100_000_001
     :corner => 0.099_999_999 < turn.degrees < 179.900_000_001

@@ -1,13 +1,12 @@
 // Finds segments that are too short for the fittings at their ends. Cables are judged by the radii
 // in the tray file, but a tray that's built to such coordinates would bend tighter than those.
-import ./review { Outcome }
 import ./shapes
 import ./trays { Layout }
 
 const rounding_mm = 1.0
 
-pub fn of(layout: Layout, outcomes: [Outcome]) -> List<Text> {
-  setbacks = shapes.setbacks_of(layout, shapes.links_of(layout, outcomes))
+pub fn of(layout: Layout) -> List<Text> {
+  setbacks = shapes.setbacks_of(layout, shapes.links_of(layout))
   var warnings = List<Text>()
   for id, segment in layout.segments {
     length = segment.span_from(segment.from).length()

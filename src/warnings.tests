@@ -2,16 +2,13 @@ import ./tray_file
 
 // Returns the warnings for a step up, whose rise starts at x = 3000 and ends at `top`.
 fn for_step(top_x: Int, top_z: Int) -> List<Text> {
-  of(
-    tray_file.read("""
-      segment A from 0,0,0 to 3000,0,0 width 300 fill 1
-      segment R from 3000,0,0 to {top_x},0,{top_z} width 300 fill 1
-      segment B from {top_x},0,{top_z} to 9000,0,{top_z} width 300 fill 1
-      fitting F at 3000,0,0 radius 600
-      fitting G at {top_x},0,{top_z} radius 300
-      """),
-    [],
-  )
+  of(tray_file.read("""
+    segment A from 0,0,0 to 3000,0,0 width 300 fill 1
+    segment R from 3000,0,0 to {top_x},0,{top_z} width 300 fill 1
+    segment B from {top_x},0,{top_z} to 9000,0,{top_z} width 300 fill 1
+    fitting F at 3000,0,0 radius 600
+    fitting G at {top_x},0,{top_z} radius 300
+    """))
 }
 
 test "a vertical riser needs room for both radii" {
