@@ -1,13 +1,6 @@
 # Notes
 
 ## Open questions
-- **Should a fitting count if it's partway along a segment?** If two branches and their fitting meet on
-  a run that wasn't split there, a cable along the run is drawn whatever that fitting's radius. On a split
-  run it would be rejected. Such a file could be refused, or get a warning.
-- **Should an arc that's made of many splices count as a bend?** Each may turn by 0.1°, so 1,100 pieces of
-  5 mm make a drop of radius 3.5 m with no fitting, and a cable that needs 5 m is drawn through it.
-- **Does an installer need a second view?** A tray that's wholly behind another can't be seen, and its dot
-  is on the one in front. A drop from a run that heads north-east is seen edge on, as one line.
 - **Do ids need more than a monospace font gives?** A tag's last letters overrun its box for an id such as
   TRAY-Ⅷ-Ⅻ, and after a Hebrew or Arabic id the count comes to the id's left. The text could be squeezed to
   fit, and the id set apart.
