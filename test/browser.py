@@ -39,6 +39,10 @@ document.body.textContent = JSON.stringify(
 """
 
 
+def visible(text):
+    return "".join(char for char in text if unicodedata.category(char) != "Cf")
+
+
 def lay_out(drawings, font=None):
     """Returns the lines of each SVG, without their hidden characters. `font` overrides the drawing's."""
     style = f"<style>text {{ font-family: {font} !important }}</style>" if font else ""
@@ -52,7 +56,7 @@ def lay_out(drawings, font=None):
         )
     return [
         [
-            Line([Letter(*letter) for letter in letters if unicodedata.category(letter[0]) != "Cf"], left, right)
+            Line([Letter(*letter) for letter in letters if visible(letter[0])], left, right)
             for letters, left, right in lines
         ]
         for lines in json.loads(html.unescape(re.search("<body>(.*)</body>", ran.stdout)[1]))

@@ -2,10 +2,42 @@
 """Checks in a browser that ids in any script can be read on the drawing."""
 import os
 import pathlib
+import random
 import subprocess
 import sys
 
-from browser import CHROMIUM, faults, lay_out, text_of
+from browser import CHROMIUM, faults, lay_out, text_of, visible
+
+ALPHABETS = [
+    "ABW", "ⅧⅫⅦ", "אבגמש", "حاملسع", "٠١٢٣", "۴۵۶", "ߊߋߌ", "ܐܒܓ", "ЖШЮл", "桥架管", "தடடமழ", "ᙱᙲᙳ", "🔌⚡",
+    ["e\u0301", "ש\u05b8", "ب\u064e", "ক\u09be"], ["ی\u200cه", "a\u200bb"],
+]
+
+# Between them, these put an id in each kind of tag, reason and warning, and in a route that wraps.
+TRAYS = """
+segment {0} from 0,0,5000 to 6000,0,5000 width 300 fill 9000
+segment {1} from 6000,0,5000 to 12000,0,5000 width 300 fill 9000
+segment {2} from 6000,0,5000 to 10000,0,1000 width 300 fill 100
+segment {3} from 12000,0,5000 to 12000,400,5000 width 300 fill 9000
+segment {4} from 12000,400,5000 to 0,0,5000 width 300 fill 9000
+segment {5} from 10000,0,1000 to 10000,3000,1000 width 300 fill 9000
+fitting {6} at 6000,0,5000 radius 600
+fitting {7} at 12000,0,5000 radius 600
+fitting {8} at 12000,400,5000 radius 300
+fitting {9} at 0,0,5000 radius 100
+"""
+ROWS = """
+{10},{0} {1} {3} {4} {0} {1} {3} {4} {0} {1} {3} {4} {0} {1} {3} {4},10,100
+{11},{1} {2},10,100
+{12},{1} {3},10,700
+{13},{0} {2},20,100
+{14},{2} {5},5,100
+{15},{0} {2} {1},5,100
+{16},{0} {5},5,100
+{17},{19} {0},5,100
+{18},{0} {19},5,100
+"""
+STAND_INS = [f"ID{number:02}" for number in range(20)]
 
 
 def draw(trays, rows):
@@ -38,7 +70,47 @@ def check_roman_hebrew_and_arabic():
     expect_readable(lines, ids)
 
 
+def random_id(rng):
+    """Has letters of one script or two, and may begin or end with figures or signs, which have no direction."""
+    def letters():
+        return "".join(rng.choices(rng.choice(ALPHABETS), k=rng.choice([1, 2, 4, 30])))
+
+    parts = [rng.choice(["", "", "7-", "(", "<"]), letters(), rng.choice(["", "", "/" + letters()])]
+    return "".join(parts) + rng.choice(["", "-12", "3", "-(2)", "!", "%"])
+
+
+def check_random_ids():
+    """Any ids give the words that ASCII ones do, and those can be read whichever font has the letters."""
+    plain_run, plain_drawing = draw(TRAYS.format(*STAND_INS), ROWS.format(*STAND_INS))
+    assert plain_run.stdout.count("rejected") == 8 and "warning" in plain_run.stderr
+    plain_words = " ".join(text_of(line.letters) for line in lay_out([plain_drawing])[0])
+
+    def with_ids(text, ids):
+        for stand_in, name in zip(STAND_INS, ids):
+            text = text.replace(stand_in, name)
+        return text
+
+    rng, id_lists, drawings = random.Random(0), [], []
+    while len(drawings) < 40:
+        ids = [random_id(rng) for _ in STAND_INS]
+        if len(set(ids)) == len(ids):
+            ran, drawing = draw(TRAYS.format(*ids), ROWS.format(*ids))
+            assert (ran.stdout, ran.stderr) == (with_ids(plain_run.stdout, ids), with_ids(plain_run.stderr, ids))
+            id_lists.append([visible(name) for name in ids])
+            drawings.append(drawing)
+
+    for ids, lines in zip(id_lists, lay_out(drawings), strict=True):
+        assert " ".join(text_of(line.letters) for line in lines) == with_ids(plain_words, ids)
+        expect_readable(lines, ids)
+
+    # Only an id that's beyond ASCII can make a viewer leave its monospace font.
+    for ids, lines in zip(id_lists, lay_out(drawings, font="serif"), strict=True):
+        foreign = [name for name in ids if not name.isascii()]
+        expect_readable([line for line in lines if any(name in text_of(line.letters) for name in foreign)], ids)
+
+
 if not CHROMIUM:
     pathlib.Path(os.environ["SKIP_FILE"]).write_text("chromium isn't on the PATH")
     sys.exit()
 check_roman_hebrew_and_arabic()
+check_random_ids()
