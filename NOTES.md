@@ -1,9 +1,7 @@
 # Notes
 
 ## Open questions
-- **Do ids need more than a monospace font gives?** A tag's last letters overrun its box for an id such as
-  TRAY-Ⅷ-Ⅻ, and after a Hebrew or Arabic id the count comes to the id's left. The text could be squeezed to
-  fit, and the id set apart.
+None.
 
 ## Rules that must always hold
 1. A cable is drawn only if each segment of its route connects to the next.
@@ -18,6 +16,7 @@
 9. A rejection gives the true reason, and a tag points to the segment or fitting that it names.
 10. No drawn cable crosses the crotch of a wye, and the picture shows no tray there.
 11. A cable is rejected for a crotch only if it really crosses one, and nothing earlier on its route stops it.
+12. A tag's id and count can be told apart and read, in any script.
 
 ## Other rules
 - Every fitting that a cable passes counts, even a horizontal bend or a tee that it goes straight
@@ -55,6 +54,8 @@
 - A number that needs more than three decimals is refused, and never rounded. So is one in the schedule
   with an exponent. Coordinates are within 10^12 mm of 0, widths and radii are at most 1 km, a diameter
   is at most 1 m, and a fill is at most 10^12 mm².
+- An id can't hold a mark that changes the direction of text, and the printed report adds none. On the
+  drawing, an id's own parts run in the direction of its first letter.
 - The drawing never replaces an input file.
 - A cable is painted from the straight part of its first segment to that of its last.
 - The view is from above and from the south-east. The floor that's drawn is at the lowest tray end.

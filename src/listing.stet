@@ -2,15 +2,16 @@
 import markup
 import unicode
 import ./lanes
+import ./lettering { isolate, width_of }
 import ./report { number }
 import ./review { Outcome, Review }
 import ./trays { Layout }
 import ./view { px }
+import ./warnings { Warning }
 
 // Markup that starts at y = 0, and the room that it takes.
 pub data Block { markup: Html, width: F64, height: F64 }
 
-const character_width = 7.3
 const line_height = 17.0
 const left = 30.0
 const id_column = 64.0
@@ -34,28 +35,26 @@ fn wrap(text: Str, columns: Int) -> List<Text> {
 
 expect wrap("aa bb ccccccc d", 5) == ["aa bb", "ccccccc", "d"]
 
-fn width_of(text: Str) -> F64 { F64(unicode.display_width(text)) * character_width }
-
 // The x of each column after the id. The numbers end at theirs, and the verdict starts at its.
 data Columns { diameter: F64, min_radius: F64, verdict: F64 }
 
 fn cells(columns: Columns, id: Str, diameter: Str, min_radius: Str, verdict: [Text]) -> Html {
   var lines = List<Html>()
   for index, line in verdict {
-    lines.push("<text x='{px(columns.verdict)}' y='{px(F64(index) * line_height)}'>{line}</text>")
+    lines.push(lettering.line(line, columns.verdict, F64(index) * line_height))
   }
 
   """
-    <text x='{px(id_column)}'>{id}</text><text class='number' x='{px(columns.diameter)}'>{diameter}</text>
+    {lettering.line(id, id_column)}<text class='number' x='{px(columns.diameter)}'>{diameter}</text>
     <text class='number' x='{px(columns.min_radius)}'>{min_radius}</text>{lines}
     """
 }
 
 fn row(layout: Layout, columns: Columns, position: Size, outcome: Outcome) -> Block {
   cable = outcome.cable
-  (state, verdict): (Str, Text) = match report.rejection(layout, outcome) {
+  (state, verdict): (Str, Text) = match report.rejection(layout, outcome, isolate) {
     some(reason) => ("fault", "rejected: {reason}")
-    none => ("sound", "drawn: {cable.route.join(" ")}")
+    none => ("sound", "drawn: {cable.route.map(id => isolate(id)).join(" ")}")
   }
 
   key: Html = if outcome.verdict is :drawn {
@@ -65,7 +64,7 @@ fn row(layout: Layout, columns: Columns, position: Size, outcome: Outcome) -> Bl
   }
 
   lines = wrap(verdict, verdict_characters)
-  words = cells(columns, cable.id, number(cable.diameter), number(cable.min_radius), lines)
+  words = cells(columns, isolate(cable.id), number(cable.diameter), number(cable.min_radius), lines)
   Block {
     markup: "<g class='row {state}'>{key}{words}</g>",
     width: columns.verdict
@@ -75,9 +74,10 @@ fn row(layout: Layout, columns: Columns, position: Size, outcome: Outcome) -> Bl
   }
 }
 
-pub fn warning(text: Str) -> Block {
+pub fn warning(doubt: Warning) -> Block {
+  text = doubt.words(isolate)
   Block {
-    markup: "<text class='warning' x='30'>{text}</text>",
+    markup: lettering.line(text, left, class: "warning"),
     width: width_of(text) + 2.0 * left,
     height: 24.0,
   }

@@ -83,7 +83,7 @@ fn run(options: Options) -> Bool {
     fail Failure.write_failed("the report is incomplete: {e.text()}")
   }
 
-  for doubt in doubts { io.print_error(doubt) }
+  for doubt in doubts { io.print_error(doubt.words(id => id)) }
   io.print_error(report.summary(checked))
   checked.rejected_count() == 0
 }

@@ -28,37 +28,38 @@ fn describe_crotch(turn: Turn) -> Text {
   if degrees(turn) == "100°" { "just over {describe_turn(turn)}" } else { describe_turn(turn) }
 }
 
-fn describe_blocked(cable: Cable, blocked: Blocked) -> Text {
-  after = cable.route[blocked.step]
+fn describe_blocked(cable: Cable, blocked: Blocked, show_id: fn(Str) -> Text) -> Text {
+  after = show_id(cable.route[blocked.step])
   if blocked.step == 0 { return "there is no segment {after}" }
-  before = cable.route[blocked.step - 1]
+  before = show_id(cable.route[blocked.step - 1])
   match blocked.obstacle {
     :unknown_segment => "there is no segment {after}"
     :gap => "{before} doesn't connect to {after}"
     :doubles_back => "the route doubles back from {before} to {after}"
     :bare_corner(turn) => "{before} meets {after} at {degrees(turn)} with no fitting"
-    :crotch(fitting, turn) => "the route crosses the crotch of fitting {fitting.id} "
+    :crotch(fitting, turn) => "the route crosses the crotch of fitting {show_id(fitting.id)} "
       + "({describe_crotch(turn)}, {before} to {after})"
-    :too_tight(fitting, turn) => "fitting {fitting.id} has radius {number(fitting.radius)} mm, "
-      + "under the cable's minimum of {number(cable.min_radius)} mm "
-      + "({describe_turn(turn)}, {before} to {after})"
+    :too_tight(fitting, turn) =>
+      "fitting {show_id(fitting.id)} has radius {number(fitting.radius)} mm, "
+        + "under the cable's minimum of {number(cable.min_radius)} mm "
+        + "({describe_turn(turn)}, {before} to {after})"
   }
 }
 
-fn describe_overfill(layout: Layout, full: Overfill) -> Text {
+fn describe_overfill(layout: Layout, full: Overfill, show_id: fn(Str) -> Text) -> Text {
   segment = layout.segment(full.segment)
-  "segment {full.segment} would hold {number(full.needed)} mm², over its rated fill of {number(segment.rated_fill)} mm²"
+  "segment {show_id(full.segment)} would hold {number(full.needed)} mm², over its rated fill of {number(segment.rated_fill)} mm²"
 }
 
-// Returns why the cable is rejected, or none if it's drawn.
-pub fn rejection(layout: Layout, outcome: Outcome) -> Text? {
+// Returns why the cable is rejected, or none if it's drawn. `show_id` writes each id in it.
+pub fn rejection(layout: Layout, outcome: Outcome, show_id: fn(Str) -> Text) -> Text? {
   claim (result is none) == (outcome.verdict is :drawn)
 
   match outcome.verdict {
     :drawn => none
     :no_route => "it has no route"
-    :blocked(blocked) => describe_blocked(outcome.cable, blocked)
-    :overfills(full) => describe_overfill(layout, full)
+    :blocked(blocked) => describe_blocked(outcome.cable, blocked, show_id)
+    :overfills(full) => describe_overfill(layout, full, show_id)
   }
 }
 
@@ -71,7 +72,7 @@ fn line_of(layout: Layout, outcome: Outcome) -> Text {
   claim (result == "{outcome.cable.id}: drawn\n") == (outcome.verdict is :drawn)
   claim result.starts_with("{outcome.cable.id}: rejected: ") == (outcome.verdict is not :drawn)
 
-  match rejection(layout, outcome) {
+  match rejection(layout, outcome, id => id) {
     some(reason) => "{outcome.cable.id}: rejected: {reason}\n"
     none => "{outcome.cable.id}: drawn\n"
   }

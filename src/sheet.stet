@@ -10,6 +10,7 @@ import ./shapes
 import ./tags
 import ./trays { Layout, Point, Vector }
 import ./view as views { View, px }
+import ./warnings { Warning }
 
 const style: Html = embed "style.html"
 
@@ -63,9 +64,9 @@ fn picture(layout: Layout, checked: Review) -> Block {
   }
 }
 
-pub fn draw(layout: Layout, checked: Review, warnings: [Text] = []) -> Text {
+pub fn draw(layout: Layout, checked: Review, doubts: [Warning] = []) -> Text {
   drawn = picture(layout, checked)
-  notes = listing.stack(warnings.map(text => listing.warning(text)))
+  notes = listing.stack(doubts.map(listing.warning))
   content =
     listing.stack([heading(checked, drawn.width), drawn, notes, listing.table_of(layout, checked)])
   (width, height) = (px(content.width), px(content.height + 16.0))

@@ -17,6 +17,14 @@ test "an id can't add markup" {
   expect svg.contains("&lt;script&gt;&amp;") and not svg.contains(each("<script>", "<b>"))
 }
 
+test "ASCII ids aren't set apart or squeezed, even in a line with a degree sign" {
+  schedule = [cable("A B"), cable("C R", 500), cable("D", diameter: 30)]
+  doubt = Warning { segment: "R", length: 1.0, needed: 9.0 }
+  svg = draw(plant(), review.run(plant(), schedule), [doubt])
+  expect svg.contains("90°") and svg.contains("mm²")
+  expect not svg.contains(each("textLength", "\u{2068}", "\u{2069}"))
+}
+
 // The points are drawn from the whole of their range, so the shapes are as odd as a file allows.
 test "any chain of segments can be drawn" (
   points: [Point; 4],

@@ -2,6 +2,7 @@
 import markup
 import unicode
 import vectors
+import ./lettering { isolate }
 import ./placement { Page, Rectangle }
 import ./report { number }
 import ./review { Load, Review }
@@ -14,8 +15,7 @@ import ./view as views { Pixel, View, px }
 // `is_at_fault` means that a cable was rejected here.
 data Tag { anchor: Vector, title: Text, detail: Text?, is_at_fault: Bool }
 
-// These suit the fonts in style.html.
-const title_character_width = 7.3
+// This suits the 10 px font in style.html.
 const detail_character_width = 6.1
 
 const pixels_per_lane = 8.0
@@ -85,7 +85,7 @@ fn tags_of(layout: Layout, shaped: Shapes, checked: Review, sight: Sight, view: 
     cuts = cuts_along(straight)
     tags.push(Tag {
       anchor: sight.spot(view, :segment(id), cuts) else cuts[0].middle,
-      title: "{id}: {load.count.with_noun("cable", "cables")}",
+      title: "{isolate(id)}: {load.count.with_noun("cable", "cables")}",
       detail: segment_detail(layout.segment(id), load),
       is_at_fault: faults.has(id),
     })
@@ -96,7 +96,7 @@ fn tags_of(layout: Layout, shaped: Shapes, checked: Review, sight: Sight, view: 
     cuts = cuts_through(curves_by_joint.get(at) else [], at)
     tags.push(Tag {
       anchor: sight.spot(view, :joint(at), cuts) else cuts.first()?.middle else at.vector(),
-      title: "{fitting.id} r={number(fitting.radius)}",
+      title: "{isolate(fitting.id)} r={number(fitting.radius)}",
       detail: none,
       is_at_fault: faults.has(fitting.id),
     })
@@ -138,7 +138,7 @@ fn page_with_trays(view: View, shaped: Shapes, tags: [Tag]) -> Page {
 }
 
 fn Tag.size(self) -> Pixel {
-  title_width = F64(unicode.display_width(@title)) * title_character_width
+  title_width = lettering.width_of(@title)
   detail = @detail else return vectors.vec2(title_width + 10.0, 18.0)
   vectors.vec2(
     max(title_width, F64(unicode.display_width(detail)) * detail_character_width) + 10.0,
@@ -204,6 +204,7 @@ pub fn Arrangement.paint(self) -> Html {
       """)
 
     kind = if tag.detail is none { "fitting" } else { "segment" }
+    title = lettering.line(tag.title, 5.0, 13.5, "title")
     detail: Html = if tag.detail is some(words) {
       "<text class='detail' x='5' y='27'>{words}</text>"
     } else {
@@ -213,7 +214,7 @@ pub fn Arrangement.paint(self) -> Html {
     boxes.push("""
       <g class='tag {kind} {state}' transform='translate({px(area.corner.x)} {px(area.corner.y)})'>
       <rect width='{px(area.size.x)}' height='{px(area.size.y)}' rx='3'/>
-      <text class='title' x='5' y='13.5'>{tag.title}</text>{detail}</g>
+      {title}{detail}</g>
 
       """)
   }

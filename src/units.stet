@@ -26,3 +26,6 @@ pub fn is_id(text: Str) -> Bool {
 
 expect is_id("W-101/ä")
 expect not is_id(each("", "a\nb", "\u{1b}[2J", "\u{ffff}"))
+
+// A mark of direction could turn the words around an id, on a terminal or on the drawing.
+expect not is_id(each("a\u{200f}", "a\u{202e}", "a\u{2068}", "a\u{2069}"))

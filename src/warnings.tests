@@ -9,6 +9,7 @@ fn for_step(top_x: Int, top_z: Int) -> List<Text> {
     fitting F at 3000,0,0 radius 600
     fitting G at {top_x},0,{top_z} radius 300
     """))
+    .map(warning => warning.words(id => id))
 }
 
 test "a vertical riser needs room for both radii" {

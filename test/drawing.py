@@ -15,6 +15,7 @@ Leader = collections.namedtuple("Leader", "start end dot is_ring")
 Piece = collections.namedtuple("Piece", "color start end")  # A cable is painted in many of these.
 Row = collections.namedtuple("Row", "words color")
 SVG = "{http://www.w3.org/2000/svg}"
+ISOLATES = "[\u2068\u2069]"  # These take no room. test/lettering.py checks what they do.
 FONT_SIZES = {"heading": 20, "detail": 10}
 PICTURE = {"floor", "plan", "plumb", "level", "climbing", "level-rail", "climbing-rail", "rung", "cable", "leader"}
 RAIL = 2  # A rail reaches this far beyond its tray's bed.
@@ -93,7 +94,8 @@ class Index:
 
 class Drawing:
     def __init__(self, path):
-        root = ElementTree.parse(path).getroot()
+        with open(path, encoding="utf-8") as file:
+            root = ElementTree.fromstring(re.sub(ISOLATES, "", file.read()))
         self.sheet = Box(*numbers(root.get("viewBox")))
         self.tags, self.leaders, self.lettering, self.beds, self.pieces = [], [], [], [], []
         self.notes, self.rows = [], []  # The notes are the heading and the warnings.

@@ -70,6 +70,13 @@ def check_roman_hebrew_and_arabic():
     expect_readable(lines, ids)
 
 
+def check_count_after_many_wide_letters():
+    name = "ᙱᙲᙳ" * 20
+    _, drawing = draw(f"segment {name} from 0,0,0 to 6000,0,0 width 300 fill 9000", f"W1,{name},10,100")
+    [lines] = lay_out([drawing], font="serif")
+    expect_readable([line for line in lines if name in text_of(line.letters)], [name])
+
+
 def random_id(rng):
     """Has letters of one script or two, and may begin or end with figures or signs, which have no direction."""
     def letters():
@@ -113,4 +120,5 @@ if not CHROMIUM:
     pathlib.Path(os.environ["SKIP_FILE"]).write_text("chromium isn't on the PATH")
     sys.exit()
 check_roman_hebrew_and_arabic()
+check_count_after_many_wide_letters()
 check_random_ids()
