@@ -91,6 +91,7 @@ fn course_through(behind: Point, joint: Point, ahead: Point) -> Course {
   claim (result is :straight) == are_aligned(heading(behind, joint), heading(joint, ahead))
   claim (result is :reversal) == are_aligned(heading(joint, behind), heading(joint, ahead))
 
+  // One step is for going straight on, and the other for doubling back.
   proof aligned_by_cosine(heading(behind, joint), heading(joint, ahead))
   proof aligned_by_cosine(heading(joint, behind), heading(joint, ahead))
 
