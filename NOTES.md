@@ -1,7 +1,9 @@
 # Notes
 
 ## Open questions
-None.
+- `A * A` is just A. Inside a longer route, may that `*` still stand for a loop? For now it may: the two
+  ids are one pass through A where that's shortest, and two where only a loop leads on. So `B A * A RAMP`
+  can turn around in a loop, and isn't rejected as `B A RAMP` would be.
 
 ## Rules that must always hold
 1. A cable is drawn only if each segment of its route connects to the next.
@@ -17,13 +19,22 @@ None.
 10. No drawn cable crosses the crotch of a wye, and the picture shows no tray there.
 11. A cable is rejected for a crotch only if it really crosses one, and nothing earlier on its route stops it.
 12. A tag's id and count can be told apart and read, in any script.
+13. A route that's found for a `*` matches what was asked, and keeps every rule that a typed one must.
+14. No shorter match would have taken that cable in its turn. It's rejected only if no match would take
+    it, or if the shortest with room for one pass overfills a segment by passing it again.
+15. An open route never changes the verdict on a cable without a `*`.
+16. Given back as the schedule, with the same trays, a pull list has every cable drawn, and the same
+    figures on every tag.
 
 ## Other rules
 - Every fitting that a cable passes counts, even a horizontal bend or a tee that it goes straight
   through. The rejection says which kind of turn it was, and rounds its angle to 0.1°. A corner
   that would round to 0.1° is "just over 0.1°".
-- Cables get room in the order of the schedule, and one that doesn't fit is rejected. A later, thinner
-  one may still fit.
+- Cables without a `*` get room first, and then open ones, each in the order of the schedule. One that
+  doesn't fit is rejected, and a later, thinner one may still fit.
+- Only a `*` that's a word by itself opens a route, so `A*B` is an id. A fitting or a cable may be named `*`.
+- Ids with no `*` between them have to connect, or no run of trays matches.
+- The table gives a found route as it does a typed one, without its length.
 - A route with a gap, or a full segment, has no failing fitting, so the rejection names the segments.
 - A riser, or any other segment, that's over 1 mm too short for its fittings gets a warning, on standard
   error and on the drawing. It changes no verdict, and not the exit code.
@@ -43,9 +54,9 @@ None.
 - An empty route or an unknown segment id rejects that cable alone.
 - A route may loop through a segment again, and then counts again in its fill and its cable count.
 - A cross-section is that of a circle, rounded up to 0.001 mm². A tag's percentage is rounded up too.
-- The tray file is refused if it has no segments, an id is used twice, a segment has no length, two
-  fittings share a point, or a fitting isn't where two or more segments end. The schedule is refused
-  if an id is used twice, or one of its four columns is. Its blank rows are skipped. Ids are
+- The tray file is refused if it has no segments, an id is used twice, a segment has no length or is
+  named `*`, two fittings share a point, or a fitting isn't where two or more segments end. The schedule
+  is refused if an id is used twice, or one of its four columns is. Its blank rows are skipped. Ids are
   case-sensitive, and can't have control characters.
 - Any Unicode space counts as a space, such as a no-break one, so a segment's id can't hold one. Ids that
   only look alike are different, as they are if one has a zero-width character.
@@ -56,7 +67,10 @@ None.
   is at most 1 m, and a fill is at most 10^12 mm².
 - An id can't hold a mark that changes the direction of text, and the printed report adds none. On the
   drawing, an id's own parts run in the direction of its first letter.
-- The drawing never replaces an input file.
+- The drawing never replaces an input file, and the pull list never replaces an input or the drawing.
+- The pull list is saved after the drawing. If it can't be, the drawing stays, and no report is printed.
+- The pull list's lines end in LF. Its ids are written as they are, so that they read back the same, even
+  one that a spreadsheet would take for a formula. It has none of the schedule's other columns.
 - A cable is painted from the straight part of its first segment to that of its last.
 - The view is from above and from the south-east. The floor that's drawn is at the lowest tray end.
 - A leader points to the middle of its segment's straight part, or of its fitting's curve. If another
