@@ -63,6 +63,34 @@ pub fn Segment.other_end(self, end: Point) -> Point {
 
 pub fn Segment.is_level(self) -> Bool { @from.z == @to.z }
 
+// Returns the square of the segment's length, in square micrometres.
+fn Segment.squared_length(self) -> i128 {
+  (x, y, z) =
+    (@to.x.units - @from.x.units, @to.y.units - @from.y.units, @to.z.units - @from.z.units)
+  i128(x) * x + i128(y) * y + i128(z) * z
+}
+
+// Returns the length from point to point, rounded up to a whole mm.
+pub fn Segment.length(self) -> Int {
+  claim result >= 1
+  claim (result - 1) * (result - 1) * 1_000_000 < @squared_length() <= result * result * 1_000_000
+
+  // A float gets close, but can't tell a whole mm from a hair over it.
+  squared = @squared_length()
+  var mm =
+    @span_from(@from).length().ceil().to_int(1, Int.max_value()) else panic("it has a length")
+  while i128(mm) * mm * 1_000_000 < squared { mm += 1 }
+  while i128(mm - 1) * (mm - 1) * 1_000_000 >= squared { mm -= 1 }
+  mm
+}
+
+// Returns the length of a route whose ids are known to be in the layout, in mm.
+pub fn Layout.length_of(self, route: [Text]) -> i128 {
+  var total: i128 = 0
+  for id in route { total += @segment(id).length() }
+  total
+}
+
 // Returns the vector from one of the segment's ends to the other.
 pub fn Segment.span_from(self, end: Point) -> Vector {
   span = vectors.vec3(
