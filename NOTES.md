@@ -68,7 +68,7 @@
 - An id can't hold a mark that changes the direction of text, and the printed report adds none. On the
   drawing, an id's own parts run in the direction of its first letter.
 - The drawing never replaces an input file, and the pull list never replaces an input or the drawing.
-- The pull list is saved after the drawing. If it can't be, the drawing stays, and no report is printed.
+- If the pull list can't be written, no report is printed, though the drawing may have been saved.
 - The pull list's lines end in LF. Its ids are written as they are, so that they read back the same, even
   one that a spreadsheet would take for a formula. It has none of the schedule's other columns.
 - A cable is painted from the straight part of its first segment to that of its last.

@@ -1,9 +1,11 @@
 // The command: it reads the two files, checks the cables, and writes the results.
 import cli
+import file_details
 import io
 import system
 import ./cable_file
 import ./input { BadLine }
+import ./pull_list
 import ./report
 import ./review
 import ./sheet
@@ -13,18 +15,21 @@ import ./warnings
 // Draws cable trays as an isometric SVG, and prints whether each cable is drawn or rejected. Exits
 // with 1 if any is rejected.
 data Options {
-  trays: cli.File,   // the segments and fittings
-  cables: cli.File,  // the cable schedule, as CSV
-  out: cli.File,     // where to save the drawing
+  trays: cli.File,       // the segments and fittings
+  cables: cli.File,      // the cable schedule, as CSV
+  out: cli.File,         // where to save the drawing
+  pull_list: cli.File?,  // where to save the drawn cables' routes and lengths, as CSV
 }
 
-Options is cli.Cli { trays as "TRAYS", cables as "CABLES", out as "-o --out SVG" }
+Options is cli.Cli {
+  trays as "TRAYS", cables as "CABLES", out as "-o --out SVG", pull_list as "--pull-list FILE"
+}
 
 // Each case holds the message for the user.
 type Failure = bad_input(Text) | write_failed(Text)
 
-// No file is written but the drawing.
-claim never uses files except [files.read, save_drawing]
+// No file is written but the drawing and the pull list.
+claim never uses files except [files.read, save_drawing, save_pull_list]
 
 fn read_input<T: Owned>(file: cli.File, parse: fn(Str) -> T fails BadLine) -> T {
   text = io.read_text(file.path()) catch e { fail Failure.bad_input(e.unquoted()) }
@@ -52,6 +57,48 @@ fn save_drawing(options: Options, drawing: Str) {
   }
 }
 
+// Whether two names lead to one file, or would if it were there.
+fn is_same_place(first: Path, second: Path) -> Bool {
+  if io.is_same_file(first, second) { return true }
+  if io.stat(first) is not none or io.stat(second) is not none { return false }
+
+  // A save follows a link even if it leads to nothing yet.
+  (one, other) = (file_details.resolve_link(first), file_details.resolve_link(second))
+  io.is_within(one, other) and io.is_within(other, one)
+}
+
+fn check_pull_list(options: Options, file: cli.File) {
+  {
+    if io.is_same_file(file.path(), options.trays.path())
+        or io.is_same_file(file.path(), options.cables.path()) {
+      fail Failure.bad_input("{file} is an input, and the pull list would replace it")
+    }
+
+    if is_same_place(file.path(), options.out.path()) {
+      fail Failure.bad_input("{file} is the drawing, and the pull list would replace it")
+    }
+  } catch io.Error(e) {
+    fail Failure.write_failed("nothing was saved: {e.unquoted()}")
+  }
+}
+
+fn save_pull_list(options: Options, file: cli.File, rows: Str) {
+  // The pull list never replaces an input or the drawing.
+  claim never uses files except [files.read, io.save_or_print]
+  claim before io.save_or_print(target, _) {
+    io.is_same_file(file.path(), options.trays.path()) returned false
+      and io.is_same_file(file.path(), options.cables.path()) returned false
+      and io.is_same_file(file.path(), options.out.path()) returned false
+      and identical(target, file.path())
+  }
+
+  // On a disk that ignores case, a clash may only show now that the drawing is there.
+  check_pull_list(options, file)
+  io.save_or_print(file.path(), add => add(rows)) catch e {
+    fail Failure.write_failed("the pull list wasn't saved: {e.unquoted()}")
+  }
+}
+
 // Returns whether every cable is drawn.
 fn run(options: Options) -> Bool {
   // The drawing, the report and the result all come from one review, of all that was read.
@@ -73,12 +120,30 @@ fn run(options: Options) -> Bool {
     }
   }
 
+  // So does the pull list, and nothing is written if it would replace another file.
+  claim if succeeds and options.pull_list is not none {
+    any review.run(layout, _) returned checked {
+      any pull_list.text(measured, listed) returned rows {
+        identical(measured, layout)
+          and identical(listed, checked)
+          and save_pull_list(_, _, rows) returned _
+      }
+    }
+  }
+
+  claim before save_drawing(_, _) { options.pull_list is none or check_pull_list returned _ }
+
   layout = read_input(options.trays, tray_file.read)
   schedule = read_input(options.cables, cable_file.read)
   checked = review.run(layout, schedule)
   doubts = warnings.of(layout)
 
+  if options.pull_list is some(file) { check_pull_list(options, file) }
   save_drawing(options, sheet.draw(layout, checked, doubts))
+  if options.pull_list is some(file) {
+    save_pull_list(options, file, pull_list.text(layout, checked))
+  }
+
   io.write_stdout(report.text(layout, checked)) catch e {
     fail Failure.write_failed("the report is incomplete: {e.text()}")
   }

@@ -65,6 +65,40 @@ test "it exits with 3 if the drawing can't be saved" with scenarios {
   })
 }
 
+test "a pull list is saved with the drawing, even if a cable is rejected" with scenarios {
+  with_schedule("W1,A C,10,100\nW2,A  B,10.50,100.0\n", () => {
+    expect run_command("trays cables -o iso.svg --pull-list pull.csv").exit_code == 1
+    expect read_file("pull.csv")
+      == "id,route,diameter,min_bend_radius,length\nW2,A B,10.5,100,6000\n"
+  })
+}
+
+test "nothing is written if the pull list is an input or the drawing" with scenarios {
+  with_schedule("W1,A,10,100\n", () => {
+    name = each("trays", "./cables", "iso.svg", "./iso.svg")
+    result = run_command("trays cables -o iso.svg --pull-list {name}")
+    expect result.exit_code == 2 and result.stdout == "" and result.stderr.contains(name)
+    expect read_file("trays") == plant_text and read_file("cables") == header + "W1,A,10,100\n"
+    expect read_file("iso.svg") is none
+  })
+}
+
+test "no pull list is saved without the drawing" with scenarios {
+  with_schedule("W1,A,10,100\n", () => {
+    expect run_command("trays cables -o trays --pull-list pull.csv").exit_code == 2
+    expect run_command("trays cables -o nowhere/iso.svg --pull-list pull.csv").exit_code == 3
+    expect read_file("pull.csv") is none
+  })
+}
+
+test "it exits with 3 if the pull list can't be saved" with scenarios {
+  with_schedule("W1,A,10,100\n", () => {
+    result = run_command("trays cables -o iso.svg --pull-list nowhere/pull.csv")
+    expect result.exit_code == 3 and result.stdout == ""
+    expect result.stderr.starts_with("tray-iso: the pull list wasn't saved: ")
+  })
+}
+
 test "a warning goes to standard error and on the drawing, and changes no verdict" with scenarios {
   with_schedule("W1,C R,10,100\n", () => {
     write_file("trays", plant_text.replace("radius 300", "radius 2700"))

@@ -43,9 +43,33 @@ ln cables hard-link
 for link in soft-link hard-link; do
   expect_exit 2 "$PROGRAM" trays cables -o $link
   expect_text err 'is an input'
+  expect_exit 2 "$PROGRAM" trays cables -o new.svg --pull-list $link
+  expect_text err 'is an input'
 done
 expect_text trays 'segment S1'
 expect_text cables 'W1,S1 D1'
+expect_text cables 'W2,S1 D1'
+
+# Nor does the pull list replace the drawing, whether or not that's there yet.
+ln iso.svg old-drawing
+expect_exit 2 "$PROGRAM" trays cables -o iso.svg --pull-list old-drawing
+expect_text iso.svg '</svg>'
+
+mkdir folder
+ln -s . here
+ln -s ../new.svg folder/link
+ln -s folder/link link-to-link
+for name in "$PWD/new.svg" folder/../new.svg here/new.svg folder/link link-to-link; do
+  expect_exit 2 "$PROGRAM" trays cables -o new.svg --pull-list "$name"
+  expect_text err 'is the drawing'
+  expect_exit 2 "$PROGRAM" trays cables -o "$name" --pull-list new.svg
+  expect_text err 'is the drawing'
+done
+[ ! -e new.svg ] || { echo 'a refused command wrote new.svg'; exit 1; }
+
+# A link to anywhere else is followed.
+expect_exit 1 "$PROGRAM" trays cables -o iso.svg --pull-list link-to-link
+expect_text new.svg 'W1,S1 D1,10,300,6000'
 
 expect_exit 0 "$PROGRAM" --help
 expect_text out usage
