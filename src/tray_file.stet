@@ -4,6 +4,7 @@
 //     fitting F1 at 6000,0,4500 radius 600  # A comment runs to the end of its line.
 import unicode
 import ./input { BadLine, Mistake }
+import ./patterns
 import ./trays { Fitting, Layout, Point, Segment }
 import ./units { Area, Coordinate, Length, Mm, SquareMm }
 
@@ -50,6 +51,9 @@ fn read_segment(from: Point, to: Point, width: Str, fill: Str) -> Segment {
 
 fn read_entry(words: [Str]) -> Entry {
   match words {
+    ["segment", id, ..] if id == patterns.star => fail Mistake {
+      message: "a segment can't be named *, which stands for any segments in a route",
+    }
     ["segment", id, "from", from, "to", to, "width", width, "fill", fill] =>
       :segment(read_id(id), read_segment(read_point(from), read_point(to), width, fill))
     ["fitting", id, "at", at, "radius", radius] =>

@@ -92,6 +92,11 @@ test "a layout that's ambiguous or can't be built is refused" {
   expect_refusal("fitting F2 at 6000,0,4500 radius 1", "F2 is at the same point as F#1")
 }
 
+test "a segment can't be named *, but a fitting can" {
+  expect_refusal("segment * from 0,0,0 to 1,0,0 width 1 fill 1", "a segment can't be named *")
+  expect read(corner.replace("F#1", "*").replace("S1", "**")).segments.has("**")
+}
+
 test "a fitting that joins nothing is refused" {
   point = each("3000,0,4500", "6000,0,0", "6000,0,4501")
   expect_refusal("fitting F2 at {point} radius 1", "two or more segments")
