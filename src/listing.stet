@@ -54,7 +54,7 @@ fn row(layout: Layout, columns: Columns, position: Size, outcome: Outcome) -> Bl
   cable = outcome.cable
   (state, verdict): (Str, Text) = match report.rejection(layout, outcome, isolate) {
     some(reason) => ("fault", "rejected: {reason}")
-    none => ("sound", "drawn: {cable.route.map(id => isolate(id)).join(" ")}")
+    none => ("sound", "drawn: {report.route_words(cable.route, isolate)}")
   }
 
   key: Html = if outcome.verdict is :drawn {

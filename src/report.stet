@@ -1,5 +1,6 @@
 // Puts each cable's verdict into words.
 import ./cables { Cable }
+import ./patterns { Problem }
 import ./review { Outcome, Overfill, Review }
 import ./routes { Blocked }
 import ./trays { Layout }
@@ -51,16 +52,32 @@ fn describe_overfill(layout: Layout, full: Overfill, show_id: fn(Str) -> Text) -
   "segment {show_id(full.segment)} would hold {number(full.needed)} mm², over its rated fill of {number(segment.rated_fill)} mm²"
 }
 
+pub fn route_words(route: [Text], show_id: fn(Str) -> Text) -> Text {
+  route.map(id => show_id(id)).join(" ")
+}
+
+fn describe_problem(pattern: [Text], problem: Problem, show_id: fn(Str) -> Text) -> Text {
+  match problem {
+    :stray_star => "a * needs a segment on each side"
+    :unknown_segment(id) => "there is no segment {show_id(id)}"
+    :no_match => "no run of trays matches {route_words(pattern, show_id)}"
+  }
+}
+
 // Returns why the cable is rejected, or none if it's drawn. `show_id` writes each id in it.
 pub fn rejection(layout: Layout, outcome: Outcome, show_id: fn(Str) -> Text) -> Text? {
   claim (result is none) == (outcome.verdict is :drawn)
 
-  match outcome.verdict {
-    :drawn => none
+  route = outcome.cable.route
+  reason: Text = match outcome.verdict {
+    :drawn => return none
+    :unrouted(problem) => return describe_problem(route, problem, show_id)
     :no_route => "it has no route"
     :blocked(blocked) => describe_blocked(outcome.cable, blocked, show_id)
     :overfills(full) => describe_overfill(layout, full, show_id)
   }
+
+  if outcome.is_open { "on route {route_words(route, show_id)}, {reason}" } else { reason }
 }
 
 pub fn summary(checked: Review) -> Text {
@@ -69,12 +86,18 @@ pub fn summary(checked: Review) -> Text {
 }
 
 fn line_of(layout: Layout, outcome: Outcome) -> Text {
-  claim (result == "{outcome.cable.id}: drawn\n") == (outcome.verdict is :drawn)
+  claim (result == "{outcome.cable.id}: drawn\n")
+    == (outcome.verdict is :drawn and not outcome.is_open)
+  claim result.starts_with("{outcome.cable.id}: drawn: ")
+    == (outcome.verdict is :drawn and outcome.is_open)
   claim result.starts_with("{outcome.cable.id}: rejected: ") == (outcome.verdict is not :drawn)
 
+  cable = outcome.cable
   match rejection(layout, outcome, id => id) {
-    some(reason) => "{outcome.cable.id}: rejected: {reason}\n"
-    none => "{outcome.cable.id}: drawn\n"
+    some(reason) => "{cable.id}: rejected: {reason}\n"
+    none if outcome.is_open =>
+      "{cable.id}: drawn: {cable.route.join(" ")} ({layout.length_of(cable.route)} mm)\n"
+    none => "{cable.id}: drawn\n"
   }
 }
 

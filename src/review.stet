@@ -1,16 +1,22 @@
-// Decides which cables are drawn. Each is given room in turn, in the order of the schedule.
+// Decides which cables are drawn. Those with typed routes are given room first, and then those with
+// open ones, each in the order of the schedule.
 import ./cables { Cable }
+import ./network as networks { Network }
+import ./patterns { Problem }
 import ./routes { Blocked }
+import ./search { Rules }
 import ./trays { Layout }
 import ./units { SquareMm }
 import ./wyes { Wyes }
 
-pub type Verdict = drawn | no_route | blocked(Blocked) | overfills(Overfill)
+pub type Verdict = drawn | no_route | blocked(Blocked) | overfills(Overfill) | unrouted(Problem)
 
 // `needed` is what the segment would hold with this cable added.
 pub data Overfill { segment: Text, needed: SquareMm }
 
-pub data Outcome { cable: Cable, verdict: Verdict }
+// `is_open` means that the schedule's route had a star. Then `cable` has the route that was found
+// for it, unless it's unrouted.
+pub data Outcome { cable: Cable, verdict: Verdict, is_open: Bool }
 
 // What a segment holds. A cable that loops through it twice counts twice.
 pub data Load { count: Int = 0, area: SquareMm = 0 }
@@ -55,6 +61,7 @@ spec fn is_justified(layout: Layout, cable: Cable, verdict: Verdict) -> Bool {
       and layout.segments.get(full.segment) is some(segment)
       and full.needed > segment.rated_fill
       and cable.route.has(full.segment)
+    :unrouted(_) => false
   }
 }
 
@@ -131,6 +138,46 @@ fn place(layout: Layout, forks: Wyes, edit loads: Map<Text, Load>, cable: Cable)
   :drawn
 }
 
+// Returns the segments that have no room for the cable.
+fn too_full(layout: Layout, loads: Map<Text, Load>, cable: Cable) -> Set<Text> {
+  area = cables.cross_section(cable.diameter)
+  var full = Set<Text>()
+  for id, segment in layout.segments {
+    if load_of(loads, id).area + area > segment.rated_fill { full.add(id) }
+  }
+
+  full
+}
+
+// If the cable has no way, this returns one that breaks a rule, to show the designer what to
+// change.
+fn find_route(network: Network, full: Set<Text>, cable: Cable) -> List<Text>? {
+  (pattern, min_radius) = (cable.route, cable.min_radius)
+  search.shortest(network, Rules { full, min_radius }, pattern)
+    else search.shortest(network, Rules { full: Set(), min_radius }, pattern)
+    else search.shortest(network, Rules { full: Set(), min_radius: 0 }, pattern)
+    else search.shortest(network, Rules { full: Set(), min_radius: 0, ignores_bars: true }, pattern)
+}
+
+// Finds the cable a route, and then places it as if that had been typed.
+fn place_open(
+  layout: Layout,
+  forks: Wyes,
+  network: Network,
+  edit loads: Map<Text, Load>,
+  asked: Cable,
+) -> Outcome {
+  if patterns.check(layout, asked.route) is some(problem) {
+    return Outcome { cable: asked, verdict: :unrouted(problem), is_open: true }
+  }
+
+  route = find_route(network, too_full(layout, loads, asked), asked)
+    else return Outcome { cable: asked, verdict: :unrouted(:no_match), is_open: true }
+  cable = Cable { ..asked, route }
+  verdict = place(layout, forks, edit loads, cable)
+  Outcome { cable, verdict, is_open: true }
+}
+
 pub fn run(layout: Layout, schedule: [Cable]) -> Review {
   // Every cable has one verdict, and it's the right one.
   claim result.outcomes.size == schedule.size
@@ -152,17 +199,26 @@ pub fn run(layout: Layout, schedule: [Cable]) -> Review {
   }
 
   forks = wyes.of(layout)
-  var outcomes = List<Outcome>(), loads = Map<Text, Load>()
+  var typed = List<Verdict?>(), loads = Map<Text, Load>()
+  for cable in schedule {
+    typed.push(
+      if patterns.is_open(cable.route) { none } else { place(layout, forks, edit loads, cable) }
+    )
+  }
+
+  // A schedule with no open route doesn't pay for a network.
+  network: Network? = if typed.any(verdict => verdict is none) {
+    networks.of(layout, forks)
+  } else {
+    none
+  }
+
+  var outcomes = List<Outcome>()
   for done, cable in schedule {
-    invariant outcomes.size == done and fits(layout, loads) and overfills_add_up(outcomes)
-
-    invariant every id: Text {
-      load_of(loads, id).count == drawn_count(outcomes, id)
-        and load_of(loads, id).area.units == drawn_area(outcomes, id)
-    }
-
-    verdict = place(layout, forks, edit loads, cable)
-    outcomes.push(Outcome { cable, verdict })
+    outcomes.push(match typed[done] {
+      some(verdict) => Outcome { cable, verdict, is_open: false }
+      none => place_open(layout, forks, network else panic("a route is open"), edit loads, cable)
+    })
   }
 
   Review { outcomes, loads }

@@ -44,3 +44,8 @@ test "any chain of segments can be drawn" (
   svg = draw(layout, review.run(layout, [cable(layout.segments.keys().join(" "), radius)]))
   expect not svg.contains("NaN") and not svg.contains("inf")
 }
+
+test "a found route is drawn just as if it had been typed" {
+  expect draw(plant(), review.run(plant(), [cable("A * V"), cable("D * A")]))
+    == draw(plant(), review.run(plant(), [cable("A B C R U V"), cable("D B A")]))
+}
