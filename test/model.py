@@ -4,7 +4,9 @@
 The model walks a cable from point to point, and shares nothing with the program.
 """
 import collections
+import csv
 import fractions
+import heapq
 import itertools
 import math
 import os
@@ -18,11 +20,13 @@ from plant import SLACK, Plant, degrees_turned, number
 
 Cable = collections.namedtuple("Cable", "id route diameter min_radius")
 AXES = [(1, 0, 0), (0, 1, 0), (0, 0, 1)]
-BLAME = r"(?:segment|fitting|the route crosses the crotch of fitting) (\S+)"  # What's named like this is ringed.
+# What's named like this is ringed.
+BLAME = r"(?:on route [^,]+, )?(?:segment|fitting|the route crosses the crotch of fitting) (\S+)"
 KINDS_OF_MESSAGE = {
     "drawn", "no route", "no segment", "doesn't connect", "doubles back", "no fitting", "would hold",
     "straight through", "horizontal bend", "elevation change", "warning", "crotch",
 }
+KINDS_FOR_OPEN_ROUTES = {"drawn: ", "on route", "on each side", "no run of trays"}
 
 
 def tray_lines(rng, spans, widths, fills, radii, fitted):
@@ -106,6 +110,24 @@ def make_cable(rng, name, plant, longest):
     return Cable(name, route, rng.choice([8000, 12_700, 21_500, 40_000]), 1000 * rng.choice([100, 300, 450, 451]))
 
 
+def open_up(rng, cable, plant):
+    """Puts stars in the route, between its ids or in place of some, or asks for any segments at all."""
+    ids = cable.route or ["S0"]
+    if rng.random() < 0.3:
+        ids = rng.choices(list(plant.segments), k=rng.randint(2, 4))
+    if rng.random() < 0.2:
+        again = rng.randrange(len(ids))
+        ids = ids[: again + 1] + ids[again:]
+    ids = ids[:1] + [name for name in ids[1:-1] if rng.random() < 0.5] + ids[-1:]
+    route = ids[:1]
+    for before, name in zip(ids, ids[1:]):
+        is_direct = (before, name) in zip(cable.route, cable.route[1:]) and rng.random() < 0.5
+        route += [name] if is_direct else ["*", name]
+    if rng.random() < 0.05:
+        route.insert(rng.randrange(len(route) + 1), "*")
+    return cable._replace(route=route)
+
+
 def walk(cable, plant):
     """Returns the ends of segments that the cable gets to, in order, and what stops it, if anything."""
     route, segments = cable.route, plant.segments
@@ -149,12 +171,66 @@ def walk(cable, plant):
     return points, None
 
 
+def shortest_match(cable, plant, has_room, ignored):
+    """Grows routes forward, best first, and lets `walk` judge each turn. `ignored` has words of its reasons."""
+    pattern, names = cable.route, list(plant.segments)
+    order = {name: index for index, name in enumerate(names)}
+    if not has_room(pattern[0]):
+        return None
+
+    # An entry has a length, a route as positions in the file, the point it has got to, and the words it has used.
+    queue = sorted((plant.whole_mm(pattern[0]), (order[pattern[0]],), end, 1) for end in plant.segments[pattern[0]].ends)
+    seen = set()
+    while queue:
+        length, route, at, used = heapq.heappop(queue)
+        last = names[route[-1]]
+        if used == len(pattern):
+            return [names[index] for index in route]
+        if (last, at, used) in seen:
+            continue
+        seen.add((last, at, used))
+
+        is_star = pattern[used] == "*"
+        if is_star and pattern[used + 1] == last:
+            heapq.heappush(queue, (length, route, at, used + 2))
+        for name in plant.arms[at]:
+            if (is_star or name == pattern[used]) and has_room(name):
+                _, reason = walk(cable._replace(route=[last, name]), plant)
+                if not reason or any(words in reason for words in ignored):
+                    onward = length + plant.whole_mm(name), route + (order[name],), plant.other_end(name, at)
+                    heapq.heappush(queue, (*onward, used + (not is_star)))
+    return None
+
+
+def find_route(cable, plant, has_room):
+    """Returns the route to try, or else None and the reason."""
+    asked = " ".join(cable.route)
+    if "* *" in f"* {asked} *":
+        return None, "a * needs a segment on each side"
+    for name in cable.route:
+        if name != "*" and name not in plant.segments:
+            return None, f"there is no segment {name}"
+
+    route = shortest_match(cable, plant, has_room, [])
+    for ignored in [], ["has radius"], ["has radius", "crotch", "no fitting"]:
+        route = route or shortest_match(cable, plant, lambda _: True, ignored)
+    return route, None if route else f"no run of trays matches {asked}"
+
+
 def judge(cables, plant):
-    """Returns each cable's reason for rejection or None, and the cross-sections in each segment."""
-    reasons, held = [], {name: [] for name in plant.segments}
-    for cable in cables:
+    """Returns the cables with their routes in full, each one's reason for rejection or None, and the
+    cross-sections in each segment."""
+    routed, reasons, held = list(cables), [None] * len(cables), {name: [] for name in plant.segments}
+    for index, cable in sorted(enumerate(cables), key=lambda each: "*" in each[1].route):
+        area, opening = math.ceil(math.pi * cable.diameter**2 / 4000), ""
+        if "*" in cable.route:
+            route, reasons[index] = find_route(cable, plant, lambda name: sum(held[name]) + area <= plant.segments[name].fill)
+            if not route:
+                continue
+            routed[index] = cable = cable._replace(route=route)
+            opening = f"on route {' '.join(route)}, "
+
         _, reason = walk(cable, plant)
-        area = math.ceil(math.pi * cable.diameter**2 / 4000)
         for name in [] if reason else cable.route:
             needed, fill = sum(held[name]) + area * cable.route.count(name), plant.segments[name].fill
             if needed > fill:
@@ -162,8 +238,8 @@ def judge(cables, plant):
                 break
         for name in [] if reason else cable.route:
             held[name].append(area)
-        reasons.append(reason)
-    return reasons, held
+        reasons[index] = reason and opening + reason
+    return routed, reasons, held
 
 
 def counted(cables):
@@ -200,7 +276,7 @@ def run_program(trays, cables):
         print("id,route,diameter,min_bend_radius", file=out)
         for name, route, diameter, min_radius in cables:
             print(name, " ".join(route), number(diameter), number(min_radius), sep=",", file=out)
-    command = [os.environ["PROGRAM"], "trays", "cables", "-o", "iso.svg"]
+    command = [os.environ["PROGRAM"], "trays", "cables", "-o", "iso.svg", "--pull-list", "pull.csv"]
     return subprocess.run(command, capture_output=True, encoding="utf-8")
 
 
@@ -209,14 +285,36 @@ def expect_same(found, expected):
         assert one == other, f"found {one}, but expected {other}"
 
 
-def check(rng, trays, cable_count, longest):
+def check_pull_list(plant, pulled):
+    with open("pull.csv", newline="") as rows:
+        expect_same(csv.reader(rows), [["id", "route", "diameter", "min_bend_radius", "length"]] + [
+            [name, " ".join(route), number(diameter), number(min_radius), str(plant.route_mm(route))]
+            for name, route, diameter, min_radius in pulled
+        ])
+
+
+def check_as_next_schedule(pulled, tags):
+    command = [os.environ["PROGRAM"], "trays", "pull.csv", "-o", "again.svg"]
+    ran = subprocess.run(command, capture_output=True, encoding="utf-8")
+    assert ran.returncode == 0, ran.stderr
+    expect_same(ran.stdout.splitlines(), [f"{cable.id}: drawn" for cable in pulled])
+    expect_same(sorted(tag.words for tag in Drawing("again.svg").tags), sorted(tag.words for tag in tags))
+
+
+def check(rng, trays, cable_count, longest, open_share=0):
     """Returns the kinds of message that came up."""
     plant = Plant(trays)
-    cables = [make_cable(rng, f"W<{n}>&", plant, longest) for n in range(cable_count)]
-    reasons, held = judge(cables, plant)
-    verdicts = [f"rejected: {reason}" if reason else "drawn" for reason in reasons]
+    schedule = [make_cable(rng, f"W<{n}>&", plant, longest) for n in range(cable_count)]
+    schedule = [open_up(rng, cable, plant) if rng.random() < open_share else cable for cable in schedule]
+    cables, reasons, held = judge(schedule, plant)
+    verdicts = [
+        f"rejected: {reason}" if reason
+        else f"drawn: {' '.join(cable.route)} ({plant.route_mm(cable.route)} mm)" if "*" in asked.route
+        else "drawn"
+        for asked, cable, reason in zip(schedule, cables, reasons)
+    ]
 
-    ran = run_program(trays, cables)
+    ran = run_program(trays, schedule)
     assert ran.returncode == any(reasons), ran.stderr
     expect_same(ran.stdout.splitlines(), [f"{cable.id}: {verdict}" for cable, verdict in zip(cables, verdicts)])
 
@@ -248,15 +346,20 @@ def check(rng, trays, cable_count, longest):
     faults = drawing.faults() + picture.stray_leaders() + picture.stray_beds()
     faults += picture.miscounted_segments(drawn) + picture.broken_cables(drawn)
     assert not faults, faults[:5]
-    return {kind for kind in KINDS_OF_MESSAGE if kind in ran.stdout + ran.stderr}
+
+    pulled = [cable for cable, reason in zip(cables, reasons) if not reason]
+    check_pull_list(plant, pulled)
+    if open_share:
+        check_as_next_schedule(pulled, drawing.tags)
+    return {kind for kind in KINDS_OF_MESSAGE | KINDS_FOR_OPEN_ROUTES if kind in ran.stdout + ran.stderr}
 
 
-def check_random_plants(make_trays, expected_kinds):
+def check_random_plants(make_trays, expected_kinds, open_share=0, plants=100):
     kinds = set()
-    for seed in range(100):
+    for seed in range(plants):
         print("seed", seed)
         rng = random.Random(seed)
-        kinds |= check(rng, make_trays(rng), cable_count=40, longest=7)
+        kinds |= check(rng, make_trays(rng), cable_count=40, longest=7, open_share=open_share)
     assert kinds == expected_kinds, kinds
 
 

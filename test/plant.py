@@ -63,6 +63,14 @@ class Plant:
     def length(self, name):
         return math.hypot(*minus(*self.segments[name].ends))
 
+    def whole_mm(self, name):
+        """Returns the length rounded up, exactly."""
+        squared = sum(step * step for step in minus(*self.segments[name].ends))
+        return math.isqrt(squared - 1) // 1000 + 1
+
+    def route_mm(self, route):
+        return sum(map(self.whole_mm, route))
+
     def turn(self, one, at, other):
         return degrees_turned(self.other_end(one, at), at, self.other_end(other, at))
 

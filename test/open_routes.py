@@ -1,0 +1,13 @@
+#!/usr/bin/env python3
+"""Runs model.py's comparison on schedules in which most routes are open."""
+from model import KINDS_FOR_OPEN_ROUTES, KINDS_OF_MESSAGE, check_random_plants, square_plant
+
+
+def plant_with_ties(rng):
+    """All its segments are equally long, and they're listed in any order."""
+    lines = square_plant(rng, size=3, fills=[500, 2000, 5000, 20_000])
+    return rng.sample(lines, len(lines))
+
+
+kinds = KINDS_OF_MESSAGE - {"warning", "crotch"} | KINDS_FOR_OPEN_ROUTES
+check_random_plants(plant_with_ties, kinds, open_share=0.7, plants=25)
