@@ -78,8 +78,8 @@ fn Frontier.offer(edit self, position: Size, mark: Mark) {
   @queue.push((mark.length, position), (a, b) => a.0 < b.0)
 }
 
-// Marks each heading with its shortest way to the end of the route, by any of the tails.
-fn marks_toward(network: Network, rules: Rules, tails: [Tail]) -> List<Mark?> {
+// Marks each of `starts` with its shortest way to the end of the route, by any of the tails.
+fn marks_toward(network: Network, rules: Rules, starts: [Size], tails: [Tail]) -> List<Mark?> {
   var frontier = Frontier { marks: List.filled(network.headings.size, none), queue: Heap() }
   for index, tail in tails {
     frontier.offer(tail.headings[0], Mark { length: tail.length, onward: :tail(index) })
@@ -87,6 +87,12 @@ fn marks_toward(network: Network, rules: Rules, tails: [Tail]) -> List<Mark?> {
 
   while frontier.queue.pop((a, b) => a.0 < b.0) is some((length, position)) {
     if frontier.marks[position] is some(mark) and mark.length < length { continue }
+
+    // No way through here could better a start's, so the search stays near its two ids.
+    if starts.all(start => frontier.marks[start] is some(mark) and mark.length <= length) {
+      continue
+    }
+
     for way in network.ways_in[position] {
       heading = network.headings[way.from]
       if rules.allow(way.joint) and not rules.full.has(heading.id) {
@@ -118,9 +124,10 @@ fn follow(marks: [Mark?], tails: [Tail], start: Size) -> List<Size> {
 
 // Returns the tails that go from this segment through any others, or none, into a given tail.
 fn search_back(network: Network, rules: Rules, id: Text, tails: [Tail]) -> List<Tail> {
-  marks = marks_toward(network, rules, tails)
+  starts = headings_along(network, id)
+  marks = marks_toward(network, rules, starts, tails)
   var longer = List<Tail>()
-  for start in headings_along(network, id) {
+  for start in starts {
     if marks[start] is some(mark) {
       longer.push(Tail { headings: follow(marks, tails, start), length: mark.length })
     }

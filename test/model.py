@@ -242,6 +242,12 @@ def judge(cables, plant):
     return routed, reasons, held
 
 
+def verdict_of(plant, asked, cable, reason):
+    if reason:
+        return f"rejected: {reason}"
+    return f"drawn: {' '.join(cable.route)} ({plant.route_mm(cable.route)} mm)" if "*" in asked.route else "drawn"
+
+
 def counted(cables):
     return f"{cables:,} cable{'s' * (cables != 1)}"
 
@@ -307,12 +313,7 @@ def check(rng, trays, cable_count, longest, open_share=0):
     schedule = [make_cable(rng, f"W<{n}>&", plant, longest) for n in range(cable_count)]
     schedule = [open_up(rng, cable, plant) if rng.random() < open_share else cable for cable in schedule]
     cables, reasons, held = judge(schedule, plant)
-    verdicts = [
-        f"rejected: {reason}" if reason
-        else f"drawn: {' '.join(cable.route)} ({plant.route_mm(cable.route)} mm)" if "*" in asked.route
-        else "drawn"
-        for asked, cable, reason in zip(schedule, cables, reasons)
-    ]
+    verdicts = [verdict_of(plant, *each) for each in zip(schedule, cables, reasons)]
 
     ran = run_program(trays, schedule)
     assert ran.returncode == any(reasons), ran.stderr

@@ -1,0 +1,35 @@
+#!/usr/bin/env python3
+"""Checks that 5,000 open routes among 2,000 segments take under a minute, and that their pull list holds."""
+import random
+import time
+
+from drawing import Drawing
+from model import Cable, check_as_next_schedule, expect_same, judge, run_program, square_plant, verdict_of
+from plant import Plant
+
+rng = random.Random(0)
+trays = square_plant(rng, size=22, fills=[5000, 20_000])
+plant = Plant(trays)
+names = list(plant.segments)
+assert len(names) >= 2000
+
+# The trays fill up, so that many cables need more than one search.
+schedule = [
+    Cable(f"W{n}", " * ".join(rng.choices(names, k=rng.choice([2, 2, 3]))).split(), 12_700, rng.choice([300_000, 450_000]))
+    for n in range(5000)
+]
+
+started = time.monotonic()
+lines = run_program(trays, schedule).stdout.splitlines()
+seconds = time.monotonic() - started
+assert seconds < 60, seconds
+assert len(lines) == len(schedule)
+
+# The model is too slow for them all, but no cable's verdict depends on a later one.
+first = schedule[:60]
+cables, reasons, _ = judge(first, plant)
+expect_same(lines[:60], [f"{each[0].id}: {verdict_of(plant, *each)}" for each in zip(first, cables, reasons)])
+
+pulled = [cable for cable, line in zip(schedule, lines) if ": drawn: " in line]
+assert 1000 < len(pulled) < 4000, len(pulled)
+check_as_next_schedule(pulled, Drawing("iso.svg").tags)
