@@ -38,12 +38,35 @@ spec fn drawn_count(outcomes: [Outcome], segment: Text) -> Int {
   outcomes.sum(each => if each.verdict is :drawn { runs(each.cable.route, segment) } else { 0 })
 }
 
-spec fn drawn_area(outcomes: [Outcome], segment: Text) -> Int {
-  outcomes.sum(each => if each.verdict is :drawn {
-    area_taken(each.cable, each.cable.route, segment)
+spec fn area_drawn(outcome: Outcome, segment: Text) -> Int {
+  if outcome.verdict is :drawn {
+    area_taken(outcome.cable, outcome.cable.route, segment)
   } else {
     0
-  })
+  }
+}
+
+spec fn drawn_area(outcomes: [Outcome], segment: Text) -> Int {
+  outcomes.sum(each => area_drawn(each, segment))
+}
+
+spec fn typed_area(outcomes: [Outcome], segment: Text) -> Int {
+  outcomes.sum(each => if each.is_open { 0 } else { area_drawn(each, segment) })
+}
+
+spec fn open_area(outcomes: [Outcome], segment: Text) -> Int {
+  outcomes.sum(each => if each.is_open { area_drawn(each, segment) } else { 0 })
+}
+
+// What a segment holds when it's the turn of the cable at this index. No open cable counts against
+// a typed one.
+spec fn held_before(outcomes: [Outcome], index: Int, segment: Text) -> Int {
+  if not (0 <= index < outcomes.size) { return 0 }
+  if outcomes[index].is_open {
+    typed_area(outcomes, segment) + open_area(outcomes[..index], segment)
+  } else {
+    typed_area(outcomes[..index], segment)
+  }
 }
 
 spec fn has_clear_route(layout: Layout, cable: Cable) -> Bool {
@@ -61,16 +84,28 @@ spec fn is_justified(layout: Layout, cable: Cable, verdict: Verdict) -> Bool {
       and layout.segments.get(full.segment) is some(segment)
       and full.needed > segment.rated_fill
       and cable.route.has(full.segment)
-    :unrouted(_) => false
+    :unrouted(problem) => problem is :no_match or patterns.check(layout, cable.route) == problem
   }
 }
 
-// Whether each overfill's figure is the area of that cable and of those drawn before it.
+// Whether the outcome is that of the cable that was asked for.
+spec fn answers(outcome: Outcome, asked: Cable) -> Bool {
+  outcome.is_open == patterns.is_open(asked.route)
+    and if outcome.verdict is :unrouted(_) {
+      outcome.is_open and outcome.cable == asked
+    } else if outcome.is_open {
+      outcome.cable == Cable { ..asked, route: outcome.cable.route }
+    } else {
+      outcome.cable == asked
+    }
+}
+
+// Whether each overfill's figure is the area of that cable and of those that got room before it.
 spec fn overfills_add_up(outcomes: [Outcome]) -> Bool {
   every index, each in outcomes {
     if each.verdict is :overfills(full) {
       full.needed.units
-        == drawn_area(outcomes[..index], full.segment)
+        == held_before(outcomes, index, full.segment)
           + area_taken(each.cable, each.cable.route, full.segment)
     }
   }
@@ -104,7 +139,7 @@ spec fn fits(layout: Layout, loads: Map<Text, Load>) -> Bool {
 // Adds the cable to `loads` if it's drawn.
 fn place(layout: Layout, forks: Wyes, edit loads: Map<Text, Load>, cable: Cable) -> Verdict {
   proved require forks.are_of(layout)
-  claim is_justified(layout, cable, result)
+  claim is_justified(layout, cable, result) and result is not :unrouted(_)
   claim if result is :overfills(full) {
     full.needed.units
       == load_of(old loads, full.segment).area.units + area_taken(cable, cable.route, full.segment)
@@ -167,6 +202,22 @@ fn place_open(
   edit loads: Map<Text, Load>,
   asked: Cable,
 ) -> Outcome {
+  proved require forks.are_of(layout) and patterns.is_open(asked.route)
+  claim answers(result, asked) and is_justified(layout, result.cable, result.verdict)
+  claim if result.verdict is :overfills(full) {
+    full.needed.units
+      == load_of(old loads, full.segment).area.units
+        + area_taken(result.cable, result.cable.route, full.segment)
+  }
+
+  claim every id: Text {
+    load_of(loads, id).count == load_of(old loads, id).count + drawn_count([result], id)
+      and load_of(loads, id).area.units
+        == load_of(old loads, id).area.units + area_drawn(result, id)
+  }
+
+  claim if fits(layout, old loads) { fits(layout, loads) }
+
   if patterns.check(layout, asked.route) is some(problem) {
     return Outcome { cable: asked, verdict: :unrouted(problem), is_open: true }
   }
@@ -178,11 +229,65 @@ fn place_open(
   Outcome { cable, verdict, is_open: true }
 }
 
+// Whether the loads are those of the drawn cables.
+spec fn loads_add_up(outcomes: [Outcome], loads: Map<Text, Load>) -> Bool {
+  every id: Text {
+    load_of(loads, id).count == drawn_count(outcomes, id)
+      and load_of(loads, id).area.units == drawn_area(outcomes, id)
+  }
+}
+
+// Places the cables that have no star, and leaves the others unrouted.
+fn place_typed(layout: Layout, forks: Wyes, schedule: [Cable]) -> Review {
+  proved require forks.are_of(layout)
+  claim result.outcomes.size == schedule.size
+  claim every index, outcome in result.outcomes {
+    outcome.cable == schedule[index]
+      and outcome.is_open == patterns.is_open(outcome.cable.route)
+      and if outcome.is_open {
+        outcome.verdict is :unrouted(_)
+      } else {
+        is_justified(layout, outcome.cable, outcome.verdict) and outcome.verdict is not :unrouted(_)
+      }
+  }
+
+  claim overfills_add_up(result.outcomes)
+    and fits(layout, result.loads)
+    and loads_add_up(result.outcomes, result.loads)
+
+  var outcomes = List<Outcome>(), loads = Map<Text, Load>()
+  for done, cable in schedule {
+    invariant outcomes.size == done and fits(layout, loads)
+    invariant every index, each in outcomes {
+      if each.verdict is :overfills(full) {
+        not each.is_open
+          and full.needed.units
+            == typed_area(outcomes[..index], full.segment)
+              + area_taken(each.cable, each.cable.route, full.segment)
+      }
+    }
+
+    invariant loads_add_up(outcomes, loads)
+    invariant every id: Text { drawn_area(outcomes, id) == typed_area(outcomes, id) }
+
+    is_open = patterns.is_open(cable.route)
+    verdict: Verdict = if is_open {
+      :unrouted(:no_match)
+    } else {
+      place(layout, forks, edit loads, cable)
+    }
+
+    outcomes.push(Outcome { cable, verdict, is_open })
+  }
+
+  Review { outcomes, loads }
+}
+
 pub fn run(layout: Layout, schedule: [Cable]) -> Review {
   // Every cable has one verdict, and it's the right one.
   claim result.outcomes.size == schedule.size
   claim every index, outcome in result.outcomes {
-    outcome.cable == schedule[index] and is_justified(layout, outcome.cable, outcome.verdict)
+    answers(outcome, schedule[index]) and is_justified(layout, outcome.cable, outcome.verdict)
   }
 
   claim overfills_add_up(result.outcomes)
@@ -193,32 +298,52 @@ pub fn run(layout: Layout, schedule: [Cable]) -> Review {
   }
 
   // The figures on a segment's tag are those of the drawn cables.
-  claim every id: Text {
-    load_of(result.loads, id).count == drawn_count(result.outcomes, id)
-      and load_of(result.loads, id).area.units == drawn_area(result.outcomes, id)
-  }
+  claim loads_add_up(result.outcomes, result.loads)
 
   forks = wyes.of(layout)
-  var typed = List<Verdict?>(), loads = Map<Text, Load>()
-  for cable in schedule {
-    typed.push(
-      if patterns.is_open(cable.route) { none } else { place(layout, forks, edit loads, cable) }
+  Review { outcomes: typed, loads: typed_loads } = place_typed(layout, forks, schedule)
+  if not typed.any(outcome => outcome.is_open) {
+    return Review { outcomes: typed, loads: typed_loads }
+  }
+
+  network = networks.of(layout, forks)
+  var outcomes = List<Outcome>(), loads = typed_loads
+  for done, outcome in typed {
+    invariant outcomes.size == done and fits(layout, loads)
+    invariant every index, each in outcomes {
+      answers(each, schedule[index]) and is_justified(layout, each.cable, each.verdict)
+    }
+
+    invariant every id: Text {
+      load_of(loads, id).count == drawn_count(outcomes, id) + drawn_count(typed[done..], id)
+        and load_of(loads, id).area.units
+          == drawn_area(outcomes, id) + drawn_area(typed[done..], id)
+    }
+
+    invariant every id: Text { typed_area(outcomes, id) == typed_area(typed[..done], id) }
+    invariant every id: Text {
+      load_of(loads, id).area.units == typed_area(typed, id) + open_area(outcomes, id)
+    }
+
+    invariant every index, each in outcomes {
+      if each.verdict is :overfills(full) {
+        full.needed.units
+          == area_taken(each.cable, each.cable.route, full.segment)
+            + if each.is_open {
+              typed_area(typed, full.segment) + open_area(outcomes[..index], full.segment)
+            } else {
+              typed_area(outcomes[..index], full.segment)
+            }
+      }
+    }
+
+    outcomes.push(
+      if outcome.is_open {
+        place_open(layout, forks, network, edit loads, outcome.cable)
+      } else {
+        outcome
+      }
     )
-  }
-
-  // A schedule with no open route doesn't pay for a network.
-  network: Network? = if typed.any(verdict => verdict is none) {
-    networks.of(layout, forks)
-  } else {
-    none
-  }
-
-  var outcomes = List<Outcome>()
-  for done, cable in schedule {
-    outcomes.push(match typed[done] {
-      some(verdict) => Outcome { cable, verdict, is_open: false }
-      none => place_open(layout, forks, network else panic("a route is open"), edit loads, cable)
-    })
   }
 
   Review { outcomes, loads }
