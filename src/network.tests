@@ -3,7 +3,7 @@ import ./tray_file
 import ./wyes
 
 // Returns each segment that leads into this one, by either of its ends, and the joint there.
-fn ways_into(layout: Layout, id: Str) -> List<(Text, Joint)> {
+fn entries(layout: Layout, id: Str) -> List<(Text, Joint)> {
   built = of(layout, wyes.of(layout))
   var ways = List<(Text, Joint)>()
   for position, heading in built.headings {
@@ -15,8 +15,8 @@ fn ways_into(layout: Layout, id: Str) -> List<(Text, Joint)> {
 }
 
 test "a segment is entered through a splice or a fitting, and a bare corner is barred" {
-  expect ways_into(plant(), "B") == [("C", :fitting(600)), ("D", :fitting(600)), ("A", :splice)]
-  expect ways_into(plant(), "X") == [("A", :barred)]
+  expect entries(plant(), "B") == [("C", :fitting(600)), ("D", :fitting(600)), ("A", :splice)]
+  expect entries(plant(), "X") == [("A", :barred)]
 }
 
 test "a crotch is barred, and there's no way at all that doubles back" {
@@ -28,5 +28,5 @@ test "a crotch is barred, and there's no way at all that doubles back" {
     segment RAMP from 6000,0,5000 to 10000,0,1000 width 300 fill 9000
     fitting Y at 6000,0,5000 radius 600
     """)
-  expect ways_into(layout, "B") == [("A", :fitting(600)), ("RAMP", :barred)]
+  expect entries(layout, "B") == [("A", :fitting(600)), ("RAMP", :barred)]
 }

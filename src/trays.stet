@@ -71,21 +71,36 @@ fn Segment.squared_length(self) -> i128 {
 }
 
 // Returns the length from point to point, rounded up to a whole mm.
-pub fn Segment.length(self) -> Int {
+pub fn Segment.length(self) -> Size {
+  claim never panics
+  claim terminates
   claim result >= 1
   claim (result - 1) * (result - 1) * 1_000_000 < @squared_length() <= result * result * 1_000_000
 
-  // A float gets close, but can't tell a whole mm from a hair over it.
+  // A float can't tell a whole mm from a hair over it, so this halves a range that holds any
+  // length.
   squared = @squared_length()
-  var mm =
-    @span_from(@from).length().ceil().to_int(1, Int.max_value()) else panic("it has a length")
-  while i128(mm) * mm * 1_000_000 < squared { mm += 1 }
-  while i128(mm - 1) * (mm - 1) * 1_000_000 >= squared { mm -= 1 }
-  mm
+  var too_short = 0, enough = 4_000_000_000_000
+  while enough - too_short > 1 {
+    decreases enough - too_short
+    invariant 0 <= too_short < enough <= 4_000_000_000_000
+    invariant too_short * too_short * 1_000_000 < squared <= enough * enough * 1_000_000
+
+    mm = (too_short + enough) / 2
+    if i128(mm) * mm * 1_000_000 < squared { too_short = mm } else { enough = mm }
+  }
+
+  enough
+}
+
+pub spec fn Layout.route_length(self, route: [Text]) -> Int {
+  route.sum(id => if @segments.get(id) is some(segment) { segment.length() } else { 0 })
 }
 
 // Returns the length of a route whose ids are known to be in the layout, in mm.
 pub fn Layout.length_of(self, route: [Text]) -> i128 {
+  claim result == @route_length(route)
+
   var total: i128 = 0
   for id in route { total += @segment(id).length() }
   total
