@@ -186,12 +186,21 @@ fn too_full(layout: Layout, loads: Map<Text, Load>, cable: Cable) -> Set<Text> {
 
 // If the cable has no way, this returns one that breaks a rule, to show the designer what to
 // change.
-fn find_route(network: Network, full: Set<Text>, cable: Cable) -> List<Text>? {
+fn find_route(layout: Layout, network: Network, full: Set<Text>, cable: Cable) -> List<Text>? {
+  proved require network.is_of(layout)
+    and cable.route.size > 0
+    and patterns.is_well_formed(cable.route)
+
   (pattern, min_radius) = (cable.route, cable.min_radius)
-  search.shortest(network, Rules { full, min_radius }, pattern)
-    else search.shortest(network, Rules { full: Set(), min_radius }, pattern)
-    else search.shortest(network, Rules { full: Set(), min_radius: 0 }, pattern)
-    else search.shortest(network, Rules { full: Set(), min_radius: 0, ignores_bars: true }, pattern)
+  search.shortest(network, Rules { full, min_radius }, pattern, proof_only(layout))
+    else search.shortest(network, Rules { full: Set(), min_radius }, pattern, proof_only(layout))
+    else search.shortest(network, Rules { full: Set(), min_radius: 0 }, pattern, proof_only(layout))
+    else search.shortest(
+      network,
+      Rules { full: Set(), min_radius: 0, ignores_bars: true },
+      pattern,
+      proof_only(layout),
+    )
 }
 
 // Finds the cable a route, and then places it as if that had been typed.
@@ -202,7 +211,7 @@ fn place_open(
   edit loads: Map<Text, Load>,
   asked: Cable,
 ) -> Outcome {
-  proved require forks.are_of(layout) and patterns.is_open(asked.route)
+  proved require forks.are_of(layout) and network.is_of(layout) and patterns.is_open(asked.route)
   claim answers(result, asked) and is_justified(layout, result.cable, result.verdict)
   claim if result.verdict is :overfills(full) {
     full.needed.units
@@ -222,7 +231,7 @@ fn place_open(
     return Outcome { cable: asked, verdict: :unrouted(problem), is_open: true }
   }
 
-  route = find_route(network, too_full(layout, loads, asked), asked)
+  route = find_route(layout, network, too_full(layout, loads, asked), asked)
     else return Outcome { cable: asked, verdict: :unrouted(:no_match), is_open: true }
   cable = Cable { ..asked, route }
   verdict = place(layout, forks, edit loads, cable)

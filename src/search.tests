@@ -1,6 +1,6 @@
 import ./helpers { cable, plant }
 import ./tray_file
-import ./trays { Fitting, Layout, Point, Segment }
+import ./trays { Fitting, Segment }
 import ./wyes
 
 fn found(
@@ -11,8 +11,12 @@ fn found(
   ignores_bars: Bool = false,
 ) -> Text {
   rules = Rules { full: Set.of(cable(full).route), min_radius, ignores_bars }
-  route =
-    shortest(network.of(layout, wyes.of(layout)), rules, cable(pattern).route) else return "none"
+  route = shortest(
+    networks.of(layout, wyes.of(layout)),
+    rules,
+    cable(pattern).route,
+    proof_only(layout),
+  ) else return "none"
   route.join(" ")
 }
 
