@@ -1,5 +1,7 @@
 // Decides which cables are drawn. Those with typed routes are given room first, and then those with
 // open ones, each in the order of the schedule.
+part proofs/review
+
 import ./cables { Cable }
 import ./network as networks { Network }
 import ./patterns { Problem }
@@ -84,8 +86,15 @@ spec fn is_justified(layout: Layout, cable: Cable, verdict: Verdict) -> Bool {
       and layout.segments.get(full.segment) is some(segment)
       and full.needed > segment.rated_fill
       and cable.route.has(full.segment)
-    :unrouted(problem) => problem is :no_match or patterns.check(layout, cable.route) == problem
+    :unrouted(:no_match) => patterns.check(layout, cable.route) is none
+      and every route: List<Text> { not loosest().allow_match(layout, cable.route, route) }
+    :unrouted(problem) => patterns.check(layout, cable.route) == problem
   }
+}
+
+// Whether this is the cable that was asked for, on a route that matches its pattern.
+spec fn is_rerouted(cable: Cable, asked: Cable) -> Bool {
+  cable == Cable { ..asked, route: cable.route } and patterns.matches(asked.route, cable.route)
 }
 
 // Whether the outcome is that of the cable that was asked for.
@@ -94,7 +103,7 @@ spec fn answers(outcome: Outcome, asked: Cable) -> Bool {
     and if outcome.verdict is :unrouted(_) {
       outcome.is_open and outcome.cable == asked
     } else if outcome.is_open {
-      outcome.cable == Cable { ..asked, route: outcome.cable.route }
+      is_rerouted(outcome.cable, asked)
     } else {
       outcome.cable == asked
     }
@@ -108,6 +117,39 @@ spec fn overfills_add_up(outcomes: [Outcome]) -> Bool {
         == held_before(outcomes, index, full.segment)
           + area_taken(each.cable, each.cable.route, full.segment)
     }
+  }
+}
+
+// Whether the cable could follow this match, and each of its segments has room for one pass.
+spec fn is_candidate(layout: Layout, loads: Map<Text, Load>, asked: Cable, cable: Cable) -> Bool {
+  is_rerouted(cable, asked)
+    and has_clear_route(layout, cable)
+    and every id in cable.route { has_room(layout, loads, id, cable) }
+}
+
+spec fn has_room(layout: Layout, loads: Map<Text, Load>, id: Text, cable: Cable) -> Bool {
+  layout.segments.get(id) is some(segment)
+    and load_of(loads, id).area.units + cables.cross_section(cable.diameter).units
+      <= segment.rated_fill.units
+}
+
+// Whether the cable got a shortest candidate if it has any, and is drawn on it unless it overfills
+// a segment by passing it again.
+spec fn is_best(layout: Layout, loads: Map<Text, Load>, asked: Cable, outcome: Outcome) -> Bool {
+  opaque
+  every rival: Cable {
+    if patterns.check(layout, asked.route) is none and is_candidate(layout, loads, asked, rival) {
+      is_candidate(layout, loads, asked, outcome.cable)
+        and layout.route_length(outcome.cable.route) <= layout.route_length(rival.route)
+        and (outcome.verdict is :drawn
+          or (outcome.verdict is :overfills(full) and runs(outcome.cable.route, full.segment) >= 2))
+    }
+  }
+}
+
+spec fn are_loads_at(outcomes: [Outcome], index: Int, loads: Map<Text, Load>) -> Bool {
+  every id: Text {
+    load_of(loads, id).area.units == held_before(outcomes, index, id)
   }
 }
 
@@ -175,6 +217,8 @@ fn place(layout: Layout, forks: Wyes, edit loads: Map<Text, Load>, cable: Cable)
 
 // Returns the segments that have no room for the cable.
 fn too_full(layout: Layout, loads: Map<Text, Load>, cable: Cable) -> Set<Text> {
+  claim every id, _ in layout.segments { result.has(id) == not has_room(layout, loads, id, cable) }
+
   area = cables.cross_section(cable.diameter)
   var full = Set<Text>()
   for id, segment in layout.segments {
@@ -184,23 +228,34 @@ fn too_full(layout: Layout, loads: Map<Text, Load>, cable: Cable) -> Set<Text> {
   full
 }
 
-// If the cable has no way, this returns one that breaks a rule, to show the designer what to
-// change.
-fn find_route(layout: Layout, network: Network, full: Set<Text>, cable: Cable) -> List<Text>? {
-  proved require network.is_of(layout)
-    and cable.route.size > 0
-    and patterns.is_well_formed(cable.route)
+// Under these rules, a route only has to connect and not double back.
+fn loosest() -> Rules { Rules { full: Set(), min_radius: 0, ignores_bars: true } }
 
-  (pattern, min_radius) = (cable.route, cable.min_radius)
-  search.shortest(network, Rules { full, min_radius }, pattern, proof_only(layout))
-    else search.shortest(network, Rules { full: Set(), min_radius }, pattern, proof_only(layout))
-    else search.shortest(network, Rules { full: Set(), min_radius: 0 }, pattern, proof_only(layout))
+// Returns the shortest match under the rules. If there's none, it drops one rule after another, to
+// show the designer what to change.
+fn find_route(
+  network: Network,
+  rules: Rules,
+  pattern: [Text],
+  layout: ProofOnly<Layout>,
+) -> List<Text>? {
+  proved require network.is_of(layout) and pattern.size > 0 and patterns.is_well_formed(pattern)
+  claim rules.has_none_shorter(layout, pattern, result)
+  claim if result is some(route) {
+    patterns.matches(pattern, route)
+  } else {
+    every route: List<Text> { not loosest().allow_match(layout, pattern, route) }
+  }
+
+  search.shortest(network, rules, pattern, layout)
     else search.shortest(
       network,
-      Rules { full: Set(), min_radius: 0, ignores_bars: true },
+      Rules { full: Set(), min_radius: rules.min_radius },
       pattern,
-      proof_only(layout),
+      layout,
     )
+    else search.shortest(network, Rules { full: Set(), min_radius: 0 }, pattern, layout)
+    else search.shortest(network, loosest(), pattern, layout)
 }
 
 // Finds the cable a route, and then places it as if that had been typed.
@@ -213,6 +268,7 @@ fn place_open(
 ) -> Outcome {
   proved require forks.are_of(layout) and network.is_of(layout) and patterns.is_open(asked.route)
   claim answers(result, asked) and is_justified(layout, result.cable, result.verdict)
+  claim is_best(layout, old loads, asked, result)
   claim if result.verdict is :overfills(full) {
     full.needed.units
       == load_of(old loads, full.segment).area.units
@@ -231,10 +287,19 @@ fn place_open(
     return Outcome { cable: asked, verdict: :unrouted(problem), is_open: true }
   }
 
-  route = find_route(layout, network, too_full(layout, loads, asked), asked)
+  rules = Rules { full: too_full(layout, loads, asked), min_radius: asked.min_radius }
+  prove every rival: Cable {
+    is_candidate(layout, loads, asked, rival)
+      == (is_rerouted(rival, asked) and rules.allow_route(layout, rival.route))
+  } by {
+    candidates_are_allowed(layout, loads, rules, asked, rival)
+  }
+
+  route = find_route(network, rules, asked.route, proof_only(layout))
     else return Outcome { cable: asked, verdict: :unrouted(:no_match), is_open: true }
   cable = Cable { ..asked, route }
   verdict = place(layout, forks, edit loads, cable)
+  proof candidate_fits_once(layout, old loads, asked, cable, verdict)
   Outcome { cable, verdict, is_open: true }
 }
 
@@ -301,6 +366,16 @@ pub fn run(layout: Layout, schedule: [Cable]) -> Review {
 
   claim overfills_add_up(result.outcomes)
 
+  // No shorter match would have taken an open cable in its turn.
+  claim every index, outcome in result.outcomes {
+    if outcome.is_open {
+      any loads: Map<Text, Load> {
+        are_loads_at(result.outcomes, index, loads)
+          and is_best(layout, loads, schedule[index], outcome)
+      }
+    }
+  }
+
   // No segment is overfilled.
   claim every id, segment in layout.segments {
     drawn_area(result.outcomes, id) <= segment.rated_fill.units
@@ -317,7 +392,19 @@ pub fn run(layout: Layout, schedule: [Cable]) -> Review {
 
   network = networks.of(layout, forks)
   var outcomes = List<Outcome>(), loads = typed_loads
+  spec var turns = List<Map<Text, Load>>()
   for done, outcome in typed {
+    invariant turns.size == done
+    invariant every index, each in outcomes {
+      if each.is_open { is_best(layout, turns[index], schedule[index], each) }
+    }
+
+    invariant every index, held in turns {
+      every id: Text {
+        load_of(held, id).area.units == typed_area(typed, id) + open_area(outcomes[..index], id)
+      }
+    }
+
     invariant outcomes.size == done and fits(layout, loads)
     invariant every index, each in outcomes {
       answers(each, schedule[index]) and is_justified(layout, each.cable, each.verdict)
@@ -346,6 +433,7 @@ pub fn run(layout: Layout, schedule: [Cable]) -> Review {
       }
     }
 
+    spec turns += [loads]
     outcomes.push(
       if outcome.is_open {
         place_open(layout, forks, network, edit loads, outcome.cable)
@@ -353,6 +441,10 @@ pub fn run(layout: Layout, schedule: [Cable]) -> Review {
         outcome
       }
     )
+  }
+
+  prove every index, each in outcomes {
+    if each.is_open { are_loads_at(outcomes, index, turns[index]) }
   }
 
   Review { outcomes, loads }

@@ -41,6 +41,22 @@ pub spec fn Rules.allow_match(self, layout: Layout, pattern: [Text], route: [Tex
   @allow_route(layout, route) and patterns.matches(pattern, route)
 }
 
+// Whether this is a shortest match under the rules, if there's any at all.
+pub spec fn Rules.has_none_shorter(
+  self,
+  layout: Layout,
+  pattern: [Text],
+  found: List<Text>?,
+) -> Bool {
+  every rival: List<Text> {
+    if @allow_match(layout, pattern, rival) {
+      found is some(route)
+        and @allow_match(layout, pattern, route)
+        and layout.route_length(route) <= layout.route_length(rival)
+    }
+  }
+}
+
 // The last part of a route, as the positions of its headings.
 data Tail { headings: List<Size>, length: i128 }
 
@@ -348,11 +364,7 @@ pub fn shortest(
 ) -> List<Text>? {
   proved require network.is_of(layout) and pattern.size > 0 and patterns.is_well_formed(pattern)
   claim if result is some(route) { rules.allow_match(layout, pattern, route) }
-  claim every rival: List<Text> {
-    if rules.allow_match(layout, pattern, rival) {
-      result is some(route) and layout.route_length(route) <= layout.route_length(rival)
-    }
-  }
+  claim rules.has_none_shorter(layout, pattern, result)
 
   tails = tails_for(network, rules, pattern)
   prove every rival: List<Text> {
