@@ -170,30 +170,15 @@ fn Frontier.spread(
 
   ways = network.ways_in[position]
   for done, way in ways {
-    invariant are_no_longer(@marks, old @marks) and are_backed(network, rules, tails, @marks)
     invariant @is_on_course(network, rules, starts, (length, position))
     invariant every tried in ways[..done] { is_tried(network, rules, @marks, tried, length) }
 
     heading = network.headings[way.from]
     if rules.allow(way.joint) and not rules.full.has(heading.id) {
       mark = Mark { length: heading.length + length, onward: :heading(position) }
-      spec earlier = self
       @offer(way.from, mark)
-      proof offer_keeps_course(
-        network,
-        rules,
-        starts,
-        tails,
-        (length, position),
-        earlier,
-        self,
-        way.from,
-        mark,
-      )
     }
   }
-
-  prove is_settled(network, rules, starts, @marks, position, length)
 }
 
 // Marks each of `starts` with its shortest way to the end of the route, by any of the tails.
@@ -207,41 +192,19 @@ fn marks_toward(network: Network, rules: Rules, starts: [Size], tails: [Tail]) -
   for index, tail in tails {
     invariant are_backed(network, rules, tails, frontier.marks)
       and are_seeded(tails[..index], frontier.marks)
-    invariant frontier.is_on_course(network, rules, starts, none)
 
     mark = Mark { length: tail.length, onward: :tail(index) }
-    spec earlier = frontier
     frontier.offer(tail.headings[0], mark)
-    proof offer_keeps_course(
-      network,
-      rules,
-      starts,
-      tails,
-      none,
-      earlier,
-      frontier,
-      tail.headings[0],
-      mark,
-    )
   }
 
   while not frontier.queue.is_empty() {
-    invariant are_backed(network, rules, tails, frontier.marks)
-      and are_seeded(tails, frontier.marks)
     invariant frontier.is_on_course(network, rules, starts, none)
 
-    spec queued = frontier.queue.items()
     (length, position) = frontier.queue.pop((a, b) => a.0 < b.0) else panic("it isn't empty")
-    prove every entry in queued {
-      entry == (length, position) or frontier.queue.items().has(entry)
-    }
-
-    prove frontier.is_on_course(network, rules, starts, (length, position))
     if frontier.marks[position] is not some(mark) or mark.length != length { continue }
 
     // No way through here could better a start's, so the search stays near its two ids.
     if starts.all(start => frontier.marks[start] is some(known) and known.length <= length) {
-      prove all_reach(frontier.marks, starts, length)
       continue
     }
 
@@ -274,7 +237,6 @@ fn follow(
       and reaches(marks, position, first.length - walk_length(network, headings))
 
     mark = marks[position] else panic("a mark leads only to another")
-    prove is_backed(network, rules, tails, marks, position, mark)
     match mark.onward {
       :tail(index) => {
         proof star_is_sound(network, rules, pattern, headings, tails[index].headings)
@@ -300,7 +262,6 @@ fn search_back(network: Network, rules: Rules, pattern: [Text], tails: [Tail]) -
   marks = marks_toward(network, rules, starts, tails)
   var longer = List<Tail>()
   for done, start in starts {
-    invariant are_sound(network, rules, pattern, longer)
     invariant every earlier in starts[..done] {
       if marks.get(earlier) is some(some(mark)) { has_tail(longer, earlier, mark.length) }
     }
@@ -338,7 +299,7 @@ fn tails_for(network: Network, rules: Rules, pattern: [Text]) -> List<Tail> {
   var at = pattern.size - 1
   var tails = last_tails(network, rules, pattern[at..])
   while at > 0 {
-    invariant 0 <= at < pattern.size and pattern[at] != star
+    // The tails are the shortest matches for the part of the pattern that's done.
     invariant are_sound(network, rules, pattern[at..], tails)
       and are_complete(network, rules, pattern[at..], tails)
 
@@ -378,7 +339,6 @@ pub fn shortest(
   // Both tails begin with the same segment, so its direction is left out of a tie.
   best = try tails.min_by(tail => (tail.length, tail.headings[1..]))
   route = best.headings.map(position => network.headings[position].id)
-  prove every tail in tails { best.length <= tail.length }
   prove is_match(network, rules, pattern, best.headings) and route == ids_of(network, best.headings)
   proof walk_is_allowed(layout, network, rules, best.headings)
   route

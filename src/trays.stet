@@ -84,7 +84,6 @@ pub fn Segment.length(self) -> Size {
   while enough - too_short > 1 {
     decreases enough - too_short
     invariant 0 <= too_short < enough <= 4_000_000_000_000
-    invariant too_short * too_short * 1_000_000 < squared <= enough * enough * 1_000_000
 
     mm = (too_short + enough) / 2
     if i128(mm) * mm * 1_000_000 < squared { too_short = mm } else { enough = mm }

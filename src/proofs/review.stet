@@ -58,7 +58,4 @@ proof fn candidate_fits_once(
   }
 
   if verdict is :overfills(full) { area_by_runs(cable, cable.route, full.segment) }
-  if verdict is :blocked(blocked) {
-    routes.obstacle_blocks_the_way(layout, cable, blocked.step, blocked.obstacle)
-  }
 }

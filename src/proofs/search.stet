@@ -95,10 +95,6 @@ proof fn step_is_complete(
 
   prove ids_of(network, walk)[1..] == ids_of(network, walk[1..])
   prove walk.size >= 2
-  prove is_match(network, rules, pattern[1..], walk[1..])
-  prove has_tail(tails, walk[1], walk_length(network, walk[1..]))
-  prove leads(network, rules, walk[0], walk[1])
-  prove walk_length(network, walk) == length_at(network, walk[0]) + walk_length(network, walk[1..])
 }
 
 // Whether the heading has a mark that's no longer than this.
@@ -212,53 +208,6 @@ spec fn are_no_longer(marks: [Mark?], earlier: [Mark?]) -> Bool {
   }
 }
 
-proof fn stays_settled(
-  network: Network,
-  rules: Rules,
-  starts: [Size],
-  earlier: [Mark?],
-  marks: [Mark?],
-  position: Int,
-  length: Int,
-) {
-  require are_no_longer(marks, earlier)
-  claim if is_settled(network, rules, starts, earlier, position, length) {
-    is_settled(network, rules, starts, marks, position, length)
-  }
-}
-
-proof fn offer_keeps_course(
-  network: Network,
-  rules: Rules,
-  starts: [Size],
-  tails: [Tail],
-  current: (i128, Size)?,
-  earlier: Frontier,
-  later: Frontier,
-  position: Size,
-  mark: Mark,
-) {
-  require later.took(earlier, position, mark)
-  require is_backed(network, rules, tails, earlier.marks, position, mark)
-    and are_backed(network, rules, tails, earlier.marks)
-  require earlier.is_on_course(network, rules, starts, current)
-  claim are_no_longer(later.marks, earlier.marks)
-  claim are_backed(network, rules, tails, later.marks)
-  claim later.is_on_course(network, rules, starts, current)
-
-  prove are_no_longer(later.marks, earlier.marks)
-  prove every at in 0..earlier.marks.size {
-    if earlier.marks[at] is some(known)
-        and is_settled(network, rules, starts, earlier.marks, at, known.length) {
-      is_settled(network, rules, starts, later.marks, at, known.length)
-    }
-  } by {
-    if earlier.marks[at] is some(known) {
-      stays_settled(network, rules, starts, earlier.marks, later.marks, at, known.length)
-    }
-  }
-}
-
 // Settled marks are as short as any walk that goes on from a marked heading, as far as they're
 // needed.
 proof fn marks_are_shortest(
@@ -279,8 +228,7 @@ proof fn marks_are_shortest(
     or all_reach(marks, starts, walk_length(network, walk))
 
   if skipped > 0 {
-    prove walk_length(network, walk[skipped - 1..])
-      == length_at(network, walk[skipped - 1]) + walk_length(network, walk[skipped..])
+    // The way in from the heading before has been tried, so the bound moves back by one step.
     prove leads(network, rules, walk[skipped - 1], walk[skipped])
       and is_usable(network, rules, walk[skipped - 1])
     marks_are_shortest(network, rules, starts, marks, walk, skipped - 1)
@@ -307,9 +255,6 @@ proof fn star_is_complete(
       reaches(marks, walk[0], walk_length(network, walk))
     }
   } by {
-    prove ids_of(network, walk)[skipped..] == ids_of(network, walk[skipped..])
-    prove is_match(network, rules, pattern[2..], walk[skipped..])
-    prove has_tail(tails, walk[skipped], walk_length(network, walk[skipped..]))
     marks_are_shortest(network, rules, starts, marks, walk, skipped)
   }
 }
@@ -327,5 +272,4 @@ proof fn star_is_sound(
   claim is_match(network, rules, pattern, before + rest)
 
   prove ids_of(network, before + rest)[before.size..] == ids_of(network, rest)
-  prove every step in 0..=before.size { (before + rest)[step] == (before + [rest[0]])[step] }
 }

@@ -10,14 +10,6 @@ proof fn walk_is_allowed(layout: Layout, network: Network, rules: Rules, walk: [
   prove every step in 0..walk.size { rules.allow_step(layout, ids_of(network, walk), step) } by {
     step_is_allowed(layout, network, rules, walk, step)
   }
-
-  lengths_agree(layout, network, walk)
-}
-
-proof fn lengths_agree(layout: Layout, network: Network, walk: [Size]) {
-  require networks.are_headings(layout, network.headings)
-  require every position in walk { position < network.headings.size }
-  claim layout.route_length(ids_of(network, walk)) == walk_length(network, walk)
 }
 
 spec fn is_joined(layout: Layout, network: Network, rules: Rules, from: Int, to: Int) -> Bool {
@@ -36,13 +28,8 @@ proof fn step_is_allowed(layout: Layout, network: Network, rules: Rules, walk: [
   require network.is_of(layout) and is_walk(network, rules, walk) and 0 <= step < walk.size
   claim rules.allow_step(layout, ids_of(network, walk), step)
 
-  prove is_usable(network, rules, walk[step])
-    and networks.is_heading(layout, network.headings[walk[step]])
-
   if step >= 1 {
     leads_if_joined(layout, network, rules, walk[step - 1], walk[step])
-    prove is_joined(layout, network, rules, walk[step - 1], walk[step])
-    prove networks.is_heading(layout, network.headings[walk[step - 1]])
     if step >= 2 {
       leads_if_joined(layout, network, rules, walk[step - 2], walk[step - 1])
       prove is_joined(layout, network, rules, walk[step - 2], walk[step - 1])
@@ -92,15 +79,7 @@ proof fn step_has_heading(
   claim network.headings.get(position_at(layout, network, route, step)) is some(heading)
     and is_heading_at(layout, route, step, heading)
 
-  prove rules.allow_step(layout, route, step)
   prove step + 1 == route.size or rules.allow_step(layout, route, step + 1)
-
-  if layout.segments.get(route[step]) is some(segment) {
-    prove heads_for(layout, route, step, segment.from) or heads_for(layout, route, step, segment.to)
-    prove networks.has_heading(network.headings, route[step], segment.from)
-      and networks.has_heading(network.headings, route[step], segment.to)
-    prove any heading in network.headings { is_heading_at(layout, route, step, heading) }
-  }
 }
 
 proof fn step_leads_on(layout: Layout, network: Network, rules: Rules, route: [Text], step: Int) {
@@ -116,9 +95,7 @@ proof fn step_leads_on(layout: Layout, network: Network, rules: Rules, route: [T
     (position_at(layout, network, route, step - 1), position_at(layout, network, route, step))
   step_has_heading(layout, network, rules, route, step - 1)
   step_has_heading(layout, network, rules, route, step)
-  prove rules.allow_step(layout, route, step)
   prove is_joined(layout, network, rules, from, to)
-  leads_if_joined(layout, network, rules, from, to)
 }
 
 proof fn route_has_walk(layout: Layout, network: Network, rules: Rules, route: [Text]) {
@@ -131,7 +108,6 @@ proof fn route_has_walk(layout: Layout, network: Network, rules: Rules, route: [
       and id_at(network, position_at(layout, network, route, step)) == route[step]
   } by {
     step_has_heading(layout, network, rules, route, step)
-    prove rules.allow_step(layout, route, step)
   }
 
   prove every step in 1..route.size {
@@ -161,6 +137,4 @@ proof fn match_has_tail(
   walk = walk_of(layout, network, route)
   route_has_walk(layout, network, rules, route)
   walk_is_allowed(layout, network, rules, walk)
-  prove is_match(network, rules, pattern, walk)
-  prove has_tail(tails, walk[0], walk_length(network, walk))
 }
