@@ -229,7 +229,11 @@ fn too_full(layout: Layout, loads: Map<Text, Load>, cable: Cable) -> Set<Text> {
 }
 
 // Under these rules, a route only has to connect and not double back.
-fn loosest() -> Rules { Rules { full: Set(), min_radius: 0, ignores_bars: true } }
+fn loosest() -> Rules {
+  claim result.full.is_empty() and every joint: networks.Joint { result.allow(joint) }
+
+  Rules { full: Set(), min_radius: 0, ignores_bars: true }
+}
 
 // Returns the shortest match under the rules. If there's none, it drops one rule after another, to
 // show the designer what to change.

@@ -1,5 +1,6 @@
 import ./helpers { cable, plant }
 import ./tray_file
+import ./units { Mm }
 
 fn verdicts(schedule: [Cable]) -> List<Verdict> {
   run(plant(), schedule).outcomes.map(each => each.verdict)
@@ -39,4 +40,20 @@ test "a cable that loops through a segment twice takes twice the room" {
   expect checked.outcomes[1].verdict is :overfills(_)
   expect run(ring, [cable("A B C ".repeat(12_000), diameter: 1000)]).outcomes[0].verdict
     is :overfills(_)
+}
+
+test "open cables change no verdict on a typed one, wherever they are in the schedule" (
+  picks: List<(Bool, u8, u8)>,
+) {
+  typed_routes = ["A B C", "C D", "B D", "C R U", "A C"]
+  open_routes = ["A * D", "C * V", "D * D", "X * C", "A *"]
+  schedule = picks.map(
+    ((is_open, route, size)) => cable(
+      if is_open { open_routes[Int(route) % 5] } else { typed_routes[Int(route) % 5] },
+      diameter: Mm.units(1000 + 100 * Int(size)),
+    )
+  )
+
+  expect run(plant(), schedule).outcomes.filter(each => not each.is_open).map(each => each.verdict)
+    == verdicts(schedule.filter(each => not each.route.has("*")))
 }

@@ -11,7 +11,7 @@ import ./units { Mm }
 // What a route has to keep to. `full` holds the segments that it can't use.
 pub data Rules { full: Set<Text>, min_radius: Mm, ignores_bars: Bool = false }
 
-fn Rules.allow(self, joint: Joint) -> Bool {
+pub fn Rules.allow(self, joint: Joint) -> Bool {
   match joint {
     :splice => true
     :fitting(radius) => radius >= @min_radius
