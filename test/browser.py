@@ -71,7 +71,7 @@ def pieces_of(line, ids):
     """Splits a line into its ids, each of which is one piece, and its other letters."""
     pieces, text = [], text_of(line.letters)
     any_id = "|".join(map(re.escape, sorted(ids, key=len, reverse=True)))
-    for found in re.finditer(rf"(?<!\S)(?:{any_id})(?=[:)]?(?!\S))|.", text):
+    for found in re.finditer(rf"(?<!\S)(?:{any_id})(?=[:),]?(?!\S))|.", text):
         letters = line.letters[found.start() : found.end()]
         pieces.append(Letter(found[0], min(each.left for each in letters), max(each.right for each in letters)))
     return pieces

@@ -36,8 +36,12 @@ ROWS = """
 {16},{0} {5},5,100
 {17},{19} {0},5,100
 {18},{0} {19},5,100
+{20},{0} * {3},5,100
+{21},{0} * {2},20,100
+{22},{0} * {2} * {0},5,100
+{23},{0} * {19},5,100
 """
-STAND_INS = [f"ID{number:02}" for number in range(20)]
+STAND_INS = [f"ID{number:02}" for number in range(24)]
 
 
 def draw(trays, rows):
@@ -89,7 +93,7 @@ def random_id(rng):
 def check_random_ids():
     """Any ids give the words that ASCII ones do, and those can be read whichever font has the letters."""
     plain_run, plain_drawing = draw(TRAYS.format(*STAND_INS), ROWS.format(*STAND_INS))
-    assert plain_run.stdout.count("rejected") == 8 and "warning" in plain_run.stderr
+    assert plain_run.stdout.count("rejected") == 11 and "warning" in plain_run.stderr
     plain_words = " ".join(text_of(line.letters) for line in lay_out([plain_drawing])[0])
 
     def with_ids(text, ids):
