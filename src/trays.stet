@@ -65,6 +65,11 @@ pub fn Segment.is_level(self) -> Bool { @from.z == @to.z }
 
 // Returns the square of the segment's length, in square micrometres.
 fn Segment.squared_length(self) -> i128 {
+  claim result
+    == (@to.x.units - @from.x.units).power(2)
+      + (@to.y.units - @from.y.units).power(2)
+      + (@to.z.units - @from.z.units).power(2)
+
   (x, y, z) =
     (@to.x.units - @from.x.units, @to.y.units - @from.y.units, @to.z.units - @from.z.units)
   i128(x) * x + i128(y) * y + i128(z) * z
