@@ -1,9 +1,10 @@
 # Notes
 
 ## Open questions
-- `A * A` is just A. Inside a longer route, may that `*` still stand for a loop? For now it may: the two
-  ids are one pass through A where that's shortest, and two where only a loop leads on. So `B A * A RAMP`
-  can turn around in a loop, and isn't rejected as `B A RAMP` would be.
+- May a priority let an open cable take room from a typed one? The order of priority says so, but rule 15
+  says that it never does, and the ticket for priorities doesn't name that rule. For now rule 15 holds, for
+  the figure in a rejection too. So a feeder `R * D` of priority 1 goes around, or is rejected, where typed
+  cables with no priority have filled its way. Typing its route gets it the room.
 
 ## Rules that must always hold
 1. A cable is drawn only if each segment of its route connects to the next.
@@ -25,13 +26,23 @@
 15. An open route never changes the verdict on a cable without a `*`.
 16. Given back as the schedule, with the same trays, a pull list has every cable drawn, and the same
     figures on every tag.
+17. No priority gets a cable past a fitting that's too tight, or into a segment that has no room for it.
+18. The report, the table and the pull list keep the schedule's order, whatever the priorities.
+19. A schedule with the same priority on every row gets the same report, drawing and pull list as one with none.
 
 ## Other rules
 - Every fitting that a cable passes counts, even a horizontal bend or a tee that it goes straight
   through. The rejection says which kind of turn it was, and rounds its angle to 0.1°. A corner
   that would round to 0.1° is "just over 0.1°".
-- Cables without a `*` get room first, and then open ones, each in the order of the schedule. One that
-  doesn't fit is rejected, and a later, thinner one may still fit.
+- Cables take turns in order of priority, lowest number first, and blanks last. Of equal priority, those
+  without a `*` go first, and then open ones, each in the order of the schedule. One that doesn't fit is
+  rejected, and a later, thinner one may still fit.
+- What a segment "would hold" counts the cable and those that got room before it, but no open cable counts
+  against a typed one. If the route that an open cable would get in its turn leaves no room for a typed
+  cable that's drawn later, all the typed ones get room before it, and it's routed again.
+- A priority is blank, or 1 to 99 in the digits 0 to 9. It may have leading zeros, so `07` is 7.
+- Inside a longer route, the `*` of `A * A` may stand for a loop: the two ids are one pass through A where
+  that's shortest, and two where only a loop leads on.
 - Only a `*` that's a word by itself opens a route, so `A*B` is an id. A fitting or a cable may be named `*`.
 - Ids with no `*` between them have to connect, or no run of trays matches.
 - The table gives a found route as it does a typed one, without its length.
@@ -56,7 +67,7 @@
 - A cross-section is that of a circle, rounded up to 0.001 mm². A tag's percentage is rounded up too.
 - The tray file is refused if it has no segments, an id is used twice, a segment has no length or is
   named `*`, two fittings share a point, or a fitting isn't where two or more segments end. The schedule
-  is refused if an id is used twice, or one of its four columns is. Its blank rows are skipped. Ids are
+  is refused if an id is used twice, or one of its five columns is. Its blank rows are skipped. Ids are
   case-sensitive, and can't have control characters.
 - Any Unicode space counts as a space, such as a no-break one, so a segment's id can't hold one. Ids that
   only look alike are different, as they are if one has a zero-width character.
