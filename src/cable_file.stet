@@ -1,15 +1,24 @@
 // Reads a cable schedule, which is a CSV file with a row for each cable:
 //
-//     id,route,diameter,min_bend_radius
-//     W1,S1 S2 D1,21.5,260
+//     id,route,diameter,min_bend_radius,priority
+//     W1,S1 S2 D1,21.5,260,1
+//
+// The last column may be left out.
 import csv
 import unicode
-import ./cables { Cable }
+import ./cables { Cable, Priority }
 import ./input { BadLine, Mistake }
 import ./units { Diameter, Length, Mm }
 
 // The position of each cell that's used, and how many cells a row has.
-data Columns { id: Size, route: Size, diameter: Size, min_radius: Size, count: Size }
+data Columns {
+  id: Size,
+  route: Size,
+  diameter: Size,
+  min_radius: Size,
+  priority: Size?,
+  count: Size,
+}
 
 fn find_column(names: [Text], name: Str) -> Size {
   if names.count(each => each == name) > 1 {
@@ -20,6 +29,14 @@ fn find_column(names: [Text], name: Str) -> Size {
     else fail Mistake { message: "the header has no column named {name}" }
 }
 
+fn find_priority_column(names: [Text]) -> Size? {
+  if names.count(each => each == "priority") > 1 {
+    fail Mistake { message: "priority: two columns have the same name" }
+  }
+
+  names.find_where(each => each == "priority")
+}
+
 fn read_header(cells: [Text]) -> Columns {
   names = cells.map(cell => unicode.trim(cell).lower_ascii())
   Columns {
@@ -27,6 +44,7 @@ fn read_header(cells: [Text]) -> Columns {
     route: find_column(names, "route"),
     diameter: find_column(names, "diameter"),
     min_radius: find_column(names, "min_bend_radius"),
+    priority: find_priority_column(names),
     count: names.size,
   }
 }
@@ -38,6 +56,16 @@ fn read_mm(column: Str, cell: Str) -> Mm {
   }
 
   fail Mistake { message: "{column}: must be a number with at most 3 decimal places" }
+}
+
+fn read_priority(cell: Str) -> Priority? {
+  digits = unicode.trim(cell)
+  if digits.is_empty() { return none }
+  if digits.parse_digits(10) is some(number) and Priority.of(number) is some(priority) {
+    return priority
+  }
+
+  fail Mistake { message: "priority: must be a whole number from 1 to 99, or blank" }
 }
 
 fn read_cable(columns: Columns, cells: [Text]) -> Cable {
@@ -56,7 +84,8 @@ fn read_cable(columns: Columns, cells: [Text]) -> Cable {
     fail Mistake { message: "an id can't be empty or have control characters" }
   }
 
-  Cable { id, route, diameter, min_radius }
+  priority = if columns.priority is some(column) { read_priority(cells[column]) } else { none }
+  Cable { id, route, diameter, min_radius, priority }
 }
 
 // Moves to the next row that isn't blank, since spreadsheets leave such rows.

@@ -77,3 +77,41 @@ test "a cable can't be so thick that a long route overflows a segment's total" {
   expect refusal(header + "W,{route},{each("1000.001", "1000000")},1")
     == "2: diameter: must be more than 0 and at most 1000"
 }
+
+const header_with_priority = "id,route,diameter,min_bend_radius,priority\n"
+
+fn priority_in(cell: Str) -> Priority? { read(header_with_priority + "W,S,1,1,{cell}")[0].priority }
+
+test "a priority is from 1 to 99 or blank, and spaces around it are ignored" {
+  space = each("", " ", "\t\u{a0}")
+  expect priority_in(space) is none
+  for number in 1..=99 { expect priority_in("{space}{number}{space}") == number }
+  expect priority_in("007") == 7
+}
+
+test "the priority column is found like the others" {
+  expect read(" PRIORITY ,id,route,diameter,min_bend_radius\n3,W,S,9,90\n")
+    == [Cable { id: "W", route: ["S"], diameter: 9, min_radius: 90, priority: 3 }]
+  expect refusal("\npriority,id,route,diameter,min_bend_radius, Priority\n")
+    == "2: priority: two columns have the same name"
+}
+
+test "any other priority is refused with its line" {
+  cell = each(
+    "0",
+    "00",
+    "100",
+    "-1",
+    "+1",
+    "1.0",
+    "1.5",
+    "1e1",
+    "1 2",
+    "1_0",
+    "high",
+    "٣",
+    "18446744073709551617",
+  )
+  expect refusal(header_with_priority + "W1,S,1,1,1\nW2,S,1,1,{cell}\n")
+    == "3: priority: must be a whole number from 1 to 99, or blank"
+}

@@ -1,8 +1,17 @@
 // A cable, and the room that it takes in a tray.
 import ./units { Area, Diameter, Length, SquareMm }
 
+// A cable with a lower number gets room sooner.
+pub type Priority = Int where 1 <= it <= 99
+
 // `route` holds segment ids, in the order that the cable is pulled.
-pub data Cable { id: Text, route: List<Text>, diameter: Diameter, min_radius: Length }
+pub data Cable {
+  id: Text,
+  route: List<Text>,
+  diameter: Diameter,
+  min_radius: Length,
+  priority: Priority? = none,
+}
 
 // Returns the area of a circle, rounded up so that rounding can't overfill a tray.
 pub fn cross_section(diameter: Diameter) -> Area {

@@ -537,6 +537,32 @@ test "a segment can't be named *" with scenarios {
   })
 }
 
+const header_with_priority = "id,route,diameter,min_bend_radius,priority\n"
+
+// Its direct run has room for one feeder and one small cable.
+fn with_priorities(schedule: Str, scene: fn()) {
+  with_schedule("", () => {
+    write_file(
+      "trays",
+      two_ways.replace("12000,0,5000 width 450 fill 9000", "12000,0,5000 width 450 fill 2200"),
+    )
+    write_file("cables", schedule)
+    scene()
+  })
+}
+
+test "a bad priority refuses the schedule, and nothing is written" with scenarios {
+  rows = "W1,R * D,20,240,1\nW2,{each("R * D,20,240,0", "R M1,20,240,high")}\n"
+  with_priorities(header_with_priority + rows, () => {
+    expect run_command("trays cables -o iso.svg --pull-list pull.csv") == CommandResult {
+      exit_code: 2,
+      stderr: "tray-iso: cables:3: priority: must be a whole number from 1 to 99, or blank\n",
+    }
+
+    expect read_file("iso.svg") is none and read_file("pull.csv") is none
+  })
+}
+
 // Changes one byte of a file, or cuts the file off there.
 test "damaged input is refused or drawn, and never crashes" (
   is_trays: Bool,
