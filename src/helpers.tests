@@ -1,4 +1,4 @@
-import ./cables { Cable }
+import ./cables { Cable, Priority }
 import ./tray_file
 import ./trays { Layout }
 import ./units { Diameter, Length }
@@ -27,6 +27,7 @@ pub fn cable(
   min_radius: Length = 100,
   diameter: Diameter = 10,
   id: Str = "W",
+  priority: Priority? = none,
 ) -> Cable {
-  Cable { id, route: route.words().map(word => copy word), diameter, min_radius }
+  Cable { id, route: route.words().map(word => copy word), diameter, min_radius, priority }
 }

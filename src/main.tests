@@ -563,6 +563,135 @@ test "a bad priority refuses the schedule, and nothing is written" with scenario
   })
 }
 
+fn expect_prioritized(schedule: Str, report: Str, exit_code: Int) {
+  with_priorities(schedule, () => {
+    result = run_command("trays cables -o iso.svg")
+    expect result.stdout == "{report}\n" and result.exit_code == exit_code
+  })
+}
+
+test "a feeder with a priority gets room before the rows above it" with scenarios {
+  rows = """
+    W1,R M1 M2 M3 D,20,240,
+    W2,R M1 M2 M3 D,20,240,
+    W3,R M1 M2 M3 D,48,400,1
+    W4,R M1 M2 M3 D,8,96,
+    """
+  report = """
+    W1: drawn
+    W2: rejected: segment M2 would hold 2437.878 mm², over its rated fill of 2200 mm²
+    W3: drawn
+    W4: drawn
+    """
+  expect_prioritized(header_with_priority + rows, report, exit_code: 1)
+}
+
+test "a rejection counts the cables that got room before it, by priority" with scenarios {
+  schedule = """
+     Priority ,id,route,diameter,min_bend_radius
+    ,W1,M2,30,300
+    99,W2,M2,10,100
+    10,W3,M2,30,300
+    10,W4,M2,30,300
+     2 ,W5,M2,30,300
+    9,W6,M2,30,300
+    """
+  report = """
+    W1: rejected: segment M2 would hold 2905.976 mm², over its rated fill of 2200 mm²
+    W2: drawn
+    W3: drawn
+    W4: rejected: segment M2 would hold 2827.436 mm², over its rated fill of 2200 mm²
+    W5: drawn
+    W6: drawn
+    """
+  expect_prioritized(schedule, report, exit_code: 1)
+}
+
+test "open routes go by priority, and the pull list keeps the schedule's order" with scenarios {
+  rows = """
+    W1,R * D,20,240,
+    W2,R * D,20,240,2
+    W3,R * D,8,96,
+    W4,R * D,48,400,1
+    """
+  report = """
+    W1: drawn: R M1 N1 N2 N3 D (37000 mm)
+    W2: drawn: R M1 M2 M3 D (25000 mm)
+    W3: drawn: R M1 M2 M3 D (25000 mm)
+    W4: drawn: R M1 M2 M3 D (25000 mm)
+    """
+  pull_list = """
+    id,route,diameter,min_bend_radius,length
+    W1,R M1 N1 N2 N3 D,20,240,37000
+    W2,R M1 M2 M3 D,20,240,25000
+    W3,R M1 M2 M3 D,8,96,25000
+    W4,R M1 M2 M3 D,48,400,25000
+    """
+  with_priorities(header_with_priority + rows, () => {
+    expect run_command("trays cables -o iso.svg --pull-list pull.csv")
+      == CommandResult { stdout: "{report}\n", stderr: "4 cables drawn, 0 rejected\n" }
+    expect read_file("pull.csv") == "{pull_list}\n"
+    expect run_command("trays pull.csv -o again.svg") == CommandResult {
+      stdout: "W1: drawn\nW2: drawn\nW3: drawn\nW4: drawn\n",
+      stderr: "4 cables drawn, 0 rejected\n",
+    }
+  })
+}
+
+test "no priority gets a cable past a tight fitting, or into a full segment" with scenarios {
+  rows = """
+    W1,R * D,48,400,5
+    W2,R M1 M2 M3 D,48,400,5
+    W3,R M1 M2 M3 D,48,576,1
+    W4,M2,60,400,1
+    W5,R * D,8,96,
+    W6,N1 * N3,20,240,1
+    """
+  report = """
+    W1: drawn: R M1 N1 N2 N3 D (37000 mm)
+    W2: drawn
+    W3: rejected: fitting F2 has radius 450 mm, under the cable's minimum of 576 mm (straight through, M2 to M3)
+    W4: rejected: segment M2 would hold 2827.434 mm², over its rated fill of 2200 mm²
+    W5: drawn: R M1 M2 M3 D (25000 mm)
+    W6: drawn: N1 M2 M3 N3 (24000 mm)
+    """
+  expect_prioritized(header_with_priority + rows, report, exit_code: 1)
+}
+
+test "no priority lets an open cable take the room that a typed one needs" with scenarios {
+  rows = """
+    W1,R M1 M2 M3 D,30,300,
+    W2,R * D,48,400,1
+    W3,M1 * M2,48,400,1
+    """
+  report = """
+    W1: drawn
+    W2: drawn: R M1 N1 N2 N3 D (37000 mm)
+    W3: rejected: on route M1 M2, segment M2 would hold 2516.417 mm², over its rated fill of 2200 mm²
+    """
+  expect_prioritized(header_with_priority + rows, report, exit_code: 1)
+}
+
+test "inside a longer route, a * between two of the same id may be a loop" with scenarios {
+  rows = "W1,R M1 * M1 R,20,240,3\nW2,R M1 * M1 M2,20,240,3\n"
+  report = "W1: drawn: R M1 M2 M3 N3 N2 N1 M1 R (54400 mm)\nW2: drawn: R M1 M2 (15200 mm)"
+  expect_prioritized(header_with_priority + rows, report, exit_code: 0)
+}
+
+test "the same priority on every row changes nothing that's written" with scenarios {
+  rows = ["W1,R * D,48,400", "W2,M2,30,300", "W3,R * D,20,240", "W4,M2,48,400", "W5,R D,8,96"]
+  with_priorities(header + rows.join("\n"), () => {
+    plain = run_command("trays cables -o plain.svg --pull-list plain.csv")
+    expect plain.stderr == "3 cables drawn, 2 rejected\n"
+
+    priority = each("", "1", "99")
+    write_file("cables", header_with_priority + rows.map(row => "{row},{priority}\n").join(""))
+    expect run_command("trays cables -o iso.svg --pull-list pull.csv") == plain
+    expect read_file("iso.svg") == read_file("plain.svg")
+    expect read_file("pull.csv") == read_file("plain.csv")
+  })
+}
+
 // Changes one byte of a file, or cuts the file off there.
 test "damaged input is refused or drawn, and never crashes" (
   is_trays: Bool,

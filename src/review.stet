@@ -1,10 +1,11 @@
 // Decides which cables are drawn. Those with typed routes are given room first, and then those with
-// open ones, each in the order of the schedule.
+// open ones, each in order of priority.
 part proofs/review
 
 import ./cables { Cable }
 import ./network as networks { Network }
 import ./patterns { Problem }
+import ./priorities
 import ./routes { Blocked }
 import ./search { Rules }
 import ./trays { Layout }
@@ -361,7 +362,8 @@ fn place_typed(layout: Layout, forks: Wyes, schedule: [Cable]) -> Review {
   Review { outcomes, loads }
 }
 
-pub fn run(layout: Layout, schedule: [Cable]) -> Review {
+// The cables come in the order of their turns, and so do the outcomes.
+fn place_all(layout: Layout, schedule: [Cable]) -> Review {
   // Every cable has one verdict, and it's the right one.
   claim result.outcomes.size == schedule.size
   claim every index, outcome in result.outcomes {
@@ -452,4 +454,14 @@ pub fn run(layout: Layout, schedule: [Cable]) -> Review {
   }
 
   Review { outcomes, loads }
+}
+
+// The outcomes are in the order of the schedule.
+pub fn run(layout: Layout, schedule: [Cable]) -> Review {
+  order = priorities.order(schedule)
+  Review { outcomes, loads } = place_all(layout, order.map(position => schedule[position]))
+
+  var turns: List<Size> = List.filled(schedule.size, 0)
+  for turn, position in order { turns[position] = turn }
+  Review { outcomes: turns.map(turn => outcomes[turn]), loads }
 }

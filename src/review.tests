@@ -1,3 +1,4 @@
+import ./cables { Priority }
 import ./helpers { cable, plant }
 import ./tray_file
 import ./units { Mm }
@@ -42,15 +43,16 @@ test "a cable that loops through a segment twice takes twice the room" {
     is :overfills(_)
 }
 
-test "open cables change no verdict on a typed one, wherever they are in the schedule" (
-  picks: List<(Bool, u8, u8)>,
+test "open cables change no verdict on a typed one, whatever their place or priority" (
+  picks: List<(Bool, u8, u8, Priority?)>,
 ) {
   typed_routes = ["A B C", "C D", "B D", "C R U", "A C"]
   open_routes = ["A * D", "C * V", "D * D", "X * C", "A *"]
   schedule = picks.map(
-    ((is_open, route, size)) => cable(
+    ((is_open, route, size, priority)) => cable(
       if is_open { open_routes[Int(route) % 5] } else { typed_routes[Int(route) % 5] },
       diameter: Mm.units(1000 + 100 * Int(size)),
+      priority: priority,
     )
   )
 
