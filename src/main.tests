@@ -672,6 +672,20 @@ test "no priority lets an open cable take the room that a typed one needs" with 
   expect_prioritized(header_with_priority + rows, report, exit_code: 1)
 }
 
+test "an open cable that has no room in its own turn isn't told of later cables" with scenarios {
+  rows = """
+    W1,M2,8,96,
+    W2,M1 * M2,48,400,1
+    W3,M1 * M2,48,400,2
+    """
+  report = """
+    W1: drawn
+    W2: drawn: M1 M2 (12000 mm)
+    W3: rejected: on route M1 M2, segment M2 would hold 3619.116 mm², over its rated fill of 2200 mm²
+    """
+  expect_prioritized(header_with_priority + rows, report, exit_code: 1)
+}
+
 test "inside a longer route, a * between two of the same id may be a loop" with scenarios {
   rows = "W1,R M1 * M1 R,20,240,3\nW2,R M1 * M1 M2,20,240,3\n"
   report = "W1: drawn: R M1 M2 M3 N3 N2 N1 M1 R (54400 mm)\nW2: drawn: R M1 M2 (15200 mm)"

@@ -1,5 +1,6 @@
-// Decides which cables are drawn. Those with typed routes are given room first, and then those with
-// open ones, each in order of priority.
+// Decides which cables are drawn. They take turns in order of priority, but an open route never
+// takes room from a typed one. So the typed cables are settled first, and their room is kept for
+// them.
 part proofs/review
 
 import ./cables { Cable }
@@ -154,21 +155,16 @@ spec fn are_loads_at(outcomes: [Outcome], index: Int, loads: Map<Text, Load>) ->
   }
 }
 
-// Returns what the cable adds to each segment of its route.
-fn demand_of(cable: Cable) -> Map<Text, Load> {
+// Adds the cable to each segment of its route.
+fn add_to(edit loads: Map<Text, Load>, cable: Cable) {
   claim every id: Text {
-    result.has(id) == cable.route.has(id)
-      and load_of(result, id).count == runs(cable.route, id)
-      and load_of(result, id).area.units == area_taken(cable, cable.route, id)
+    load_of(loads, id).count == load_of(old loads, id).count + runs(cable.route, id)
+      and load_of(loads, id).area.units
+        == load_of(old loads, id).area.units + area_taken(cable, cable.route, id)
   }
 
   area = cables.cross_section(cable.diameter)
-  var demand = Map<Text, Load>()
-  for id in cable.route {
-    demand[id] = load_of(demand, id).plus(Load { count: 1, area })
-  }
-
-  demand
+  for id in cable.route { loads[id] = load_of(loads, id).plus(Load { count: 1, area }) }
 }
 
 fn Load.plus(self, more: Load) -> Load {
@@ -179,40 +175,32 @@ spec fn fits(layout: Layout, loads: Map<Text, Load>) -> Bool {
   every id, segment in layout.segments { load_of(loads, id).area <= segment.rated_fill }
 }
 
-// Adds the cable to `loads` if it's drawn.
-fn place(layout: Layout, forks: Wyes, edit loads: Map<Text, Load>, cable: Cable) -> Verdict {
+// Returns the first segment of a clear route that the cable would overfill.
+fn first_overfill(layout: Layout, loads: Map<Text, Load>, cable: Cable) -> Overfill? {
+  var demand = Map<Text, Load>()
+  add_to(edit demand, cable)
+  for id in cable.route {
+    segment = layout.segments.get(id) else panic("a clear route has only known segments")
+    needed = load_of(loads, id).area + load_of(demand, id).area
+    if needed > segment.rated_fill { return Overfill { segment: id, needed } }
+  }
+
+  none
+}
+
+fn judge(layout: Layout, forks: Wyes, loads: Map<Text, Load>, cable: Cable) -> Verdict {
   proved require forks.are_of(layout)
   claim is_justified(layout, cable, result) and result is not :unrouted(_)
   claim if result is :overfills(full) {
     full.needed.units
-      == load_of(old loads, full.segment).area.units + area_taken(cable, cable.route, full.segment)
+      == load_of(loads, full.segment).area.units + area_taken(cable, cable.route, full.segment)
   }
-
-  claim if result is :drawn {
-    every id: Text {
-      load_of(loads, id).count == load_of(old loads, id).count + runs(cable.route, id)
-        and load_of(loads, id).area.units
-          == load_of(old loads, id).area.units + area_taken(cable, cable.route, id)
-    }
-  } else {
-    identical(loads, old loads)
-  }
-
-  claim if fits(layout, old loads) { fits(layout, loads) }
 
   if cable.route.is_empty() { return :no_route }
 
   // A bend comes before fill, so that a tight fitting is named even if a segment is also full.
   if routes.first_obstacle(layout, forks, cable) is some(blocked) { return :blocked(blocked) }
-
-  demand = demand_of(cable)
-  for id in cable.route {
-    segment = layout.segments.get(id) else panic("a clear route has only known segments")
-    needed = load_of(loads, id).area + load_of(demand, id).area
-    if needed > segment.rated_fill { return :overfills(Overfill { segment: id, needed }) }
-  }
-
-  for id, more in demand { loads[id] = load_of(loads, id).plus(more) }
+  if first_overfill(layout, loads, cable) is some(full) { return :overfills(full) }
   :drawn
 }
 
@@ -263,30 +251,22 @@ fn find_route(
     else search.shortest(network, loosest(), pattern, layout)
 }
 
-// Finds the cable a route, and then places it as if that had been typed.
-fn place_open(
+// Finds the cable a route, and then judges it as if that had been typed.
+fn judge_open(
   layout: Layout,
   forks: Wyes,
   network: Network,
-  edit loads: Map<Text, Load>,
+  loads: Map<Text, Load>,
   asked: Cable,
 ) -> Outcome {
   proved require forks.are_of(layout) and network.is_of(layout) and patterns.is_open(asked.route)
   claim answers(result, asked) and is_justified(layout, result.cable, result.verdict)
-  claim is_best(layout, old loads, asked, result)
+  claim is_best(layout, loads, asked, result)
   claim if result.verdict is :overfills(full) {
     full.needed.units
-      == load_of(old loads, full.segment).area.units
+      == load_of(loads, full.segment).area.units
         + area_taken(result.cable, result.cable.route, full.segment)
   }
-
-  claim every id: Text {
-    load_of(loads, id).count == load_of(old loads, id).count + drawn_count([result], id)
-      and load_of(loads, id).area.units
-        == load_of(old loads, id).area.units + area_drawn(result, id)
-  }
-
-  claim if fits(layout, old loads) { fits(layout, loads) }
 
   if patterns.check(layout, asked.route) is some(problem) {
     return Outcome { cable: asked, verdict: :unrouted(problem), is_open: true }
@@ -303,9 +283,27 @@ fn place_open(
   route = find_route(network, rules, asked.route, proof_only(layout))
     else return Outcome { cable: asked, verdict: :unrouted(:no_match), is_open: true }
   cable = Cable { ..asked, route }
-  verdict = place(layout, forks, edit loads, cable)
-  proof candidate_fits_once(layout, old loads, asked, cable, verdict)
+  verdict = judge(layout, forks, loads, cable)
+  proof candidate_fits_once(layout, loads, asked, cable, verdict)
   Outcome { cable, verdict, is_open: true }
+}
+
+// `earlier` holds the cables whose turns came before this one's, and `kept` also holds the typed
+// ones that come later. Those only count if the cable would take room that they need.
+fn take_open_turn(
+  layout: Layout,
+  forks: Wyes,
+  network: Network,
+  earlier: Map<Text, Load>,
+  kept: Map<Text, Load>,
+  asked: Cable,
+) -> Outcome {
+  wanted = judge_open(layout, forks, network, earlier, asked)
+  if wanted.verdict is :drawn and first_overfill(layout, kept, wanted.cable) is not none {
+    return judge_open(layout, forks, network, kept, asked)
+  }
+
+  wanted
 }
 
 // Whether the loads are those of the drawn cables.
@@ -353,9 +351,10 @@ fn place_typed(layout: Layout, forks: Wyes, schedule: [Cable]) -> Review {
     verdict: Verdict = if is_open {
       :unrouted(:no_match)
     } else {
-      place(layout, forks, edit loads, cable)
+      judge(layout, forks, loads, cable)
     }
 
+    if verdict is :drawn { add_to(edit loads, cable) }
     outcomes.push(Outcome { cable, verdict, is_open })
   }
 
@@ -397,7 +396,7 @@ fn place_all(layout: Layout, schedule: [Cable]) -> Review {
   }
 
   network = networks.of(layout, forks)
-  var outcomes = List<Outcome>(), loads = typed_loads
+  var outcomes = List<Outcome>(), loads = typed_loads, earlier = Map<Text, Load>()
   spec var turns = List<Map<Text, Load>>()
   for done, outcome in typed {
     invariant turns.size == done
@@ -440,13 +439,18 @@ fn place_all(layout: Layout, schedule: [Cable]) -> Review {
     }
 
     spec turns += [loads]
-    outcomes.push(
-      if outcome.is_open {
-        place_open(layout, forks, network, edit loads, outcome.cable)
-      } else {
-        outcome
-      }
-    )
+    settled = if outcome.is_open {
+      take_open_turn(layout, forks, network, earlier, loads, outcome.cable)
+    } else {
+      outcome
+    }
+
+    if settled.verdict is :drawn {
+      add_to(edit earlier, settled.cable)
+      if settled.is_open { add_to(edit loads, settled.cable) }
+    }
+
+    outcomes.push(settled)
   }
 
   prove every index, each in outcomes {
