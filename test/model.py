@@ -18,7 +18,7 @@ from drawing import Drawing
 from picture import Drawn, Picture
 from plant import SLACK, Plant, degrees_turned, number
 
-Cable = collections.namedtuple("Cable", "id route diameter min_radius")
+Cable = collections.namedtuple("Cable", "id route diameter min_radius priority", defaults=[None])
 AXES = [(1, 0, 0), (0, 1, 0), (0, 0, 1)]
 # What's named like this is ringed.
 BLAME = r"(?:on route [^,]+, )?(?:segment|fitting|the route crosses the crotch of fitting) (\S+)"
@@ -217,29 +217,69 @@ def find_route(cable, plant, has_room):
     return route, None if route else f"no run of trays matches {asked}"
 
 
+def area_of(cable):
+    return math.ceil(math.pi * cable.diameter**2 / 4000)
+
+
+def try_cable(cable, plant, holds):
+    """Returns the cable with its route in full, and its reason for rejection or None. `holds` gives
+    the area that's in a segment already."""
+    area, opening = area_of(cable), ""
+    if "*" in cable.route:
+        route, reason = find_route(cable, plant, lambda name: holds(name) + area <= plant.segments[name].fill)
+        if not route:
+            return cable, reason
+        cable, opening = cable._replace(route=route), f"on route {' '.join(route)}, "
+
+    _, reason = walk(cable, plant)
+    for name in [] if reason else cable.route:
+        needed, fill = holds(name) + area * cable.route.count(name), plant.segments[name].fill
+        if needed > fill:
+            reason = f"segment {name} would hold {number(needed)} mm², over its rated fill of {number(fill)} mm²"
+            break
+    return cable, reason and opening + reason
+
+
+def take_turns(cables, plant, promised):
+    """Gives room in order of priority. A cable whose id is in `promised` gets the reason that's there,
+    and if that's None, no earlier cable may take its room."""
+    def turn(index):
+        cable = cables[index]
+        return cable.priority is None, cable.priority or 0, "*" in cable.route, index
+
+    owed = collections.Counter()
+    for cable in cables:
+        for name in cable.route if promised.get(cable.id, "no promise") is None else []:
+            owed[name] += area_of(cable)
+
+    routed, reasons, held = list(cables), [None] * len(cables), {name: [] for name in plant.segments}
+    for index in sorted(range(len(cables)), key=turn):
+        asked = cables[index]
+        if asked.id in promised:
+            cable, reason = asked, promised[asked.id]
+            for name in [] if reason else cable.route:
+                owed[name] -= area_of(cable)
+        else:
+            cable, reason = try_cable(asked, plant, lambda name: sum(held[name]))
+            if not reason and try_cable(cable, plant, lambda name: sum(held[name]) + owed[name])[1]:
+                cable, reason = try_cable(asked, plant, lambda name: sum(held[name]) + owed[name])
+
+        routed[index], reasons[index] = cable, reason
+        for name in [] if reason else cable.route:
+            held[name].append(area_of(cable))
+    return routed, reasons, held
+
+
+def typed_reasons(cables, plant):
+    """Returns what each cable without a star would be told if there were no others, by its id."""
+    typed = [cable for cable in cables if "*" not in cable.route]
+    return {cable.id: reason for cable, reason in zip(typed, take_turns(typed, plant, {})[1])}
+
+
 def judge(cables, plant):
     """Returns the cables with their routes in full, each one's reason for rejection or None, and the
     cross-sections in each segment."""
-    routed, reasons, held = list(cables), [None] * len(cables), {name: [] for name in plant.segments}
-    for index, cable in sorted(enumerate(cables), key=lambda each: "*" in each[1].route):
-        area, opening = math.ceil(math.pi * cable.diameter**2 / 4000), ""
-        if "*" in cable.route:
-            route, reasons[index] = find_route(cable, plant, lambda name: sum(held[name]) + area <= plant.segments[name].fill)
-            if not route:
-                continue
-            routed[index] = cable = cable._replace(route=route)
-            opening = f"on route {' '.join(route)}, "
-
-        _, reason = walk(cable, plant)
-        for name in [] if reason else cable.route:
-            needed, fill = sum(held[name]) + area * cable.route.count(name), plant.segments[name].fill
-            if needed > fill:
-                reason = f"segment {name} would hold {number(needed)} mm², over its rated fill of {number(fill)} mm²"
-                break
-        for name in [] if reason else cable.route:
-            held[name].append(area)
-        reasons[index] = reason and opening + reason
-    return routed, reasons, held
+    return take_turns(cables, plant, typed_reasons(cables, plant))
 
 
 def verdict_of(plant, asked, cable, reason):
@@ -279,9 +319,11 @@ def run_program(trays, cables):
     with open("trays", "w") as out:
         print(*trays, sep="\n", file=out)
     with open("cables", "w") as out:
-        print("id,route,diameter,min_bend_radius", file=out)
-        for name, route, diameter, min_radius in cables:
-            print(name, " ".join(route), number(diameter), number(min_radius), sep=",", file=out)
+        columns = 5 if any(cable.priority for cable in cables) else 4
+        print(*["id", "route", "diameter", "min_bend_radius", "priority"][:columns], sep=",", file=out)
+        for name, route, diameter, min_radius, priority in cables:
+            cells = [name, " ".join(route), number(diameter), number(min_radius), priority or ""]
+            print(*cells[:columns], sep=",", file=out)
     command = [os.environ["PROGRAM"], "trays", "cables", "-o", "iso.svg", "--pull-list", "pull.csv"]
     return subprocess.run(command, capture_output=True, encoding="utf-8")
 
@@ -295,7 +337,7 @@ def check_pull_list(plant, pulled):
     with open("pull.csv", newline="") as rows:
         expect_same(csv.reader(rows), [["id", "route", "diameter", "min_bend_radius", "length"]] + [
             [name, " ".join(route), number(diameter), number(min_radius), str(plant.route_mm(route))]
-            for name, route, diameter, min_radius in pulled
+            for name, route, diameter, min_radius, _ in pulled
         ])
 
 
@@ -307,11 +349,16 @@ def check_as_next_schedule(pulled, tags):
     expect_same(sorted(tag.words for tag in Drawing("again.svg").tags), sorted(tag.words for tag in tags))
 
 
-def check(rng, trays, cable_count, longest, open_share=0):
-    """Returns the kinds of message that came up."""
-    plant = Plant(trays)
+def make_schedule(rng, plant, cable_count, longest, open_share, priorities):
     schedule = [make_cable(rng, f"W<{n}>&", plant, longest) for n in range(cable_count)]
     schedule = [open_up(rng, cable, plant) if rng.random() < open_share else cable for cable in schedule]
+    return [cable._replace(priority=rng.choice(priorities)) if priorities else cable for cable in schedule]
+
+
+def check(rng, trays, cable_count, longest, open_share=0, priorities=()):
+    """Returns the kinds of message that came up."""
+    plant = Plant(trays)
+    schedule = make_schedule(rng, plant, cable_count, longest, open_share, priorities)
     cables, reasons, held = judge(schedule, plant)
     verdicts = [verdict_of(plant, *each) for each in zip(schedule, cables, reasons)]
 
@@ -328,7 +375,7 @@ def check(rng, trays, cable_count, longest, open_share=0):
     assert drawing.notes == ["Cable tray isometric", f"{summary}. Lengths are in mm.", "N", *warnings], drawing.notes
     expect_same([(*words[:3], " ".join(words[3:])) for words, _ in drawing.rows], [
         (name, number(diameter), number(min_radius), verdict if reason else f"drawn: {' '.join(route)}")
-        for (name, route, diameter, min_radius), reason, verdict in zip(cables, reasons, verdicts)
+        for (name, route, diameter, min_radius, _), reason, verdict in zip(cables, reasons, verdicts)
     ])
     expect_same(sorted(tag.words for tag in drawing.tags), sorted(tags_of(plant, held)))
     blamed = {found[1] for reason in reasons if (found := re.match(BLAME, reason or ""))}
@@ -355,12 +402,12 @@ def check(rng, trays, cable_count, longest, open_share=0):
     return {kind for kind in KINDS_OF_MESSAGE | KINDS_FOR_OPEN_ROUTES if kind in ran.stdout + ran.stderr}
 
 
-def check_random_plants(make_trays, expected_kinds, open_share=0, plants=100):
+def check_random_plants(make_trays, expected_kinds, open_share=0, plants=100, priorities=()):
     kinds = set()
     for seed in range(plants):
         print("seed", seed)
         rng = random.Random(seed)
-        kinds |= check(rng, make_trays(rng), cable_count=40, longest=7, open_share=open_share)
+        kinds |= check(rng, make_trays(rng), cable_count=40, longest=7, open_share=open_share, priorities=priorities)
     assert kinds == expected_kinds, kinds
 
 
