@@ -62,17 +62,6 @@ spec fn open_area(outcomes: [Outcome], segment: Text) -> Int {
   outcomes.sum(each => if each.is_open { area_drawn(each, segment) } else { 0 })
 }
 
-// What a segment holds when it's the turn of the cable at this index. No open cable counts against
-// a typed one.
-spec fn held_before(outcomes: [Outcome], index: Int, segment: Text) -> Int {
-  if not (0 <= index < outcomes.size) { return 0 }
-  if outcomes[index].is_open {
-    typed_area(outcomes, segment) + open_area(outcomes[..index], segment)
-  } else {
-    typed_area(outcomes[..index], segment)
-  }
-}
-
 spec fn has_clear_route(layout: Layout, cable: Cable) -> Bool {
   cable.route.size > 0
     and every step in 0..cable.route.size { routes.is_clear(layout, cable, step) }
@@ -111,12 +100,13 @@ spec fn answers(outcome: Outcome, asked: Cable) -> Bool {
     }
 }
 
-// Whether each overfill's figure is the area of that cable and of those that got room before it.
-spec fn overfills_add_up(outcomes: [Outcome]) -> Bool {
+// Whether each typed cable's overfill counts that cable and the typed ones before it, and no
+// others.
+spec fn typed_overfills_add_up(outcomes: [Outcome]) -> Bool {
   every index, each in outcomes {
-    if each.verdict is :overfills(full) {
+    if not each.is_open and each.verdict is :overfills(full) {
       full.needed.units
-        == held_before(outcomes, index, full.segment)
+        == typed_area(outcomes[..index], full.segment)
           + area_taken(each.cable, each.cable.route, full.segment)
     }
   }
@@ -149,10 +139,73 @@ spec fn is_best(layout: Layout, loads: Map<Text, Load>, asked: Cable, outcome: O
   }
 }
 
-spec fn are_loads_at(outcomes: [Outcome], index: Int, loads: Map<Text, Load>) -> Bool {
-  every id: Text {
-    load_of(loads, id).area.units == held_before(outcomes, index, id)
+// Whether the segments of the cable's route have room for all its passes.
+spec fn fits_beside(layout: Layout, loads: Map<Text, Load>, cable: Cable) -> Bool {
+  every id in cable.route {
+    layout.segments.get(id) is some(segment)
+      and load_of(loads, id).area.units + area_taken(cable, cable.route, id)
+        <= segment.rated_fill.units
   }
+}
+
+// Whether this is what an open cable should get, if the segments hold these loads.
+spec fn is_due(layout: Layout, loads: Map<Text, Load>, asked: Cable, outcome: Outcome) -> Bool {
+  answers(outcome, asked)
+    and is_justified(layout, outcome.cable, outcome.verdict)
+    and is_best(layout, loads, asked, outcome)
+    and (if outcome.verdict is :drawn { fits_beside(layout, loads, outcome.cable) })
+    and if outcome.verdict is :overfills(full) {
+      full.needed.units
+        == load_of(loads, full.segment).area.units
+          + area_taken(outcome.cable, outcome.cable.route, full.segment)
+    }
+}
+
+// Whether an open cable got what it's due beside the earlier cables. If that's a route which needs
+// room that's kept for later ones, it may get what it's due beside those too.
+spec fn is_due_in_turn(
+  layout: Layout,
+  earlier: Map<Text, Load>,
+  kept: Map<Text, Load>,
+  asked: Cable,
+  outcome: Outcome,
+) -> Bool {
+  opaque
+  is_due(layout, earlier, asked, outcome)
+    or (is_due(layout, kept, asked, outcome) and any wanted: Outcome {
+      is_due(layout, earlier, asked, wanted)
+        and wanted.verdict is :drawn
+        and not fits_beside(layout, kept, wanted.cable)
+    })
+}
+
+// At a turn, `earlier` holds the cables drawn before it, and `kept` the later typed ones as well.
+spec fn are_loads_at(
+  outcomes: [Outcome],
+  turn: Int,
+  earlier: Map<Text, Load>,
+  kept: Map<Text, Load>,
+) -> Bool {
+  0 <= turn < outcomes.size and every id: Text {
+    load_of(earlier, id).area.units == drawn_area(outcomes[..turn], id)
+      and load_of(kept, id).area.units == typed_area(outcomes, id) + open_area(outcomes[..turn], id)
+  }
+}
+
+// Whether the cables got room in this order, but for the room that's kept for typed ones.
+spec fn took_turns(layout: Layout, queue: [Cable], outcomes: [Outcome]) -> Bool {
+  outcomes.size == queue.size
+    and typed_overfills_add_up(outcomes)
+    and every turn, outcome in outcomes {
+      if outcome.is_open {
+        any earlier: Map<Text, Load> {
+          any kept: Map<Text, Load> {
+            are_loads_at(outcomes, turn, earlier, kept)
+              and is_due_in_turn(layout, earlier, kept, queue[turn], outcome)
+          }
+        }
+      }
+    }
 }
 
 // Adds the cable to each segment of its route.
@@ -177,6 +230,15 @@ spec fn fits(layout: Layout, loads: Map<Text, Load>) -> Bool {
 
 // Returns the first segment of a clear route that the cable would overfill.
 fn first_overfill(layout: Layout, loads: Map<Text, Load>, cable: Cable) -> Overfill? {
+  claim (result is none) == fits_beside(layout, loads, cable)
+  claim if result is some(full) {
+    cable.route.has(full.segment)
+      and layout.segments.get(full.segment) is some(segment)
+      and full.needed > segment.rated_fill
+      and full.needed.units
+        == load_of(loads, full.segment).area.units + area_taken(cable, cable.route, full.segment)
+  }
+
   var demand = Map<Text, Load>()
   add_to(edit demand, cable)
   for id in cable.route {
@@ -191,6 +253,7 @@ fn first_overfill(layout: Layout, loads: Map<Text, Load>, cable: Cable) -> Overf
 fn judge(layout: Layout, forks: Wyes, loads: Map<Text, Load>, cable: Cable) -> Verdict {
   proved require forks.are_of(layout)
   claim is_justified(layout, cable, result) and result is not :unrouted(_)
+  claim if result is :drawn { fits_beside(layout, loads, cable) }
   claim if result is :overfills(full) {
     full.needed.units
       == load_of(loads, full.segment).area.units + area_taken(cable, cable.route, full.segment)
@@ -260,13 +323,7 @@ fn judge_open(
   asked: Cable,
 ) -> Outcome {
   proved require forks.are_of(layout) and network.is_of(layout) and patterns.is_open(asked.route)
-  claim answers(result, asked) and is_justified(layout, result.cable, result.verdict)
-  claim is_best(layout, loads, asked, result)
-  claim if result.verdict is :overfills(full) {
-    full.needed.units
-      == load_of(loads, full.segment).area.units
-        + area_taken(result.cable, result.cable.route, full.segment)
-  }
+  claim is_due(layout, loads, asked, result)
 
   if patterns.check(layout, asked.route) is some(problem) {
     return Outcome { cable: asked, verdict: :unrouted(problem), is_open: true }
@@ -298,6 +355,11 @@ fn take_open_turn(
   kept: Map<Text, Load>,
   asked: Cable,
 ) -> Outcome {
+  proved require forks.are_of(layout) and network.is_of(layout) and patterns.is_open(asked.route)
+  claim answers(result, asked) and is_justified(layout, result.cable, result.verdict)
+  claim is_due_in_turn(layout, earlier, kept, asked, result)
+  claim if result.verdict is :drawn { fits_beside(layout, kept, result.cable) }
+
   wanted = judge_open(layout, forks, network, earlier, asked)
   if wanted.verdict is :drawn and first_overfill(layout, kept, wanted.cable) is not none {
     return judge_open(layout, forks, network, kept, asked)
@@ -328,22 +390,14 @@ fn place_typed(layout: Layout, forks: Wyes, schedule: [Cable]) -> Review {
       }
   }
 
-  claim overfills_add_up(result.outcomes)
+  claim typed_overfills_add_up(result.outcomes)
     and fits(layout, result.loads)
     and loads_add_up(result.outcomes, result.loads)
 
   var outcomes = List<Outcome>(), loads = Map<Text, Load>()
   for done, cable in schedule {
     invariant outcomes.size == done and fits(layout, loads)
-    invariant every index, each in outcomes {
-      if each.verdict is :overfills(full) {
-        not each.is_open
-          and full.needed.units
-            == typed_area(outcomes[..index], full.segment)
-              + area_taken(each.cable, each.cable.route, full.segment)
-      }
-    }
-
+    invariant typed_overfills_add_up(outcomes)
     invariant loads_add_up(outcomes, loads)
     invariant every id: Text { drawn_area(outcomes, id) == typed_area(outcomes, id) }
 
@@ -354,7 +408,12 @@ fn place_typed(layout: Layout, forks: Wyes, schedule: [Cable]) -> Review {
       judge(layout, forks, loads, cable)
     }
 
-    if verdict is :drawn { add_to(edit loads, cable) }
+    if verdict is :drawn {
+      spec before = loads
+      add_to(edit loads, cable)
+      proof still_fits(layout, before, loads, cable)
+    }
+
     outcomes.push(Outcome { cable, verdict, is_open })
   }
 
@@ -362,57 +421,47 @@ fn place_typed(layout: Layout, forks: Wyes, schedule: [Cable]) -> Review {
 }
 
 // The cables come in the order of their turns, and so do the outcomes.
-fn place_all(layout: Layout, schedule: [Cable]) -> Review {
-  // Every cable has one verdict, and it's the right one.
-  claim result.outcomes.size == schedule.size
+fn place_all(layout: Layout, queue: [Cable]) -> Review {
+  claim took_turns(layout, queue, result.outcomes)
   claim every index, outcome in result.outcomes {
-    answers(outcome, schedule[index]) and is_justified(layout, outcome.cable, outcome.verdict)
+    answers(outcome, queue[index]) and is_justified(layout, outcome.cable, outcome.verdict)
   }
 
-  claim overfills_add_up(result.outcomes)
-
-  // No shorter match would have taken an open cable in its turn.
-  claim every index, outcome in result.outcomes {
-    if outcome.is_open {
-      any loads: Map<Text, Load> {
-        are_loads_at(result.outcomes, index, loads)
-          and is_best(layout, loads, schedule[index], outcome)
-      }
-    }
-  }
-
-  // No segment is overfilled.
-  claim every id, segment in layout.segments {
-    drawn_area(result.outcomes, id) <= segment.rated_fill.units
-  }
-
-  // The figures on a segment's tag are those of the drawn cables.
-  claim loads_add_up(result.outcomes, result.loads)
+  claim fits(layout, result.loads) and loads_add_up(result.outcomes, result.loads)
 
   forks = wyes.of(layout)
-  Review { outcomes: typed, loads: typed_loads } = place_typed(layout, forks, schedule)
+  Review { outcomes: typed, loads: typed_loads } = place_typed(layout, forks, queue)
   if not typed.any(outcome => outcome.is_open) {
     return Review { outcomes: typed, loads: typed_loads }
   }
 
   network = networks.of(layout, forks)
   var outcomes = List<Outcome>(), loads = typed_loads, earlier = Map<Text, Load>()
-  spec var turns = List<Map<Text, Load>>()
+  spec var earlier_at = List<Map<Text, Load>>()
+  spec var kept_at = List<Map<Text, Load>>()
   for done, outcome in typed {
-    invariant turns.size == done
+    invariant earlier_at.size == done and kept_at.size == done
     invariant every index, each in outcomes {
-      if each.is_open { is_best(layout, turns[index], schedule[index], each) }
+      if each.is_open {
+        is_due_in_turn(layout, earlier_at[index], kept_at[index], queue[index], each)
+      }
     }
 
-    invariant every index, held in turns {
+    invariant every index, held in earlier_at {
+      every id: Text {
+        load_of(held, id).area.units == drawn_area(outcomes[..index], id)
+      }
+    }
+
+    invariant every index, held in kept_at {
       every id: Text {
         load_of(held, id).area.units == typed_area(typed, id) + open_area(outcomes[..index], id)
       }
     }
 
-    invariant outcomes.size == done and fits(layout, loads)
+    invariant outcomes.size == done and fits(layout, loads) and loads_add_up(outcomes, earlier)
     invariant every index, each in outcomes {
-      answers(each, schedule[index]) and is_justified(layout, each.cable, each.verdict)
+      answers(each, queue[index]) and is_justified(layout, each.cable, each.verdict)
     }
 
     invariant every id: Text {
@@ -426,19 +475,10 @@ fn place_all(layout: Layout, schedule: [Cable]) -> Review {
       load_of(loads, id).area.units == typed_area(typed, id) + open_area(outcomes, id)
     }
 
-    invariant every index, each in outcomes {
-      if each.verdict is :overfills(full) {
-        full.needed.units
-          == area_taken(each.cable, each.cable.route, full.segment)
-            + if each.is_open {
-              typed_area(typed, full.segment) + open_area(outcomes[..index], full.segment)
-            } else {
-              typed_area(outcomes[..index], full.segment)
-            }
-      }
-    }
+    invariant typed_overfills_add_up(outcomes)
 
-    spec turns += [loads]
+    spec earlier_at += [earlier]
+    spec kept_at += [loads]
     settled = if outcome.is_open {
       take_open_turn(layout, forks, network, earlier, loads, outcome.cable)
     } else {
@@ -454,18 +494,43 @@ fn place_all(layout: Layout, schedule: [Cable]) -> Review {
   }
 
   prove every index, each in outcomes {
-    if each.is_open { are_loads_at(outcomes, index, turns[index]) }
+    if each.is_open {
+      are_loads_at(outcomes, index, earlier_at[index], kept_at[index])
+    }
   }
 
   Review { outcomes, loads }
 }
 
-// The outcomes are in the order of the schedule.
 pub fn run(layout: Layout, schedule: [Cable]) -> Review {
+  // Every cable has one verdict, in the order of the schedule, and it's the right one.
+  claim result.outcomes.size == schedule.size
+  claim every index, outcome in result.outcomes {
+    answers(outcome, schedule[index]) and is_justified(layout, outcome.cable, outcome.verdict)
+  }
+
+  // Room goes by priority, and no shorter match would have taken an open cable in its turn.
+  claim took_turns(
+    layout,
+    priorities.order(schedule).map(position => schedule[position]),
+    priorities.order(schedule).map(position => result.outcomes[position]),
+  )
+
+  // No segment is overfilled.
+  claim every id, segment in layout.segments {
+    drawn_area(result.outcomes, id) <= segment.rated_fill.units
+  }
+
+  // The figures on a segment's tag are those of the drawn cables.
+  claim loads_add_up(result.outcomes, result.loads)
+
   order = priorities.order(schedule)
   Review { outcomes, loads } = place_all(layout, order.map(position => schedule[position]))
 
   var turns: List<Size> = List.filled(schedule.size, 0)
   for turn, position in order { turns[position] = turn }
-  Review { outcomes: turns.map(turn => outcomes[turn]), loads }
+  listed = turns.map(turn => outcomes[turn])
+  prove every turn, position in order { identical(listed[position], outcomes[turn]) }
+  proof totals_ignore_order(order, listed, outcomes)
+  Review { outcomes: listed, loads }
 }

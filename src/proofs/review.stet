@@ -1,4 +1,4 @@
-// The lemmas that show that the search's rules are those of a typed route.
+// The lemmas that show that the search's rules are those of a typed route, and that loads add up.
 part of review
 
 proof fn clear_steps_are_allowed(layout: Layout, rules: Rules, cable: Cable, step: Int) {
@@ -58,4 +58,39 @@ proof fn candidate_fits_once(
   }
 
   if verdict is :overfills(full) { area_by_runs(cable, cable.route, full.segment) }
+}
+
+proof fn still_fits(layout: Layout, before: Map<Text, Load>, after: Map<Text, Load>, cable: Cable) {
+  require fits(layout, before) and fits_beside(layout, before, cable)
+  require every id: Text {
+    load_of(after, id).area.units
+      == load_of(before, id).area.units + area_taken(cable, cable.route, id)
+  }
+
+  claim fits(layout, after)
+
+  prove every id, segment in layout.segments { load_of(after, id).area <= segment.rated_fill } by {
+    area_by_runs(cable, cable.route, id)
+    cases cable.route.has(id)
+  }
+}
+
+proof fn totals_ignore_order(order: [Size], listed: [Outcome], in_turn: [Outcome]) {
+  require is_permutation(order, range_list(0, listed.size))
+  require order.size == listed.size and in_turn.size == listed.size
+  require every turn, position in order {
+    position < listed.size and identical(listed[position], in_turn[turn])
+  }
+
+  claim every id: Text {
+    drawn_count(listed, id) == drawn_count(in_turn, id)
+      and drawn_area(listed, id) == drawn_area(in_turn, id)
+  }
+
+  permutation_map(
+    order,
+    range_list(0, listed.size),
+    position => listed.get(position) else listed[0],
+  )
+  prove is_permutation(in_turn, listed)
 }
