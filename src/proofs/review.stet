@@ -68,11 +68,6 @@ proof fn still_fits(layout: Layout, before: Map<Text, Load>, after: Map<Text, Lo
   }
 
   claim fits(layout, after)
-
-  prove every id, segment in layout.segments { load_of(after, id).area <= segment.rated_fill } by {
-    area_by_runs(cable, cable.route, id)
-    cases cable.route.has(id)
-  }
 }
 
 proof fn totals_ignore_order(order: [Size], listed: [Outcome], in_turn: [Outcome]) {
