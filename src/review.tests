@@ -59,3 +59,26 @@ test "open cables change no verdict on a typed one, whatever their place or prio
   expect run(plant(), schedule).outcomes.filter(each => not each.is_open).map(each => each.verdict)
     == verdicts(schedule.filter(each => not each.route.has("*")))
 }
+
+test "a cable never loses room to a less important one, unless only that one is typed" (
+  picks: List<(Bool, u8, u8, u8)>,
+  is_urgent_open: Bool,
+) {
+  typed_routes = ["A B C", "C D", "B D", "C R U"]
+  open_routes = ["A * D", "C * V", "D * D", "B * U"]
+  schedule = picks.map(((is_open, route, size, level)) => {
+    priority: Priority? = Priority.of(Int(level) % 4)
+    cable(
+      if (if priority == 1 { is_urgent_open } else { is_open or is_urgent_open }) {
+        open_routes[Int(route) % 4]
+      } else {
+        typed_routes[Int(route) % 4]
+      },
+      diameter: Mm.units(1000 + 100 * Int(size)),
+      priority: priority,
+    )
+  })
+
+  expect run(plant(), schedule).outcomes.filter(each => each.cable.priority == 1)
+    == run(plant(), schedule.filter(each => each.priority == 1)).outcomes
+}

@@ -1,0 +1,36 @@
+#!/usr/bin/env python3
+"""Checks that 5,000 open routes, ahead of 5,000 typed ones, take under a minute and none of their room."""
+import random
+import time
+
+from drawing import Drawing
+from model import (
+    Cable, check_as_next_schedule, expect_same, make_schedule, run_program, square_plant, typed_reasons, verdict_of,
+)
+from plant import Plant
+
+rng = random.Random(0)
+trays = square_plant(rng, size=22, fills=[5000, 20_000])
+plant = Plant(trays)
+names = list(plant.segments)
+assert len(names) >= 2000
+
+# Many of the open cables want room that's kept for the typed ones, and so are routed twice.
+typed = make_schedule(rng, plant, cable_count=5000, longest=15, open_share=0, priorities=[None, *range(50, 100)])
+schedule = typed + [
+    Cable(f"P{n}", [rng.choice(names), "*", rng.choice(names)], 12_700, 300_000, rng.randrange(1, 50))
+    for n in range(5000)
+]
+
+started = time.monotonic()
+lines = run_program(trays, schedule).stdout.splitlines()
+seconds = time.monotonic() - started
+assert seconds < 60, seconds
+expect_same([line.split(": ")[0] for line in lines], [cable.id for cable in schedule])
+
+alone = typed_reasons(typed, plant)
+expect_same(lines[:5000], [f"{cable.id}: {verdict_of(plant, cable, cable, alone[cable.id])}" for cable in typed])
+
+pulled = [cable for cable, line in zip(schedule, lines) if ": drawn" in line]
+assert sum("*" in cable.route for cable in pulled) > 500
+check_as_next_schedule(pulled, Drawing("iso.svg").tags)
