@@ -706,6 +706,56 @@ test "the same priority on every row changes nothing that's written" with scenar
   })
 }
 
+const one_tray = "segment A from 0,0,0 to 6000,0,0 width 300 fill 2000\n"
+
+fn with_files(trays: Str, schedule: Str, scene: fn()) {
+  with_schedule("", () => {
+    write_file("trays", trays)
+    write_file("cables", schedule)
+    scene()
+  })
+}
+
+test "ditto marks that would hide a cable refuse the schedule" with scenarios {
+  in_last_column = """
+    id,route,diameter,min_bend_radius,note
+    W1,A,10,240,power
+    W2,A,10,240,"
+    W3,A,60,240,"
+    W4,A,10,240,control
+    """
+  before_the_sizes = """
+    id,from,route,diameter,min_bend_radius
+    W1,MCC,A,10,240
+    W2,",A,10,240
+    W3,",A,60,240
+    W4,MCC,A,10,240
+    """
+  with_files(one_tray, each(in_last_column, before_the_sizes), () => {
+    expect run_command("trays cables -o iso.svg --pull-list pull.csv") == CommandResult {
+      exit_code: 2,
+      stderr: "tray-iso: cables:3: a quote joins this row to a later line that looks like a cable\n",
+    }
+
+    expect read_file("iso.svg") is none and read_file("pull.csv") is none
+  })
+}
+
+test "a quoted cell may hold line breaks" with scenarios {
+  schedule = [
+    "service,id,route,diameter,min_bend_radius,note",
+    "\"Pump 1\nstandby\",W1,A,10,240,\"pull with\nW2, W3, W4, W5, W6, W7\"",
+    "\"\"\"\",W2,A,10,240,\"2\"\" conduit\"",
+    "Fan,W3,A,10,240,",
+  ]
+  with_files(one_tray, schedule.join("\n"), () => {
+    expect run_command("trays cables -o iso.svg") == CommandResult {
+      stdout: "W1: drawn\nW2: drawn\nW3: drawn\n",
+      stderr: "3 cables drawn, 0 rejected\n",
+    }
+  })
+}
+
 // Changes one byte of a file, or cuts the file off there.
 test "damaged input is refused or drawn, and never crashes" (
   is_trays: Bool,
