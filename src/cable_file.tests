@@ -115,3 +115,37 @@ test "any other priority is refused with its line" {
   expect refusal(header_with_priority + "W1,S,1,1,1\nW2,S,1,1,{cell}\n")
     == "3: priority: must be a whole number from 1 to 99, or blank"
 }
+
+// What a person might type in a column that's ignored.
+table Remark | text: Str {
+  blank      | ""
+  word       | "power"
+  ditto      | "\""
+  with_comma | "\"Pump, east\""
+}
+
+test "however rows are annotated, each is read as its own cable or the schedule is refused" (
+  last_heading: Remark,
+  rows: List<(Remark, Remark)>,
+  place: u8,
+  is_cr_lf: Bool,
+) {
+  at = Int(place) % 5
+  var names: List<Text> = ["id", "route", "diameter", "min_bend_radius", last_heading.text]
+  names.insert(at, "from")
+  var lines: List<Text> = [names.join(",")], cables = List<Cable>()
+  for index, (early, late) in rows.first_items(4) {
+    diameter = Diameter.of(Mm.units(1000 * index + 500)) else panic("it's in range")
+    var cells: List<Text> = ["W{index}", "A", " {diameter}", "240", late.text]
+    cells.insert(at, early.text)
+    lines.push(cells.join(","))
+    cables.push(Cable { id: "W{index}", route: ["A"], diameter, min_radius: 240 })
+  }
+
+  found = read(lines.join(if is_cr_lf { "\r\n" } else { "\n" })) catch _ {
+    expect last_heading is :ditto or rows.any(((early, late)) => early is :ditto or late is :ditto)
+    return
+  }
+
+  expect found == cables
+}
