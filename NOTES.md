@@ -1,6 +1,11 @@
 # Notes
 
 ## Open questions
+- Should one line that looks like a cable be enough to refuse a schedule, if it's inside a quoted cell or
+  part of the header? The ticket refuses two in a row, but also says that rule 20 must hold. Two would miss a
+  cable that's swallowed by the header, or by a row such as `W2,"Pump, east",A,10,240,"`. So for now one is
+  enough there. README.md gives the case of rule 20 that's still missed, since it can't be told from a real
+  cell of two lines.
 - May a priority let an open cable take room from a typed one? The order of priority says so, but rule 15
   says that it never does, and the ticket for priorities doesn't name that rule. For now rule 15 holds, for
   the figure in a rejection too. So a feeder `R * D` of priority 1 goes around, or is rejected, where typed
@@ -29,6 +34,7 @@
 17. No priority gets a cable past a fitting that's too tight, or into a segment that has no room for it.
 18. The report, the table and the pull list keep the schedule's order, whatever the priorities.
 19. A schedule with the same priority on every row gets the same report, drawing and pull list as one with none.
+20. A row that looks like a cable is never swallowed by another.
 
 ## Other rules
 - Every fitting that a cable passes counts, even a horizontal bend or a tee that it goes straight
@@ -76,6 +82,7 @@
 - A number that needs more than three decimals is refused, and never rounded. So is one in the schedule
   with an exponent. Coordinates are within 10^12 mm of 0, widths and radii are at most 1 km, a diameter
   is at most 1 m, and a fill is at most 10^12 mm².
+- For a line to look like a cable, any number will do, even one that would be refused, such as 0 or 1e2.
 - An id can't hold a mark that changes the direction of text, and the printed report adds none. On the
   drawing, an id's own parts run in the direction of its first letter.
 - The drawing never replaces an input file, and the pull list never replaces an input or the drawing.

@@ -55,8 +55,16 @@ test "other columns and blank rows never change what's read" (extras: List<Extra
   var writer = csv.Writer.for_programs(',')
   blank: List<Text> = List.filled(Int(commas) % 8 + 1, " ")
   for row in [blank, names, blank, cells, blank] { writer.write_row(row) }
-  expect read(writer.take_text())
-    == [Cable { id: "W1", route: ["S1", "S2"], diameter: 9, min_radius: 90 }]
+
+  // It takes a line break and more numbers to make a second line that looks like a cable.
+  others = extras.map(extra => extra.cell).join("")
+  may_swallow = others.find_in(line_breaks) is not none and others.bytes.any(c => c.is_digit())
+  found = read(writer.take_text()) catch e {
+    if may_swallow and e.message == swallowed { return }
+    fail e
+  }
+
+  expect found == [Cable { id: "W1", route: ["S1", "S2"], diameter: 9, min_radius: 90 }]
 }
 
 test "a bad row is refused with its line" {
@@ -148,4 +156,48 @@ test "however rows are annotated, each is read as its own cable or the schedule 
   }
 
   expect found == cables
+}
+
+const header_with_note = "id,route,diameter,min_bend_radius,note\n"
+
+test "a swallowed row is noticed even if its sizes would be refused" {
+  size = each("0", "-1", "1.0001", "1.23E+02", ".5", "\u{a0}7 ")
+  expect refusal("{header_with_note}\nW1,A,1,1,\"\nW2,A,{size},{size},\"") == "3: {swallowed}"
+}
+
+test "the row with the ditto mark is named, whichever quote comes next" {
+  last = each("\"", "\",,", "\"Pump, east\"", "2\" conduit")
+  rows = "W1,A,1,1,\"a\nb\"\nW2,A,1,1,\"\nW3,A,1,1,\n\nW4,A,1,1,{last}\n"
+  expect refusal(header_with_note + rows) == "4: {swallowed}"
+  expect refusal(header_with_note + "W1,A,1,1,\"\nW2,A,1,1,\n") == "2: a quote isn't closed"
+}
+
+test "a cable is noticed inside a quoted cell, even if the row's first line isn't like one" {
+  end = each("\n", "\r\n", "\r")
+  expect refusal("id,route,diameter,min_bend_radius,\"{end}W1,A,1,1,\"") == "1: {swallowed}"
+  expect refusal(header_with_note + "\"W1, east\",A,1,1,\"{end}W2,A,1,1,\"") == "2: {swallowed}"
+}
+
+test "the header can't swallow a row that begins with a ditto mark" {
+  expect refusal("from,id,route,diameter,min_bend_radius,\"\n\",W1,A,1,1,") == "1: {swallowed}"
+}
+
+test "a line needs both sizes to look like a cable" {
+  line = each("W2,A,1", "W2,A,1,x", "W2,A,,1", "1,1", "W2,A,1 mm,1 mm", "W2,A,nan,inf")
+  expect read(header_with_note + "W1,A,9,90,\"see\n{line}\nabove\"").size == 1
+  expect read(header_with_note + "W1,A,9,90,\"cores\n1,2,3,4\"").size == 1  // The last is 4".
+}
+
+test "a row's own sizes may follow a line break" {
+  expect read("id,from,route,diameter,min_bend_radius\nW1,\"MCC\nroom 2, east\",A,9,90")
+    == [Cable { id: "W1", route: ["A"], diameter: 9, min_radius: 90 }]
+}
+
+test "no mix of quotes and line breaks makes the reader crash" (
+  picks: List<u8>,
+  is_header_ended: Bool,
+) {
+  pieces = ["\"", "\n", "\r", ",", "1", "W,A,1,1,", "\u{feff}"]
+  start = if is_header_ended { header_with_note } else { header_with_note.trim_end() }
+  expect not refusal(start + picks.map(pick => pieces[Int(pick) % pieces.size]).join("")).is_empty()
 }
