@@ -756,6 +756,49 @@ test "a quoted cell may hold line breaks" with scenarios {
   })
 }
 
+fn expect_warned(trays: Str, rows: Str, report: Str, doubts: [Str]) {
+  with_files(trays, header + rows, () => {
+    expect run_command("trays cables -o iso.svg") == CommandResult {
+      stdout: report,
+      stderr: "{doubts.join("\n")}\n2 cables drawn, 0 rejected\n",
+    }
+
+    expect read_file("iso.svg") is some(svg) and doubts.all(doubt => svg.count(doubt) == 1)
+  })
+}
+
+test "a tray that's entered twice gets a warning, and keeps its room" with scenarios {
+  trays = """
+    segment A from 0,0,0 to 3000,0,0 width 300 fill 9000
+    segment B from 3000,0,0 to 6000,0,0 width 300 fill 2000
+    segment B2 from 3000,0,0 to 6000,0,0 width 300 fill 2000
+    segment C from 6000,0,0 to 9000,0,0 width 300 fill 9000
+    """
+  expect_warned(
+    trays,
+    "W1,A * C,48,400\nW2,A * C,48,400\n",
+    "W1: drawn: A B C (9000 mm)\nW2: drawn: A B2 C (9000 mm)\n",
+    ["warning: segment B2 overlaps B, so their room is counted twice"],
+  )
+}
+
+test "a run that's split with its old line left in gets warnings" with scenarios {
+  trays = """
+    segment M1 from 0,0,0 to 4000,0,3000 width 300 fill 2000
+    segment M from 0,0,0 to 12000,0,9000 width 300 fill 2000
+    segment M2 from 12000,0,9000 to 4000,0,3000 width 300 fill 2000
+    """
+  expect_warned(
+    trays,
+    "W1,M,48,400\nW2,M1 * M2,48,400\n",
+    "W1: drawn\nW2: drawn: M1 M2 (15000 mm)\n",
+    [
+      "warning: segment M overlaps M1, so their room is counted twice",
+      "warning: segment M2 overlaps M, so their room is counted twice",
+    ],
+  )
+}
+
 // Changes one byte of a file, or cuts the file off there.
 test "damaged input is refused or drawn, and never crashes" (
   is_trays: Bool,
