@@ -14,7 +14,7 @@ import random
 import re
 import subprocess
 
-from drawing import Drawing
+from drawing import Drawing, Index, around
 from picture import Drawn, Picture
 from plant import SLACK, Plant, degrees_turned, number
 
@@ -24,7 +24,7 @@ AXES = [(1, 0, 0), (0, 1, 0), (0, 0, 1)]
 BLAME = r"(?:on route [^,]+, )?(?:segment|fitting|the route crosses the crotch of fitting) (\S+)"
 KINDS_OF_MESSAGE = {
     "drawn", "no route", "no segment", "doesn't connect", "doubles back", "no fitting", "would hold",
-    "straight through", "horizontal bend", "elevation change", "warning", "crotch",
+    "straight through", "horizontal bend", "elevation change", "fittings need", "crotch",
 }
 KINDS_FOR_OPEN_ROUTES = {"drawn: ", "on route", "on each side", "no run of trays"}
 
@@ -314,6 +314,14 @@ def warnings_of(plant):
                 f" but its fittings need {needed:.0f} mm to turn at their radii"
             )
 
+    # The index only saves time. It finds the segments that are near on the plan, in steps of 0.1 m.
+    boxes = {name: around([(x / 10**5, y / 10**5) for x, y, _ in ends]) for name, (ends, _, _) in plant.segments.items()}
+    index = Index((box, name) for name, box in boxes.items())
+    for name, box in boxes.items():
+        first = next(other for other in index.touching(box) if plant.overlap(name, other))
+        if first != name:
+            yield f"warning: segment {name} overlaps {first}, so their room is counted twice"
+
 
 def run_program(trays, cables):
     with open("trays", "w") as out:
@@ -412,5 +420,5 @@ def check_random_plants(make_trays, expected_kinds, open_share=0, plants=100, pr
 
 
 if __name__ == "__main__":
-    kinds = KINDS_OF_MESSAGE - {"warning", "crotch"}
+    kinds = KINDS_OF_MESSAGE - {"fittings need", "crotch"}
     check_random_plants(lambda rng: square_plant(rng, size=2, fills=[500, 2000, 5000]), kinds)

@@ -9,5 +9,5 @@ def plant_with_ties(rng):
     return rng.sample(lines, len(lines))
 
 
-kinds = KINDS_OF_MESSAGE - {"warning", "crotch"} | KINDS_FOR_OPEN_ROUTES
+kinds = KINDS_OF_MESSAGE - {"fittings need", "crotch"} | KINDS_FOR_OPEN_ROUTES
 check_random_plants(plant_with_ties, kinds, open_share=0.7, plants=25)

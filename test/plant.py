@@ -31,6 +31,12 @@ def mix(a, b, share):
     return tuple(p + (q - p) * share for p, q in zip(a, b))
 
 
+def is_between(point, start, end):
+    """Whether the point is exactly on the straight line from start to end."""
+    (a, b, c), (d, e, f) = minus(point, start), minus(end, point)
+    return b * f == c * e and c * d == a * f and a * e == b * d and a * d + b * e + c * f >= 0
+
+
 def degrees_turned(behind, at, ahead):
     (a, b, c), (d, e, f) = minus(at, behind), minus(ahead, at)
     sideways = math.hypot(b * f - c * e, c * d - a * f, a * e - b * d)
@@ -73,6 +79,11 @@ class Plant:
 
     def turn(self, one, at, other):
         return degrees_turned(self.other_end(one, at), at, self.other_end(other, at))
+
+    def overlap(self, one, other):
+        """Whether two segments share more than a point. If so, two different ends are on them both."""
+        pair = [self.segments[name].ends for name in (one, other)]
+        return sum(all(is_between(end, *ends) for ends in pair) for end in {*pair[0], *pair[1]}) >= 2
 
     @functools.cached_property
     def ways_on(self):

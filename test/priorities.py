@@ -16,7 +16,7 @@ def crowded_plant(rng):
     return square_plant(rng, size=2, fills=[500, 2000, 5000])
 
 
-kinds = KINDS_OF_MESSAGE - {"warning", "crotch"} | KINDS_FOR_OPEN_ROUTES
+kinds = KINDS_OF_MESSAGE - {"fittings need", "crotch"} | KINDS_FOR_OPEN_ROUTES
 check_random_plants(crowded_plant, kinds, open_share=0.5, plants=30, priorities=PRIORITIES)
 
 # The report follows priority alone, unless that would let an open cable change a typed one's verdict.
