@@ -22,3 +22,16 @@ test "a ramp needs less" {
   expect for_step(3300, 300).is_empty()
   expect for_step(3200, 200)[0].contains("283 mm long, but its fittings need 373 mm")
 }
+
+test "overlaps come after the other warnings, and both their ids can be set apart" {
+  layout = tray_file.read("""
+    segment A from 0,0,0 to 3000,0,0 width 300 fill 1
+    segment B from 1000,0,0 to 2000,0,0 width 300 fill 1
+    segment R from 3000,0,0 to 3000,0,100 width 300 fill 1
+    fitting F at 3000,0,0 radius 600
+    """)
+  expect of(layout).map(warning => warning.words(id => "<{id}>")) == [
+    "warning: segment <R> is 100 mm long, but its fittings need 600 mm to turn at their radii",
+    "warning: segment <B> overlaps <A>, so their room is counted twice",
+  ]
+}
