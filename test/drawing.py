@@ -17,7 +17,7 @@ Row = collections.namedtuple("Row", "words color")
 SVG = "{http://www.w3.org/2000/svg}"
 ISOLATES = "[\u2068\u2069]"  # These take no room. test/lettering.py checks what they do.
 FONT_SIZES = {"heading": 20, "detail": 10}
-PICTURE = {"floor", "plan", "plumb", "level", "climbing", "level-rail", "climbing-rail", "rung", "cable", "leader"}
+PICTURE = {"floor", "plan", "plumb", "level", "climbing", "level-rail", "climbing-rail", "rung", "bundle", "cable", "leader"}
 RAIL = 2  # A rail reaches this far beyond its tray's bed.
 STROKE = 1  # No outline of a tag or a ring reaches farther than this from its path.
 
@@ -98,6 +98,7 @@ class Drawing:
             root = ElementTree.fromstring(re.sub(ISOLATES, "", file.read()))
         self.sheet = Box(*numbers(root.get("viewBox")))
         self.tags, self.leaders, self.lettering, self.beds, self.pieces = [], [], [], [], []
+        self.bundles = []  # Each is an outline, like a bed's.
         self.notes, self.rows = [], []  # The notes are the heading and the warnings.
         self.read(root, 0, 0)
         self.tag_index = Index((grown(tag.box, STROKE), tag) for tag in self.tags)
@@ -132,6 +133,10 @@ class Drawing:
         elif kind == "cable":
             path = points(element.get("d"))
             self.pieces.append(Piece(element.get("stroke"), path[0], path[-1]))
+        elif kind == "bundle":
+            band, *stripes = element
+            assert len({stripe.get("stroke") for stripe in stripes}) > 2, "a bundle doesn't look like cables"
+            self.bundles.append(points(band.get("points")))
         elif kind == "floor":
             self.floor = points(element.get("points"))
         elif kind == "north":

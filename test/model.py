@@ -15,7 +15,7 @@ import re
 import subprocess
 
 from drawing import Drawing, Index, around
-from picture import Drawn, Picture
+from picture import Drawn, Picture, paint_for
 from plant import SLACK, Plant, degrees_turned, number
 
 Cable = collections.namedtuple("Cable", "id route diameter min_radius priority", defaults=[None])
@@ -396,10 +396,10 @@ def check(rng, trays, cable_count, longest, open_share=0, priorities=()):
         if not reason:
             points, _ = walk(cable, plant)
             drawn.append(Drawn(row.color, cable.route, points[0], points[-1]))
-    assert {piece.color for piece in drawing.pieces} == {cable.color for cable in drawn}
+    assert {piece.color for piece in drawing.pieces} == set().union(*paint_for(drawn).values()) - {"bundle"}
 
     picture = Picture(drawing, plant)
-    faults = drawing.faults() + picture.stray_leaders() + picture.stray_beds()
+    faults = drawing.faults() + picture.stray_leaders() + picture.stray_beds() + picture.stray_bundles()
     faults += picture.miscounted_segments(drawn) + picture.broken_cables(drawn)
     assert not faults, faults[:5]
 

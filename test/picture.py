@@ -1,5 +1,6 @@
 """Checks that what a drawing shows is where the tray file puts it. It shares nothing with the program."""
 import collections
+import functools
 import math
 
 from drawing import RAIL, Index, around, grown, holds
@@ -8,6 +9,7 @@ from plant import minus, mix
 Drawn = collections.namedtuple("Drawn", "color route start end")  # A cable, and where its route ends.
 ROUNDING = 0.15  # Points are written to 0.1 pixel, so two that are the same may seem this far apart.
 CLEAR = 8  # A dot that's this many pixels from any other tray can't be mistaken.
+MOST_SINGLE = 50  # More cables than this, on a segment or a curve, are painted as a bundle.
 
 
 def isometric(point):
@@ -34,12 +36,36 @@ def cuts_of(bed):
     return list(zip(bed[: len(bed) // 2], reversed(bed)))
 
 
+def ends_of(outline):
+    cuts = cuts_of(outline)
+    return cuts[0], cuts[-1]
+
+
+def lies_on(line, points):
+    return all(distance_to(line, point) <= ROUNDING for point in points)
+
+
+def paint_for(drawn):
+    """Returns what each segment, and each set of two with a curve, should show: cables by color, or a bundle."""
+    colors = collections.defaultdict(collections.Counter)
+    for cable in drawn:
+        for part in [*cable.route, *map(frozenset, zip(cable.route, cable.route[1:]))]:
+            colors[part][cable.color] += 1
+    for part, found in colors.items():
+        if found.total() > MOST_SINGLE:
+            colors[part] = collections.Counter(["bundle"])
+    return colors
+
+
 class Picture:
     """The floor, which lies just around the trays at the lowest end, gives the scale and the origin."""
 
     def __init__(self, drawing, plant):
         self.drawing, self.plant = drawing, plant
         self.beds = Index((grown(around(bed), ROUNDING), bed) for bed in drawing.beds)
+        self.bundle_ends = Index(
+            (grown(around(end), ROUNDING), (end, bundle)) for bundle in drawing.bundles for end in ends_of(bundle)
+        )
 
         edges = [
             (x + side * segment.width / 2, y + side * segment.width / 2, z)
@@ -170,22 +196,24 @@ class Picture:
                 found.append(f"the leader of {name} ends on a nearer tray, though its own is in view")
         return found
 
+    @functools.cached_property
+    def pieces(self):
+        return Index((around([piece.start]), piece) for piece in self.drawing.pieces)
+
+    def paint_on(self, first, last):
+        """Counts the cables, by color, and the bundles that run from one cut of a bed to another."""
+        box = grown(around(first), ROUNDING)
+        return collections.Counter(
+            piece.color for piece in self.pieces.touching(box) if lies_on(first, [piece.start]) and lies_on(last, [piece.end])
+        ) + collections.Counter(
+            "bundle"
+            for end, bundle in self.bundle_ends.touching(box)
+            if end == ends_of(bundle)[0] and lies_on(first, end) and lies_on(last, ends_of(bundle)[1])
+        )
+
     def miscounted_segments(self, drawn):
         """Returns each segment whose painted cables aren't those that `drawn` routes through it."""
-        expected = collections.defaultdict(collections.Counter)
-        for cable in drawn:
-            for name in cable.route:
-                expected[name][cable.color] += 1
-
-        pieces = Index((around([piece.start]), piece) for piece in self.drawing.pieces)
-
-        def colors_on(first, last):
-            return collections.Counter(
-                piece.color
-                for piece in pieces.touching(grown(around(first), ROUNDING))
-                if distance_to(first, piece.start) <= ROUNDING and distance_to(last, piece.end) <= ROUNDING
-            )
-
+        expected = paint_for(drawn)
         found = []
         for name in self.plant.segments:
             straight = list(self.plant.straight_part(name).values())
@@ -195,7 +223,7 @@ class Picture:
                 for cuts in map(cuts_of, self.beds.touching(grown(around([middle]), 1)))
                 if len(cuts) == 2 and all(self.is_on(straight, mix(*cut, 0.5)) for cut in cuts)
             ]
-            painted = [colors_on(*cuts) for cuts in slices]
+            painted = [self.paint_on(*cuts) for cuts in slices]
 
             # Pieces of another tray on the same line of sight can't be told from this one's, and nor
             # can its neighbors' if a slice is seen edge on or has no length. There, only missing cables show.
@@ -205,8 +233,35 @@ class Picture:
                 found.append(f"{name} should have the cables {expected[name]}, but has {painted}")
         return found
 
+    def miscounted_curves(self, drawn):
+        """Does the same for each curve, in a plant where none is on another's line of sight."""
+        expected, found = paint_for(drawn), []
+        for at in self.plant.arms:
+            for *names, degrees in self.plant.links(at):
+                chord = mix(*(self.plant.straight_part(name)[at] for name in names), 0.5)
+                middle = self.pixel(mix(at, chord, 1 / (1 + math.cos(math.radians(degrees / 2)))))
+                painted = [
+                    self.paint_on(*ends_of(bed))
+                    for bed in self.beds.touching(grown(around([middle]), 1))
+                    if any(math.dist(mix(*cut, 0.5), middle) <= self.slack(middle) for cut in cuts_of(bed))
+                ]
+                if expected[frozenset(names)] not in painted:
+                    found.append(f"{names} should have the cables {expected[frozenset(names)]}, but has {painted}")
+        return found
+
+    def stray_bundles(self):
+        """Returns each bundle that doesn't keep to one bed all the way."""
+        return [
+            f"the bundle at {bundle[0]} is off its tray"
+            for bundle in self.drawing.bundles
+            if not any(
+                len(bed) == len(bundle) and all(map(lies_on, cuts_of(bed), cuts_of(bundle)))
+                for bed in self.beds.touching(around(bundle[:1]))
+            )
+        ]
+
     def broken_cables(self, drawn):
-        """Returns each place where a painted cable stops, unless a route of its color ends there."""
+        """Returns each place where a painted cable or a bundle stops, unless a route ends there or they join."""
         stops = collections.defaultdict(list)
         for cable in drawn:
             for name, end in [(cable.route[0], cable.start), (cable.route[-1], cable.end)]:
@@ -216,9 +271,19 @@ class Picture:
 
         ends = collections.Counter((color, end) for color, *both in self.drawing.pieces for end in both)
         loose = Index((around([end]), (color, end)) for (color, end), count in ends.items() if count % 2)
-        return [
+        found = [
             f"a {color} cable stops at {end}"
             for box, (color, end) in loose.entries
             if sum(other == color for other, _ in loose.touching(grown(box, ROUNDING))) == 1
+            and not any(lies_on(cut, [end]) for cut, _ in self.bundle_ends.touching(box))
             and not any(math.dist(end, stop) <= reach for stop, reach in stops[color])
+        ]
+        return found + [
+            f"a bundle stops at {cut}"
+            for box, (cut, bundle) in self.bundle_ends.entries
+            if not any(lies_on(cut, [end]) for _, end in loose.touching(box))
+            and not any(
+                other is not bundle and (lies_on(cut, end) or lies_on(end, cut)) for end, other in self.bundle_ends.touching(box)
+            )
+            and not any(math.dist(mix(*cut, 0.5), stop) <= reach for each in stops.values() for stop, reach in each)
         ]
