@@ -35,6 +35,7 @@
 18. The report, the table and the pull list keep the schedule's order, whatever the priorities.
 19. A schedule with the same priority on every row gets the same report, drawing and pull list as one with none.
 20. A row that looks like a cable is never swallowed by another.
+21. Cables are painted, singly or bundled, wherever drawn cables run, and nowhere else.
 
 ## Other rules
 - Every fitting that a cable passes counts, even a horizontal bend or a tee that it goes straight
@@ -69,7 +70,7 @@
   Fill is only checked once the whole route is clear, and the first segment on it that's too full is
   named. A rejected cable takes no room.
 - An empty route or an unknown segment id rejects that cable alone.
-- A route may loop through a segment again, and then counts again in its fill and its cable count.
+- A route may loop through a segment again, and then counts again in its fill, its cable count and a bundle's 50.
 - A cross-section is that of a circle, rounded up to 0.001 mm². A tag's percentage is rounded up too.
 - The tray file is refused if it has no segments, an id is used twice, a segment has no length or is
   named `*`, two fittings share a point, or a fitting isn't where two or more segments end. The schedule

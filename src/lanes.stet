@@ -8,6 +8,41 @@ pub data Strand { cable: Size, first_lane: F64, last_lane: F64 }
 // Returns the lane at a fraction of the way along.
 pub fn Strand.lane(self, t: F64) -> F64 { @first_lane + (@last_lane - @first_lane) * t }
 
+// The lowest and the highest of some lanes.
+data Spread { low: F64, high: F64 }
+
+fn spread_of(lanes: [F64]) -> Spread {
+  Spread {
+    low: lanes.min_by(lane => lane) else panic("a bundle has cables"),
+    high: lanes.max_by(lane => lane) else panic("a bundle has cables"),
+  }
+}
+
+fn Spread.lane(self, across: F64) -> F64 { @low + (@high - @low) * across }
+
+// Strands that are taken as one. It spans all their lanes, so any that enters or leaves it meets
+// it.
+pub type Bundle { first: Spread, last: Spread }
+
+// Nobody could tell more cables than this apart.
+const most_single = 50
+
+// Returns none if the strands are few enough to be painted singly.
+pub fn bundle_of(strands: [Strand]) -> Bundle? {
+  claim (result is none) == (strands.size <= 50)
+
+  if strands.size <= most_single { return none }
+  Bundle {
+    first: spread_of(strands.map(strand => strand.first_lane)),
+    last: spread_of(strands.map(strand => strand.last_lane)),
+  }
+}
+
+// Returns the lane at a fraction of the way across the bundle, and of the way along.
+pub fn Bundle.lane(self, across: F64, t: F64) -> F64 {
+  @first.lane(across) + (@last.lane(across) - @first.lane(across)) * t
+}
+
 // A curve is known by its two segments. A strand on one is listed under both orders of the two.
 pub type Lanes { by_segment: Map<Text, List<Strand>>, by_curve: Map<(Text, Text), List<Strand>> }
 

@@ -1,19 +1,27 @@
 // Paints the trays and their cables. The camera looks down, so of two things on one line of sight
 // the higher is nearer, and painting from the bottom up hides what should be hidden.
 import markup
-import ./lanes { Lanes, Strand }
+import ./lanes { Bundle, Lanes, Strand }
 import ./shapes { Cut, Shapes, Straight }
+import ./trays { Vector }
 import ./view { View }
 
 // The order of painting at one elevation. A climbing bed goes under the rails of the slice below,
 // which it would nick where it's seen edge on. A level bed covers the inner halves of the rails,
-// which leaves one outline around a tee.
-type Layer = climbing_bed | rail | level_bed | rung | cable
+// which leaves one outline around a tee. Single cables show over a bundle that they leave.
+type Layer = climbing_bed | rail | level_bed | rung | bundle | cable
 
 data Stroke { elevation: F64, layer: Layer, markup: Html }
 
 const pixels_per_slice = 24.0
 const pixels_per_rung = 14.0
+
+// A bundle's stripes are the same from either side, so they match where a curve swaps the sides.
+const stripe_colors = [
+  "#23307a", "#e07b00", "#128a4b", "#d6499a", "#1d6fd6", "#d6499a", "#128a4b", "#e07b00", "#23307a",
+]
+
+const band_color = "#77839a"
 
 fn is_level(cuts: [Cut]) -> Bool { cuts.all(cut => cut.middle.z == cuts[0].middle.z) }
 
@@ -24,8 +32,35 @@ fn divide(view: View, straight: Straight, spacing: F64) -> List<Cut> {
   List.filled_by(parts + 1, index => straight.from.mix(straight.to, F64(index) / F64(parts)))
 }
 
-// Paints a stretch of ribbon. One that climbs is painted in slices, each at its own elevation.
+// Some cuts in a row, of which the first is `start` steps along a ribbon that has `steps` in all.
+data Stretch { cuts: [Cut], start: Int, steps: Int }
+
+// Follows a lane, which may change with the fraction of the way along the ribbon.
+fn Stretch.trace(self, lane: fn(F64) -> F64) -> List<Vector> {
+  List.filled_by(@cuts.size, index => @cuts[index].at(lane(F64(@start + index) / F64(@steps))))
+}
+
+fn cable_line(view: View, color: Str, points: [Vector]) -> Html {
+  "<path class='cable' stroke='{color}' d='M{view.points(points)}'/>\n"
+}
+
+fn striped_band(view: View, stretch: Stretch, bundle: Bundle) -> Html {
+  outline = view.points(
+    stretch.trace(t => bundle.lane(0.0, t)) + stretch.trace(t => bundle.lane(1.0, t)).reversed()
+  )
+  band: Html =
+    "<polygon fill='{band_color}' stroke='{band_color}' stroke-width='0.7' points='{outline}'/>"
+  stripes = List.filled_by(stripe_colors.size, index => {
+    across = F64(index) / F64(stripe_colors.size - 1)
+    cable_line(view, stripe_colors[index], stretch.trace(t => bundle.lane(across, t)))
+  })
+
+  "<g class='bundle'>{band}\n{stripes}</g>\n"
+}
+
+// Paints a whole ribbon. One that climbs is painted in slices, each at its own elevation.
 fn paint_ribbon(edit strokes: List<Stroke>, view: View, cuts: [Cut], strands: [Strand]) {
+  crowd = lanes.bundle_of(strands)
   steps = cuts.size - 1
   steps_per_slice = if is_level(cuts) { steps } else { 1 }
   for slice in 0..steps / steps_per_slice {
@@ -33,18 +68,21 @@ fn paint_ribbon(edit strokes: List<Stroke>, view: View, cuts: [Cut], strands: [S
     part = cuts[start..start + steps_per_slice + 1]
     paint_slice(edit strokes, view, part)
 
-    lines: List<Html> = strands.map(strand => {
-      points = view.points(
-        List.filled_by(
-          part.size,
-          index => part[index].at(strand.lane(F64(start + index) / F64(steps))),
-        )
-      )
-      "<path class='cable' stroke='{lanes.color(strand.cable)}' d='M{points}'/>\n"
-    })
-
+    stretch = Stretch { cuts: part, start, steps }
     top = max(part[0].middle.z, part[steps_per_slice].middle.z)
-    strokes.push(Stroke { elevation: top, layer: :cable, markup: Html.join(lines) })
+    if crowd is some(bundle) {
+      strokes.push(Stroke {
+        elevation: top,
+        layer: :bundle,
+        markup: striped_band(view, stretch, bundle),
+      })
+    } else {
+      lines = strands.map(strand => {
+        cable_line(view, lanes.color(strand.cable), stretch.trace(t => strand.lane(t)))
+      })
+
+      strokes.push(Stroke { elevation: top, layer: :cable, markup: Html.join(lines) })
+    }
   }
 }
 
