@@ -799,6 +799,30 @@ test "a run that's split with its old line left in gets warnings" with scenarios
   )
 }
 
+test "a new cable under a pull list doesn't displace one that's pulled" with scenarios {
+  with_files(one_tray, header + "W1,A,20,240\n", () => {
+    expect run_command("trays cables -o iso.svg --pull-list pull.csv").exit_code == 0
+    list = "id,route,diameter,min_bend_radius,length,priority\nW1,A,20,240,6000,1\n"
+    expect read_file("pull.csv") == list
+
+    write_file("cables", list + "NEW,A,48,400,6000,1\n")
+    expect run_command("trays cables -o iso.svg --pull-list pull.csv") == CommandResult {
+      exit_code: 1,
+      stdout: "W1: drawn\nNEW: rejected: segment A would hold 2123.718 mm², over its rated fill of 2000 mm²\n",
+      stderr: "1 cable drawn, 1 rejected\n",
+    }
+
+    expect read_file("pull.csv") == list
+  })
+}
+
+test "a pull list from before the priority column still reads" with scenarios {
+  with_files(one_tray, "id,route,diameter,min_bend_radius,length\nW1,A,20,240,6000\n", () => {
+    expect run_command("trays cables -o iso.svg")
+      == CommandResult { stdout: "W1: drawn\n", stderr: "1 cable drawn, 0 rejected\n" }
+  })
+}
+
 // Changes one byte of a file, or cuts the file off there.
 test "damaged input is refused or drawn, and never crashes" (
   is_trays: Bool,
