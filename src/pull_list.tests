@@ -1,8 +1,8 @@
 import ./cable_file
-import ./cables { Cable }
+import ./cables { Cable, Priority }
 import ./helpers { cable, plant }
 import ./trays { Point, Segment }
-import ./units { Diameter, Length }
+import ./units { Diameter, Length, Mm }
 
 const header = "id,route,diameter,min_bend_radius,length\n"
 
@@ -20,4 +20,24 @@ test "any cable reads back as it was" (diameter: Diameter, min_radius: Length) {
   layout = Layout { segments: Map.of_pairs([(copy name, segment)]), fittings: Map() }
   schedule: List<Cable> = [cable(name, min_radius, diameter, id: "{name} {name}")]
   expect cable_file.read(text(layout, review.run(layout, schedule))) == schedule
+}
+
+data Pick { route: u8, size: u8, priority: Priority? }
+
+fn schedule_of(picks: [Pick], prefix: Str) -> List<Cable> {
+  routes = ["A B C", "C D", "B D", "C R U", "A C", "A * D", "C * V", "D * D"]
+  List.filled_by(picks.size, index => {
+    Pick { route, size, priority } = picks[index]
+    diameter = Diameter.of(Mm.units(1000 + 100 * Int(size))) else panic("it's in range")
+    cable(routes[Int(route) % routes.size], 100, diameter, "{prefix}{index}", priority)
+  })
+}
+
+test "whatever rows are added under a pull list, its cables are all still drawn" (
+  first: List<Pick>,
+  added: List<Pick>,
+) {
+  pulled = cable_file.read(text(plant(), review.run(plant(), schedule_of(first, "W"))))
+  outcomes = review.run(plant(), pulled + schedule_of(added, "NEW")).outcomes
+  expect outcomes[..pulled.size].all(outcome => outcome.verdict is :drawn)
 }
