@@ -36,6 +36,7 @@
 19. A schedule with the same priority on every row gets the same report, drawing and pull list as one with none.
 20. A row that looks like a cable is never swallowed by another.
 21. Cables are painted, singly or bundled, wherever drawn cables run, and nowhere else.
+22. No row that's added under a pull list changes the verdict on one of its cables.
 
 ## Other rules
 - Every fitting that a cable passes counts, even a horizontal bend or a tee that it goes straight

@@ -69,7 +69,7 @@ test "a pull list is saved with the drawing, even if a cable is rejected" with s
   with_schedule("W1,A C,10,100\nW2,A  B,10.50,100.0\n", () => {
     expect run_command("trays cables -o iso.svg --pull-list pull.csv").exit_code == 1
     expect read_file("pull.csv")
-      == "id,route,diameter,min_bend_radius,length\nW2,A B,10.5,100,6000\n"
+      == "id,route,diameter,min_bend_radius,length,priority\nW2,A B,10.5,100,6000,1\n"
   })
 }
 
@@ -387,14 +387,14 @@ test "open routes are found, and their pull list is the next schedule" with scen
     W8: drawn: R M1 N1 N2 N3 M3 (39200 mm)
     """
   pull_list = """
-    id,route,diameter,min_bend_radius,length
-    W1,R M1 M2 M3 D,20,240,25000
-    W2,R M1 N1 N2 N3 D,48,576,37000
-    W3,D N3 N2 N1 M1 R,12.5,100,37000
-    W4,R M1 M2,20,240,15200
-    W6,M2,20,240,6000
-    W7,R M1,20,240,9200
-    W8,R M1 N1 N2 N3 M3,20,240,39200
+    id,route,diameter,min_bend_radius,length,priority
+    W1,R M1 M2 M3 D,20,240,25000,1
+    W2,R M1 N1 N2 N3 D,48,576,37000,1
+    W3,D N3 N2 N1 M1 R,12.5,100,37000,1
+    W4,R M1 M2,20,240,15200,1
+    W6,M2,20,240,6000,1
+    W7,R M1,20,240,9200,1
+    W8,R M1 N1 N2 N3 M3,20,240,39200,1
     """
   with_schedule(rows, () => {
     write_file("trays", two_ways)
@@ -621,11 +621,11 @@ test "open routes go by priority, and the pull list keeps the schedule's order" 
     W4: drawn: R M1 M2 M3 D (25000 mm)
     """
   pull_list = """
-    id,route,diameter,min_bend_radius,length
-    W1,R M1 N1 N2 N3 D,20,240,37000
-    W2,R M1 M2 M3 D,20,240,25000
-    W3,R M1 M2 M3 D,8,96,25000
-    W4,R M1 M2 M3 D,48,400,25000
+    id,route,diameter,min_bend_radius,length,priority
+    W1,R M1 N1 N2 N3 D,20,240,37000,1
+    W2,R M1 M2 M3 D,20,240,25000,1
+    W3,R M1 M2 M3 D,8,96,25000,1
+    W4,R M1 M2 M3 D,48,400,25000,1
     """
   with_priorities(header_with_priority + rows, () => {
     expect run_command("trays cables -o iso.svg --pull-list pull.csv")

@@ -33,6 +33,14 @@ pub fn order(schedule: [Cable]) -> List<Size> {
     every sooner in 0..later { goes_before(schedule, result[sooner], result[later]) }
   }
 
+  // No row gets its turn before a typed one of priority 1 that's above it, as a pull list's are.
+  claim every later in 0..result.size {
+    if schedule[result[later]].priority == 1
+        and not patterns.is_open(schedule[result[later]].route) {
+      every sooner in 0..later { result[sooner] < result[later] }
+    }
+  }
+
   ranks = schedule.map(cable => rank(cable))
   var positions: List<Size> = List.filled_by(schedule.size, position => position)
   positions.sort_by(position => (ranks[position], position))

@@ -7,7 +7,7 @@ import ./trays { Layout }
 pub fn text(layout: Layout, checked: Review) -> Text {
   // A writer for people would put a ' before some ids, and then they wouldn't read back.
   var writer = csv.Writer.for_programs(',', line_ending: :lf)
-  writer.write_row(["id", "route", "diameter", "min_bend_radius", "length"])
+  writer.write_row(["id", "route", "diameter", "min_bend_radius", "length", "priority"])
   for outcome in checked.outcomes {
     if outcome.verdict is not :drawn { continue }
     cable = outcome.cable
@@ -17,6 +17,7 @@ pub fn text(layout: Layout, checked: Review) -> Text {
       number(cable.diameter),
       number(cable.min_radius),
       "{layout.length_of(cable.route)}",
+      "1",  // No row that's added below can then get room sooner.
     ])
   }
 

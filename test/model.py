@@ -343,8 +343,8 @@ def expect_same(found, expected):
 
 def check_pull_list(plant, pulled):
     with open("pull.csv", newline="") as rows:
-        expect_same(csv.reader(rows), [["id", "route", "diameter", "min_bend_radius", "length"]] + [
-            [name, " ".join(route), number(diameter), number(min_radius), str(plant.route_mm(route))]
+        expect_same(csv.reader(rows), [["id", "route", "diameter", "min_bend_radius", "length", "priority"]] + [
+            [name, " ".join(route), number(diameter), number(min_radius), str(plant.route_mm(route)), "1"]
             for name, route, diameter, min_radius, _ in pulled
         ])
 

@@ -69,7 +69,7 @@ done
 
 # A link to anywhere else is followed.
 expect_exit 1 "$PROGRAM" trays cables -o iso.svg --pull-list link-to-link
-expect_text new.svg 'W1,S1 D1,10,300,6000'
+expect_text new.svg 'W1,S1 D1,10,300,6000,1'
 
 expect_exit 0 "$PROGRAM" --help
 expect_text out usage
