@@ -823,6 +823,17 @@ test "a pull list from before the priority column still reads" with scenarios {
   })
 }
 
+test "a misnamed priority column gets a warning, and is still ignored" with scenarios {
+  schedule = "id,route,diameter,min_bend_radius,Priority No\nW1,A,20,240,\nFEED,A,48,400,1\n"
+  with_files(one_tray, schedule, () => {
+    expect run_command("trays cables -o iso.svg") == CommandResult {
+      exit_code: 1,
+      stdout: "W1: drawn\nFEED: rejected: segment A would hold 2123.718 mm², over its rated fill of 2000 mm²\n",
+      stderr: "warning: column 5 is ignored, since its name isn't just priority\n1 cable drawn, 1 rejected\n",
+    }
+  })
+}
+
 // Changes one byte of a file, or cuts the file off there.
 test "damaged input is refused or drawn, and never crashes" (
   is_trays: Bool,
