@@ -6,10 +6,6 @@
   cable that's swallowed by the header, or by a row such as `W2,"Pump, east",A,10,240,"`. So for now one is
   enough there. README.md gives the case of rule 20 that's still missed, since it can't be told from a real
   cell of two lines.
-- May a priority let an open cable take room from a typed one? The order of priority says so, but rule 15
-  says that it never does, and the ticket for priorities doesn't name that rule. For now rule 15 holds, for
-  the figure in a rejection too. So a feeder `R * D` of priority 1 goes around, or is rejected, where typed
-  cables with no priority have filled its way. Typing its route gets it the room.
 
 ## Rules that must always hold
 1. A cable is drawn only if each segment of its route connects to the next.
@@ -28,7 +24,7 @@
 13. A route that's found for a `*` matches what was asked, and keeps every rule that a typed one must.
 14. No shorter match would have taken that cable in its turn. It's rejected only if no match would take
     it, or if the shortest with room for one pass overfills a segment by passing it again.
-15. An open route never changes the verdict on a cable without a `*`.
+15. An open route never changes the verdict on a cable without a `*`, whatever their priorities.
 16. Given back as the schedule, with the same trays, a pull list has every cable drawn, and the same
     figures on every tag.
 17. No priority gets a cable past a fitting that's too tight, or into a segment that has no room for it.
@@ -49,6 +45,8 @@
   against a typed one. If the route that an open cable would get in its turn leaves no room for a typed
   cable that's drawn later, all the typed ones get room before it, and it's routed again.
 - A priority is blank, or 1 to 99 in the digits 0 to 9. It may have leading zeros, so `07` is 7.
+- A column's name needn't have `priority` as a word by itself to be warned of, so `CablePriority` is. That
+  warning comes after those about the trays.
 - Inside a longer route, the `*` of `A * A` may stand for a loop: the two ids are one pass through A where
   that's shortest, and two where only a loop leads on.
 - Only a `*` that's a word by itself opens a route, so `A*B` is an id. A fitting or a cable may be named `*`.

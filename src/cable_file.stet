@@ -10,6 +10,15 @@ import ./cables { Cable, Priority }
 import ./input { BadLine, Mistake }
 import ./units { Diameter, Length, Mm }
 
+// `misnamed_priority` is the position of a column that's ignored, but may have been meant for
+// priorities.
+pub data Schedule { cables: List<Cable>, misnamed_priority: Size? }
+
+pub fn Schedule.warning(self) -> Text? {
+  column = try @misnamed_priority
+  "warning: column {column + 1} is ignored, since its name isn't just priority"
+}
+
 // The position of each cell that's used, and how many cells a row has.
 data Columns {
   id: Size,
@@ -17,6 +26,7 @@ data Columns {
   diameter: Size,
   min_radius: Size,
   priority: Size?,
+  misnamed_priority: Size?,
   count: Size,
 }
 
@@ -37,6 +47,11 @@ fn find_priority_column(names: [Text]) -> Size? {
   names.find_where(each => each == "priority")
 }
 
+fn find_misnamed_priority(names: [Text]) -> Size? {
+  if names.any(each => each == "priority") { return none }
+  names.find_where(each => each.contains("priority"))
+}
+
 fn read_header(cells: [Text]) -> Columns {
   names = cells.map(cell => unicode.trim(cell).lower_ascii())
   Columns {
@@ -45,6 +60,7 @@ fn read_header(cells: [Text]) -> Columns {
     diameter: find_column(names, "diameter"),
     min_radius: find_column(names, "min_bend_radius"),
     priority: find_priority_column(names),
+    misnamed_priority: find_misnamed_priority(names),
     count: names.size,
   }
 }
@@ -137,11 +153,11 @@ fn next_cable_row(edit reader: csv.Reader, columns: Columns, lines: [Str]) -> Bo
   is_found
 }
 
-fn read_rows(edit reader: csv.Reader, lines: [Str]) -> List<Cable> {
+fn read_rows(edit reader: csv.Reader, lines: [Str]) -> Schedule {
   columns = read_header(if next_row(edit reader) { reader.row } else { [] })
   check_row(columns, lines, reader, own_cables: 0)
 
-  var schedule = List<Cable>(), lines_by_id = Map<Text, Int>()
+  var cables = List<Cable>(), lines_by_id = Map<Text, Int>()
   while next_cable_row(edit reader, columns, lines) {
     cable = read_cable(columns, reader.row)
     if lines_by_id.get(cable.id) is some(first) {
@@ -149,13 +165,13 @@ fn read_rows(edit reader: csv.Reader, lines: [Str]) -> List<Cable> {
     }
 
     lines_by_id[cable.id] = reader.line
-    schedule.push(cable)
+    cables.push(cable)
   }
 
-  schedule
+  Schedule { cables, misnamed_priority: columns.misnamed_priority }
 }
 
-pub fn read(text: Str) -> List<Cable> {
+pub fn read(text: Str) -> Schedule {
   var reader = csv.reader(text, ',')
   read_rows(edit reader, text.lines()) catch e {
     match e {

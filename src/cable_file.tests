@@ -1,15 +1,17 @@
 const header = "id,route,diameter,min_bend_radius\n"
 
+fn cables_in(text: Str) -> List<Cable> { read(text).cables }
+
 test "cables are read in order" {
-  expect read(header + "W2,S1  S2,21.5,260\nW1,,8,48.125\n") == [
+  expect cables_in(header + "W2,S1  S2,21.5,260\nW1,,8,48.125\n") == [
     Cable { id: "W2", route: ["S1", "S2"], diameter: 21.5, min_radius: 260 },
     Cable { id: "W1", route: [], diameter: 8, min_radius: 48.125 },
   ]
-  expect read(header).is_empty()
+  expect cables_in(header).is_empty()
 }
 
 test "a size at either end of its range is read, and ids may differ only in case" {
-  expect read(header + "w,s,0.001,1000000\nW,S,1000,0.001\n") == [
+  expect cables_in(header + "w,s,0.001,1000000\nW,S,1000,0.001\n") == [
     Cable { id: "w", route: ["s"], diameter: 0.001, min_radius: 1_000_000 },
     Cable { id: "W", route: ["S"], diameter: 1000, min_radius: 0.001 },
   ]
@@ -17,16 +19,16 @@ test "a size at either end of its range is read, and ids may differ only in case
 
 test "a spreadsheet's export is read" {
   text = "\u{feff}Route, ID,Service,Min_Bend_Radius,Diameter\r\nS1, W 1 ,\"Pump, east\",90, 9\r\n,,,,\r\n"
-  expect read(text) == [Cable { id: "W 1", route: ["S1"], diameter: 9, min_radius: 90 }]
+  expect cables_in(text) == [Cable { id: "W 1", route: ["S1"], diameter: 9, min_radius: 90 }]
 }
 
 test "columns that are ignored may share a name" {
-  expect read("id,Tag,route,Tag,diameter,min_bend_radius\nW1,MCC-1,S1,P-101,9,90\n")
+  expect cables_in("id,Tag,route,Tag,diameter,min_bend_radius\nW1,MCC-1,S1,P-101,9,90\n")
     == [Cable { id: "W1", route: ["S1"], diameter: 9, min_radius: 90 }]
 }
 
 fn refusal(text: Str) -> Text {
-  _ = read(text) catch e { return "{e.line}: {e.message}" }
+  _ = cables_in(text) catch e { return "{e.line}: {e.message}" }
   "accepted"
 }
 
@@ -59,7 +61,7 @@ test "other columns and blank rows never change what's read" (extras: List<Extra
   // It takes a line break and more numbers to make a second line that looks like a cable.
   others = extras.map(extra => extra.cell).join("")
   may_swallow = others.find_in(line_breaks) is not none and others.bytes.any(c => c.is_digit())
-  found = read(writer.take_text()) catch e {
+  found = cables_in(writer.take_text()) catch e {
     if may_swallow and e.message == swallowed { return }
     fail e
   }
@@ -88,7 +90,9 @@ test "a cable can't be so thick that a long route overflows a segment's total" {
 
 const header_with_priority = "id,route,diameter,min_bend_radius,priority\n"
 
-fn priority_in(cell: Str) -> Priority? { read(header_with_priority + "W,S,1,1,{cell}")[0].priority }
+fn priority_in(cell: Str) -> Priority? {
+  cables_in(header_with_priority + "W,S,1,1,{cell}")[0].priority
+}
 
 test "a priority is from 1 to 99 or blank, and spaces around it are ignored" {
   space = each("", " ", "\t\u{a0}")
@@ -98,7 +102,7 @@ test "a priority is from 1 to 99 or blank, and spaces around it are ignored" {
 }
 
 test "the priority column is found like the others" {
-  expect read(" PRIORITY ,id,route,diameter,min_bend_radius\n3,W,S,9,90\n")
+  expect cables_in(" PRIORITY ,id,route,diameter,min_bend_radius\n3,W,S,9,90\n")
     == [Cable { id: "W", route: ["S"], diameter: 9, min_radius: 90, priority: 3 }]
   expect refusal("\npriority,id,route,diameter,min_bend_radius, Priority\n")
     == "2: priority: two columns have the same name"
@@ -150,7 +154,7 @@ test "however rows are annotated, each is read as its own cable or the schedule 
     cables.push(Cable { id: "W{index}", route: ["A"], diameter, min_radius: 240 })
   }
 
-  found = read(lines.join(if is_cr_lf { "\r\n" } else { "\n" })) catch _ {
+  found = cables_in(lines.join(if is_cr_lf { "\r\n" } else { "\n" })) catch _ {
     expect last_heading is :ditto or rows.any(((early, late)) => early is :ditto or late is :ditto)
     return
   }
@@ -184,12 +188,12 @@ test "the header can't swallow a row that begins with a ditto mark" {
 
 test "a line needs both sizes to look like a cable" {
   line = each("W2,A,1", "W2,A,1,x", "W2,A,,1", "1,1", "W2,A,1 mm,1 mm", "W2,A,nan,inf")
-  expect read(header_with_note + "W1,A,9,90,\"see\n{line}\nabove\"").size == 1
-  expect read(header_with_note + "W1,A,9,90,\"cores\n1,2,3,4\"").size == 1  // The last is 4".
+  expect cables_in(header_with_note + "W1,A,9,90,\"see\n{line}\nabove\"").size == 1
+  expect cables_in(header_with_note + "W1,A,9,90,\"cores\n1,2,3,4\"").size == 1  // The last is 4".
 }
 
 test "a row's own sizes may follow a line break" {
-  expect read("id,from,route,diameter,min_bend_radius\nW1,\"MCC\nroom 2, east\",A,9,90")
+  expect cables_in("id,from,route,diameter,min_bend_radius\nW1,\"MCC\nroom 2, east\",A,9,90")
     == [Cable { id: "W1", route: ["A"], diameter: 9, min_radius: 90 }]
 }
 

@@ -105,7 +105,7 @@ fn run(options: Options) -> Bool {
   claim review.run.calls.size <= 1
   claim before review.run(layout, schedule) {
     (any tray_file.read(_) returned trays { identical(layout, trays) })
-      and any cable_file.read(_) returned cables { identical(schedule, cables[..]) }
+      and any cable_file.read(_) returned whole { identical(schedule, whole.cables[..]) }
   }
 
   claim if succeeds {
@@ -135,7 +135,7 @@ fn run(options: Options) -> Bool {
 
   layout = read_input(options.trays, tray_file.read)
   schedule = read_input(options.cables, cable_file.read)
-  checked = review.run(layout, schedule)
+  checked = review.run(layout, schedule.cables)
   doubts = warnings.of(layout)
 
   if options.pull_list is some(file) { check_pull_list(options, file) }
@@ -149,6 +149,7 @@ fn run(options: Options) -> Bool {
   }
 
   for doubt in doubts { io.print_error(doubt.words(id => id)) }
+  if schedule.warning() is some(doubt) { io.print_error(doubt) }
   io.print_error(report.summary(checked))
   checked.rejected_count() == 0
 }

@@ -23,7 +23,7 @@ test "any cable reads back as it was, but with priority 1" (
   segment = Segment { from, to, width: 1, rated_fill: 1_000_000 }
   layout = Layout { segments: Map.of_pairs([(copy name, segment)]), fittings: Map() }
   asked = cable(name, min_radius, diameter, "{name} {name}", priority)
-  expect cable_file.read(text(layout, review.run(layout, [asked])))
+  expect cable_file.read(text(layout, review.run(layout, [asked]))).cables
     == [Cable { ..asked, priority: 1 }]
 }
 
@@ -42,7 +42,7 @@ test "whatever rows are added under a pull list, its cables are all still drawn"
   first: List<Pick>,
   added: List<Pick>,
 ) {
-  pulled = cable_file.read(text(plant(), review.run(plant(), schedule_of(first, "W"))))
+  pulled = cable_file.read(text(plant(), review.run(plant(), schedule_of(first, "W")))).cables
   outcomes = review.run(plant(), pulled + schedule_of(added, "NEW")).outcomes
   expect outcomes[..pulled.size].all(outcome => outcome.verdict is :drawn)
 }
