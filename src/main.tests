@@ -4,16 +4,39 @@ import ./helpers { plant_text }
 
 const header = "id,route,diameter,min_bend_radius\n"
 
-fn with_schedule(rows: Str, scene: fn()) {
+// Plays the scene on a machine that has two files, named `trays` and `cables`.
+fn with_files(trays: Str, schedule: Str, scene: fn()) {
   scenarios.run(main, autostart: false, () => {
-    write_file("trays", plant_text)
-    write_file("cables", header + rows)
+    write_file("trays", trays)
+    write_file("cables", schedule)
     scene()
   })
 }
 
+// Checks all that one run prints, and that the drawing has each warning once.
+fn expect_report(
+  trays: Str,
+  schedule: Str,
+  report: Str,
+  exit_code: Int,
+  tray_warnings: [Str] = [],
+) {
+  (drawn, rejected) = (report.count(": drawn"), report.count(": rejected: "))
+  summary = "{drawn.with_noun("cable", "cables")} drawn, {rejected} rejected\n"
+  with_files(trays, schedule, () => {
+    expect run_command("trays cables -o iso.svg") == CommandResult {
+      exit_code,
+      stdout: "{report}\n",
+      stderr: tray_warnings.map(warning => "{warning}\n").join("") + summary,
+    }
+
+    expect read_file("iso.svg") is some(svg)
+      and tray_warnings.all(warning => svg.count(warning) == 1)
+  })
+}
+
 test "it exits with 0 if every cable is drawn" with scenarios {
-  with_schedule("W1,A B C R,10,450\n", () => {
+  with_files(plant_text, header + "W1,A B C R,10,450\n", () => {
     expect run_command("trays cables -o iso.svg")
       == CommandResult { stdout: "W1: drawn\n", stderr: "1 cable drawn, 0 rejected\n" }
     expect read_file("iso.svg") is some(svg)
@@ -23,7 +46,7 @@ test "it exits with 0 if every cable is drawn" with scenarios {
 }
 
 test "it exits with 1 if a cable is rejected" with scenarios {
-  with_schedule("W1,A C,10,100\nW2,A B,10,100\n", () => {
+  with_files(plant_text, header + "W1,A C,10,100\nW2,A B,10,100\n", () => {
     expect run_command("trays cables -o iso.svg") == CommandResult {
       exit_code: 1,
       stdout: "W1: rejected: A doesn't connect to C\nW2: drawn\n",
@@ -33,7 +56,7 @@ test "it exits with 1 if a cable is rejected" with scenarios {
 }
 
 test "it exits with 2 if a file is missing or malformed" with scenarios {
-  with_schedule("W1,A,10,100\nW1,B,10,100\n", () => {
+  with_files(plant_text, header + "W1,A,10,100\nW1,B,10,100\n", () => {
     expect run_command("trays cables -o iso.svg") == CommandResult {
       exit_code: 2,
       stderr: "tray-iso: cables:3: W1 is already the id on line 2\n",
@@ -51,14 +74,14 @@ test "it exits with 2 if a file is missing or malformed" with scenarios {
 }
 
 test "the drawing never replaces an input" with scenarios {
-  with_schedule("", () => {
+  with_files(plant_text, header, () => {
     expect run_command("trays cables -o {each("./trays", "cables")}").exit_code == 2
     expect read_file("trays") == plant_text and read_file("cables") == header
   })
 }
 
 test "it exits with 3 if the drawing can't be saved" with scenarios {
-  with_schedule("W1,A,10,100\n", () => {
+  with_files(plant_text, header + "W1,A,10,100\n", () => {
     result = run_command("trays cables -o nowhere/iso.svg")
     expect result.exit_code == 3 and result.stdout == ""
     expect result.stderr.starts_with("tray-iso: the drawing wasn't saved: ")
@@ -66,7 +89,7 @@ test "it exits with 3 if the drawing can't be saved" with scenarios {
 }
 
 test "a pull list is saved with the drawing, even if a cable is rejected" with scenarios {
-  with_schedule("W1,A C,10,100\nW2,A  B,10.50,100.0\n", () => {
+  with_files(plant_text, header + "W1,A C,10,100\nW2,A  B,10.50,100.0\n", () => {
     expect run_command("trays cables -o iso.svg --pull-list pull.csv").exit_code == 1
     expect read_file("pull.csv")
       == "id,route,diameter,min_bend_radius,length,priority\nW2,A B,10.5,100,6000,1\n"
@@ -74,7 +97,7 @@ test "a pull list is saved with the drawing, even if a cable is rejected" with s
 }
 
 test "nothing is written if the pull list is an input or the drawing" with scenarios {
-  with_schedule("W1,A,10,100\n", () => {
+  with_files(plant_text, header + "W1,A,10,100\n", () => {
     name = each("trays", "./cables", "iso.svg", "./iso.svg")
     result = run_command("trays cables -o iso.svg --pull-list {name}")
     expect result.exit_code == 2 and result.stdout == "" and result.stderr.contains(name)
@@ -84,7 +107,7 @@ test "nothing is written if the pull list is an input or the drawing" with scena
 }
 
 test "no pull list is saved without the drawing" with scenarios {
-  with_schedule("W1,A,10,100\n", () => {
+  with_files(plant_text, header + "W1,A,10,100\n", () => {
     expect run_command("trays cables -o trays --pull-list pull.csv").exit_code == 2
     expect run_command("trays cables -o nowhere/iso.svg --pull-list pull.csv").exit_code == 3
     expect read_file("pull.csv") is none
@@ -92,7 +115,7 @@ test "no pull list is saved without the drawing" with scenarios {
 }
 
 test "it exits with 3 if the pull list can't be saved" with scenarios {
-  with_schedule("W1,A,10,100\n", () => {
+  with_files(plant_text, header + "W1,A,10,100\n", () => {
     result = run_command("trays cables -o iso.svg --pull-list nowhere/pull.csv")
     expect result.exit_code == 3 and result.stdout == ""
     expect result.stderr.starts_with("tray-iso: the pull list wasn't saved: ")
@@ -100,14 +123,11 @@ test "it exits with 3 if the pull list can't be saved" with scenarios {
 }
 
 test "a warning goes to standard error and on the drawing, and changes no verdict" with scenarios {
-  with_schedule("W1,C R,10,100\n", () => {
-    write_file("trays", plant_text.replace("radius 300", "radius 2700"))
-    warning =
-      "warning: segment R is 3000 mm long, but its fittings need 3150 mm to turn at their radii"
-    expect run_command("trays cables -o iso.svg")
-      == CommandResult { stdout: "W1: drawn\n", stderr: "{warning}\n1 cable drawn, 0 rejected\n" }
-    expect read_file("iso.svg") is some(svg) and svg.contains(warning)
-  })
+  trays = plant_text.replace("radius 300", "radius 2700")
+  warning =
+    "warning: segment R is 3000 mm long, but its fittings need 3150 mm to turn at their radii"
+  rows = "W1,C R,10,100\n"
+  expect_report(trays, header + rows, "W1: drawn", exit_code: 0, tray_warnings: [warning])
 }
 
 test "every fitting counts, and cables get room in schedule order" with scenarios {
@@ -117,22 +137,15 @@ test "every fitting counts, and cables get room in schedule order" with scenario
     segment C from 3000,0,3000 to 3000,3000,3000 width 300 fill 700
     fitting T at 3000,0,3000 radius 300
     """
+  rows = "W1,A B,20,301\nW2,A C,20,301\nW3,A C,20,300\nW4,A B,25,300\nW5,A B,20,240\n"
   report = """
     W1: rejected: fitting T has radius 300 mm, under the cable's minimum of 301 mm (straight through, A to B)
     W2: rejected: fitting T has radius 300 mm, under the cable's minimum of 301 mm (90° horizontal bend, A to C)
     W3: drawn
     W4: rejected: segment A would hold 805.034 mm², over its rated fill of 700 mm²
     W5: drawn
-
     """
-  with_schedule(
-    "W1,A B,20,301\nW2,A C,20,301\nW3,A C,20,300\nW4,A B,25,300\nW5,A B,20,240\n",
-    () => {
-      write_file("trays", trays)
-      expect run_command("trays cables -o iso.svg")
-        == CommandResult { exit_code: 1, stdout: report, stderr: "2 cables drawn, 3 rejected\n" }
-    },
-  )
+  expect_report(trays, header + rows, report, exit_code: 1)
 }
 
 test "a riser that's too short for its fittings gets only a warning" with scenarios {
@@ -143,18 +156,15 @@ test "a riser that's too short for its fittings gets only a warning" with scenar
     fitting F1 at 3000,0,3000 radius 600
     fitting F2 at 3000,0,3500 radius 600
     """
-  with_schedule("W1,A R B,50,600\n", () => {
-    write_file("trays", trays)
-    warning =
-      "warning: segment R is 500 mm long, but its fittings need 1200 mm to turn at their radii"
-    expect run_command("trays cables -o iso.svg")
-      == CommandResult { stdout: "W1: drawn\n", stderr: "{warning}\n1 cable drawn, 0 rejected\n" }
-  })
+  warning =
+    "warning: segment R is 500 mm long, but its fittings need 1200 mm to turn at their radii"
+  rows = "W1,A R B,50,600\n"
+  expect_report(trays, header + rows, "W1: drawn", exit_code: 0, tray_warnings: [warning])
 }
 
 test "a fitting after a comment and a soft line break isn't overlooked" with scenarios {
-  with_schedule("W1,B C,10,900\n", () => {
-    write_file("trays", plant_text.replace("fitting TEE", "# The drop\u{2028}fitting TEE"))
+  trays = plant_text.replace("fitting TEE", "# The drop\u{2028}fitting TEE")
+  with_files(trays, header + "W1,B C,10,900\n", () => {
     expect run_command("trays cables -o iso.svg") == CommandResult {
       exit_code: 2,
       stderr: "tray-iso: trays:9: the line has a break in it (U+2028) that isn't an LF\n",
@@ -164,23 +174,12 @@ test "a fitting after a comment and a soft line break isn't overlooked" with sce
 
 test "a no-break space, or any other, counts as a space in both files" with scenarios {
   gap = each("\u{a0}", "\u{202f}", "\u{3000}")
-  with_schedule("", () => {
-    write_file("cables", header + "W1,A B{gap},10,100\nW2{gap},A{gap}B,10,100\n")
+  with_files(plant_text, header + "W1,A B{gap},10,100\nW2{gap},A{gap}B,10,100\n", () => {
     expect run_command("trays cables -o iso.svg").stdout == "W1: drawn\nW2: drawn\n"
 
     write_file("trays", plant_text.replace(" ", gap))
     write_file("cables", (header + "W1,A B,10,100\n,,\n").replace(",", "{gap},{gap}"))
     expect run_command("trays cables -o iso.svg").stdout == "W1: drawn\n"
-  })
-}
-
-// Checks the whole report, and that there's no warning.
-fn expect_report(trays: Str, rows: Str, report: Str, exit_code: Int) {
-  with_schedule(rows, () => {
-    write_file("trays", trays)
-    result = run_command("trays cables -o iso.svg")
-    expect result.stdout == "{report}\n" and result.exit_code == exit_code
-    expect not result.stderr.contains("warning")
   })
 }
 
@@ -205,7 +204,7 @@ test "no cable crosses the crotch of a wye, in either direction" with scenarios 
     W4: drawn
     W5: drawn
     """
-  expect_report(trays, rows, report, exit_code: 1)
+  expect_report(trays, header + rows, report, exit_code: 1)
 }
 
 test "a level wye has a crotch, but an elbow or a wide fork has none" with scenarios {
@@ -234,7 +233,7 @@ test "a level wye has a crotch, but an elbow or a wide fork has none" with scena
     W4: drawn
     W5: drawn
     """
-  expect_report(trays, rows, report, exit_code: 1)
+  expect_report(trays, header + rows, report, exit_code: 1)
 }
 
 test "a crotch begins just over 100°" with scenarios {
@@ -266,7 +265,7 @@ test "a crotch begins just over 100°" with scenarios {
     W4: drawn
     W5: rejected: fitting T1 has radius 600 mm, under the cable's minimum of 672 mm (100° horizontal bend, B1 to C1)
     """
-  expect_report(trays, rows, report, exit_code: 1)
+  expect_report(trays, header + rows, report, exit_code: 1)
 }
 
 test "the first fault is named, and a crotch comes before its fitting's radius" with scenarios {
@@ -300,7 +299,7 @@ test "the first fault is named, and a crotch comes before its fitting's radius" 
     W7: rejected: the route doubles back from RAMP to B
     W8: rejected: the route crosses the crotch of fitting Y (135° elevation change, B to RAMP)
     """
-  expect_report(trays, rows, report, exit_code: 1)
+  expect_report(trays, header + rows, report, exit_code: 1)
 }
 
 test "a sharp turn is no crotch unless both segments have a way on through a fitting"
@@ -328,7 +327,7 @@ test "a sharp turn is no crotch unless both segments have a way on through a fit
     W4: rejected: Q meets R at 135° with no fitting
     W5: drawn
     """
-  expect_report(trays, rows, report, exit_code: 1)
+  expect_report(trays, header + rows, report, exit_code: 1)
 }
 
 test "a crotch never makes a segment too short, even if a route goes that way" with scenarios {
@@ -338,8 +337,7 @@ test "a crotch never makes a segment too short, even if a route goes that way" w
     segment RAMP from 6000,0,4000 to 12000,0,3000 width 300 fill 9000
     fitting T at 6000,0,4000 radius 600
     """
-  with_schedule("W1,A B,10,100\nW2,A RAMP,10,100\nW3,B RAMP,10,601\n", () => {
-    write_file("trays", trays)
+  with_files(trays, header + "W1,A B,10,100\nW2,A RAMP,10,100\nW3,B RAMP,10,601\n", () => {
     expect run_command("trays cables -o iso.svg").stderr == "2 cables drawn, 1 rejected\n"
 
     write_file("cables", header + "W3,{each("B RAMP", "RAMP B")},10,600\n")
@@ -396,8 +394,7 @@ test "open routes are found, and their pull list is the next schedule" with scen
     W7,R M1,20,240,9200,1
     W8,R M1 N1 N2 N3 M3,20,240,39200,1
     """
-  with_schedule(rows, () => {
-    write_file("trays", two_ways)
+  with_files(two_ways, header + rows, () => {
     expect run_command("trays cables -o iso.svg --pull-list pull.csv") == CommandResult {
       exit_code: 1,
       stdout: "{report}\n",
@@ -435,7 +432,7 @@ test "typed routes get room first, and an open one goes around a full segment" w
     W5: drawn
     W6: rejected: on route R M1 N1 N2 N3 D, segment N2 would hold 2513.276 mm², over its rated fill of 1300 mm²
     """
-  expect_report(trays, rows, report, exit_code: 1)
+  expect_report(trays, header + rows, report, exit_code: 1)
 }
 
 test "a cable with no way is told what to change" with scenarios {
@@ -469,7 +466,7 @@ test "a cable with no way is told what to change" with scenarios {
     W8: rejected: A doesn't connect to C
     W9: drawn: A RAMP (11657 mm)
     """
-  expect_report(trays, rows, report, exit_code: 1)
+  expect_report(trays, header + rows, report, exit_code: 1)
 }
 
 test "lengths are rounded up, and a tie goes by the order of the tray file" with scenarios {
@@ -496,7 +493,7 @@ test "lengths are rounded up, and a tie goes by the order of the tray file" with
     W2: drawn: IN W N1 N2 OUT (20000 mm)
     W3: drawn: IN S1 S2 OUT (20000 mm)
     """
-  expect_report(trays, rows, report, exit_code: 0)
+  expect_report(trays, header + rows, report, exit_code: 0)
 }
 
 test "a route may pass a segment again, and is rejected if that overfills it" with scenarios {
@@ -524,12 +521,12 @@ test "a route may pass a segment again, and is rejected if that overfills it" wi
     W2: rejected: on route B A L1 L2 L3 L4 A RAMP, segment A would hold 1256.64 mm², over its rated fill of 1000 mm²
     W3: drawn: A RAMP (11657 mm)
     """
-  expect_report(trays, rows, report, exit_code: 1)
+  expect_report(trays, header + rows, report, exit_code: 1)
 }
 
 test "a segment can't be named *" with scenarios {
-  with_schedule("W1,A,20,240\n", () => {
-    write_file("trays", plant_text.replace("segment B", "segment *"))
+  trays = plant_text.replace("segment B", "segment *")
+  with_files(trays, header + "W1,A,20,240\n", () => {
     expect run_command("trays cables -o iso.svg") == CommandResult {
       exit_code: 2,
       stderr: "tray-iso: trays:2: a segment can't be named *, which stands for any segments in a route\n",
@@ -540,33 +537,18 @@ test "a segment can't be named *" with scenarios {
 const header_with_priority = "id,route,diameter,min_bend_radius,priority\n"
 
 // Its direct run has room for one feeder and one small cable.
-fn with_priorities(schedule: Str, scene: fn()) {
-  with_schedule("", () => {
-    write_file(
-      "trays",
-      two_ways.replace("12000,0,5000 width 450 fill 9000", "12000,0,5000 width 450 fill 2200"),
-    )
-    write_file("cables", schedule)
-    scene()
-  })
-}
+const narrow_direct_way =
+  two_ways.replace("12000,0,5000 width 450 fill 9000", "12000,0,5000 width 450 fill 2200")
 
 test "a bad priority refuses the schedule, and nothing is written" with scenarios {
   rows = "W1,R * D,20,240,1\nW2,{each("R * D,20,240,0", "R M1,20,240,high")}\n"
-  with_priorities(header_with_priority + rows, () => {
+  with_files(narrow_direct_way, header_with_priority + rows, () => {
     expect run_command("trays cables -o iso.svg --pull-list pull.csv") == CommandResult {
       exit_code: 2,
       stderr: "tray-iso: cables:3: priority: must be a whole number from 1 to 99, or blank\n",
     }
 
     expect read_file("iso.svg") is none and read_file("pull.csv") is none
-  })
-}
-
-fn expect_prioritized(schedule: Str, report: Str, exit_code: Int) {
-  with_priorities(schedule, () => {
-    result = run_command("trays cables -o iso.svg")
-    expect result.stdout == "{report}\n" and result.exit_code == exit_code
   })
 }
 
@@ -583,7 +565,7 @@ test "a feeder with a priority gets room before the rows above it" with scenario
     W3: drawn
     W4: drawn
     """
-  expect_prioritized(header_with_priority + rows, report, exit_code: 1)
+  expect_report(narrow_direct_way, header_with_priority + rows, report, exit_code: 1)
 }
 
 test "a rejection counts the cables that got room before it, by priority" with scenarios {
@@ -604,7 +586,7 @@ test "a rejection counts the cables that got room before it, by priority" with s
     W5: drawn
     W6: drawn
     """
-  expect_prioritized(schedule, report, exit_code: 1)
+  expect_report(narrow_direct_way, schedule, report, exit_code: 1)
 }
 
 test "open routes go by priority, and the pull list keeps the schedule's order" with scenarios {
@@ -627,7 +609,7 @@ test "open routes go by priority, and the pull list keeps the schedule's order" 
     W3,R M1 M2 M3 D,8,96,25000,1
     W4,R M1 M2 M3 D,48,400,25000,1
     """
-  with_priorities(header_with_priority + rows, () => {
+  with_files(narrow_direct_way, header_with_priority + rows, () => {
     expect run_command("trays cables -o iso.svg --pull-list pull.csv")
       == CommandResult { stdout: "{report}\n", stderr: "4 cables drawn, 0 rejected\n" }
     expect read_file("pull.csv") == "{pull_list}\n"
@@ -655,7 +637,7 @@ test "no priority gets a cable past a tight fitting, or into a full segment" wit
     W5: drawn: R M1 M2 M3 D (25000 mm)
     W6: drawn: N1 M2 M3 N3 (24000 mm)
     """
-  expect_prioritized(header_with_priority + rows, report, exit_code: 1)
+  expect_report(narrow_direct_way, header_with_priority + rows, report, exit_code: 1)
 }
 
 test "no priority lets an open cable take the room that a typed one needs" with scenarios {
@@ -669,7 +651,7 @@ test "no priority lets an open cable take the room that a typed one needs" with 
     W2: drawn: R M1 N1 N2 N3 D (37000 mm)
     W3: rejected: on route M1 M2, segment M2 would hold 2516.417 mm², over its rated fill of 2200 mm²
     """
-  expect_prioritized(header_with_priority + rows, report, exit_code: 1)
+  expect_report(narrow_direct_way, header_with_priority + rows, report, exit_code: 1)
 }
 
 test "an open cable that has no room in its own turn isn't told of later cables" with scenarios {
@@ -683,18 +665,18 @@ test "an open cable that has no room in its own turn isn't told of later cables"
     W2: drawn: M1 M2 (12000 mm)
     W3: rejected: on route M1 M2, segment M2 would hold 3619.116 mm², over its rated fill of 2200 mm²
     """
-  expect_prioritized(header_with_priority + rows, report, exit_code: 1)
+  expect_report(narrow_direct_way, header_with_priority + rows, report, exit_code: 1)
 }
 
 test "inside a longer route, a * between two of the same id may be a loop" with scenarios {
   rows = "W1,R M1 * M1 R,20,240,3\nW2,R M1 * M1 M2,20,240,3\n"
   report = "W1: drawn: R M1 M2 M3 N3 N2 N1 M1 R (54400 mm)\nW2: drawn: R M1 M2 (15200 mm)"
-  expect_prioritized(header_with_priority + rows, report, exit_code: 0)
+  expect_report(narrow_direct_way, header_with_priority + rows, report, exit_code: 0)
 }
 
 test "the same priority on every row changes nothing that's written" with scenarios {
   rows = ["W1,R * D,48,400", "W2,M2,30,300", "W3,R * D,20,240", "W4,M2,48,400", "W5,R D,8,96"]
-  with_priorities(header + rows.join("\n"), () => {
+  with_files(narrow_direct_way, header + rows.join("\n"), () => {
     plain = run_command("trays cables -o plain.svg --pull-list plain.csv")
     expect plain.stderr == "3 cables drawn, 2 rejected\n"
 
@@ -707,14 +689,6 @@ test "the same priority on every row changes nothing that's written" with scenar
 }
 
 const one_tray = "segment A from 0,0,0 to 6000,0,0 width 300 fill 2000\n"
-
-fn with_files(trays: Str, schedule: Str, scene: fn()) {
-  with_schedule("", () => {
-    write_file("trays", trays)
-    write_file("cables", schedule)
-    scene()
-  })
-}
 
 test "ditto marks that would hide a cable refuse the schedule" with scenarios {
   in_last_column = """
@@ -756,17 +730,6 @@ test "a quoted cell may hold line breaks" with scenarios {
   })
 }
 
-fn expect_warned(trays: Str, rows: Str, report: Str, doubts: [Str]) {
-  with_files(trays, header + rows, () => {
-    expect run_command("trays cables -o iso.svg") == CommandResult {
-      stdout: report,
-      stderr: "{doubts.join("\n")}\n2 cables drawn, 0 rejected\n",
-    }
-
-    expect read_file("iso.svg") is some(svg) and doubts.all(doubt => svg.count(doubt) == 1)
-  })
-}
-
 test "a tray that's entered twice gets a warning, and keeps its room" with scenarios {
   trays = """
     segment A from 0,0,0 to 3000,0,0 width 300 fill 9000
@@ -774,12 +737,10 @@ test "a tray that's entered twice gets a warning, and keeps its room" with scena
     segment B2 from 3000,0,0 to 6000,0,0 width 300 fill 2000
     segment C from 6000,0,0 to 9000,0,0 width 300 fill 9000
     """
-  expect_warned(
-    trays,
-    "W1,A * C,48,400\nW2,A * C,48,400\n",
-    "W1: drawn: A B C (9000 mm)\nW2: drawn: A B2 C (9000 mm)\n",
-    ["warning: segment B2 overlaps B, so their room is counted twice"],
-  )
+  rows = "W1,A * C,48,400\nW2,A * C,48,400\n"
+  report = "W1: drawn: A B C (9000 mm)\nW2: drawn: A B2 C (9000 mm)"
+  warning = "warning: segment B2 overlaps B, so their room is counted twice"
+  expect_report(trays, header + rows, report, exit_code: 0, tray_warnings: [warning])
 }
 
 test "a run that's split with its old line left in gets warnings" with scenarios {
@@ -788,15 +749,13 @@ test "a run that's split with its old line left in gets warnings" with scenarios
     segment M from 0,0,0 to 12000,0,9000 width 300 fill 2000
     segment M2 from 12000,0,9000 to 4000,0,3000 width 300 fill 2000
     """
-  expect_warned(
-    trays,
-    "W1,M,48,400\nW2,M1 * M2,48,400\n",
-    "W1: drawn\nW2: drawn: M1 M2 (15000 mm)\n",
-    [
-      "warning: segment M overlaps M1, so their room is counted twice",
-      "warning: segment M2 overlaps M, so their room is counted twice",
-    ],
-  )
+  rows = "W1,M,48,400\nW2,M1 * M2,48,400\n"
+  report = "W1: drawn\nW2: drawn: M1 M2 (15000 mm)"
+  both = [
+    "warning: segment M overlaps M1, so their room is counted twice",
+    "warning: segment M2 overlaps M, so their room is counted twice",
+  ]
+  expect_report(trays, header + rows, report, exit_code: 0, tray_warnings: both)
 }
 
 test "a new cable under a pull list doesn't displace one that's pulled" with scenarios {
@@ -880,7 +839,7 @@ test "damaged input is refused or drawn, and never crashes" (
   index = Int(position) % damaged.size
   if new_byte is some(byte) { damaged[index] = byte } else { damaged.truncate(index) }
 
-  with_schedule(rows, () => {
+  with_files(plant_text, header + rows, () => {
     write_file(if is_trays { "trays" } else { "cables" }, damaged)
     exit_code = run_command("trays cables -o iso.svg").exit_code
     expect exit_code is 0 | 1 | 2
