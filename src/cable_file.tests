@@ -1,4 +1,4 @@
-const header = "id,route,diameter,min_bend_radius\n"
+import ./helpers { header, header_with_priority }
 
 fn cables_in(text: Str) -> List<Cable> { read(text).cables }
 
@@ -87,8 +87,6 @@ test "a cable can't be so thick that a long route overflows a segment's total" {
   expect refusal(header + "W,{route},{each("1000.001", "1000000")},1")
     == "2: diameter: must be more than 0 and at most 1000"
 }
-
-const header_with_priority = "id,route,diameter,min_bend_radius,priority\n"
 
 fn priority_in(cell: Str) -> Priority? {
   cables_in(header_with_priority + "W,S,1,1,{cell}")[0].priority

@@ -1,11 +1,10 @@
-// These tests run the real main on a simulated machine.
+// These tests run the real main on a simulated machine. Here are its exit codes, and scenes/ has a
+// file for each other subject.
 import server/scenarios { CommandResult, read_file, run_command, write_file }
-import ./helpers { plant_text }
-
-const header = "id,route,diameter,min_bend_radius\n"
+import ./helpers { header, header_with_priority, narrow_direct_way, one_tray, plant_text, two_ways }
 
 // Plays the scene on a machine that has two files, named `trays` and `cables`.
-fn with_files(trays: Str, schedule: Str, scene: fn()) {
+pub fn with_files(trays: Str, schedule: Str, scene: fn()) {
   scenarios.run(main, autostart: false, () => {
     write_file("trays", trays)
     write_file("cables", schedule)
@@ -14,7 +13,7 @@ fn with_files(trays: Str, schedule: Str, scene: fn()) {
 }
 
 // Checks all that one run prints, and that the drawing has each warning once.
-fn expect_report(
+pub fn expect_report(
   trays: Str,
   schedule: Str,
   report: Str,
@@ -88,48 +87,6 @@ test "it exits with 3 if the drawing can't be saved" with scenarios {
   })
 }
 
-test "a pull list is saved with the drawing, even if a cable is rejected" with scenarios {
-  with_files(plant_text, header + "W1,A C,10,100\nW2,A  B,10.50,100.0\n", () => {
-    expect run_command("trays cables -o iso.svg --pull-list pull.csv").exit_code == 1
-    expect read_file("pull.csv")
-      == "id,route,diameter,min_bend_radius,length,priority\nW2,A B,10.5,100,6000,1\n"
-  })
-}
-
-test "nothing is written if the pull list is an input or the drawing" with scenarios {
-  with_files(plant_text, header + "W1,A,10,100\n", () => {
-    name = each("trays", "./cables", "iso.svg", "./iso.svg")
-    result = run_command("trays cables -o iso.svg --pull-list {name}")
-    expect result.exit_code == 2 and result.stdout == "" and result.stderr.contains(name)
-    expect read_file("trays") == plant_text and read_file("cables") == header + "W1,A,10,100\n"
-    expect read_file("iso.svg") is none
-  })
-}
-
-test "no pull list is saved without the drawing" with scenarios {
-  with_files(plant_text, header + "W1,A,10,100\n", () => {
-    expect run_command("trays cables -o trays --pull-list pull.csv").exit_code == 2
-    expect run_command("trays cables -o nowhere/iso.svg --pull-list pull.csv").exit_code == 3
-    expect read_file("pull.csv") is none
-  })
-}
-
-test "it exits with 3 if the pull list can't be saved" with scenarios {
-  with_files(plant_text, header + "W1,A,10,100\n", () => {
-    result = run_command("trays cables -o iso.svg --pull-list nowhere/pull.csv")
-    expect result.exit_code == 3 and result.stdout == ""
-    expect result.stderr.starts_with("tray-iso: the pull list wasn't saved: ")
-  })
-}
-
-test "a warning goes to standard error and on the drawing, and changes no verdict" with scenarios {
-  trays = plant_text.replace("radius 300", "radius 2700")
-  warning =
-    "warning: segment R is 3000 mm long, but its fittings need 3150 mm to turn at their radii"
-  rows = "W1,C R,10,100\n"
-  expect_report(trays, header + rows, "W1: drawn", exit_code: 0, tray_warnings: [warning])
-}
-
 test "every fitting counts, and cables get room in schedule order" with scenarios {
   trays = """
     segment A from 0,0,3000 to 3000,0,3000 width 300 fill 700
@@ -146,20 +103,6 @@ test "every fitting counts, and cables get room in schedule order" with scenario
     W5: drawn
     """
   expect_report(trays, header + rows, report, exit_code: 1)
-}
-
-test "a riser that's too short for its fittings gets only a warning" with scenarios {
-  trays = """
-    segment A from 0,0,3000 to 3000,0,3000 width 300 fill 9000
-    segment R from 3000,0,3000 to 3000,0,3500 width 300 fill 9000
-    segment B from 3000,0,3500 to 6000,0,3500 width 300 fill 9000
-    fitting F1 at 3000,0,3000 radius 600
-    fitting F2 at 3000,0,3500 radius 600
-    """
-  warning =
-    "warning: segment R is 500 mm long, but its fittings need 1200 mm to turn at their radii"
-  rows = "W1,A R B,50,600\n"
-  expect_report(trays, header + rows, "W1: drawn", exit_code: 0, tray_warnings: [warning])
 }
 
 test "a fitting after a comment and a soft line break isn't overlooked" with scenarios {
@@ -330,85 +273,6 @@ test "a sharp turn is no crotch unless both segments have a way on through a fit
   expect_report(trays, header + rows, report, exit_code: 1)
 }
 
-test "a crotch never makes a segment too short, even if a route goes that way" with scenarios {
-  trays = """
-    segment A from 0,0,4000 to 6000,0,4000 width 300 fill 9000
-    segment B from 6000,0,4000 to 12000,0,4000 width 300 fill 9000
-    segment RAMP from 6000,0,4000 to 12000,0,3000 width 300 fill 9000
-    fitting T at 6000,0,4000 radius 600
-    """
-  with_files(trays, header + "W1,A B,10,100\nW2,A RAMP,10,100\nW3,B RAMP,10,601\n", () => {
-    expect run_command("trays cables -o iso.svg").stderr == "2 cables drawn, 1 rejected\n"
-
-    write_file("cables", header + "W3,{each("B RAMP", "RAMP B")},10,600\n")
-    expect run_command("trays cables -o iso.svg").stderr == "0 cables drawn, 1 rejected\n"
-  })
-}
-
-// A direct run from T1 to T2, and a longer way around by the north.
-const two_ways = """
-  segment R from 0,0,1800 to 0,0,5000 width 600 fill 30000
-  fitting F1 at 0,0,5000 radius 900
-  segment M1 from 0,0,5000 to 6000,0,5000 width 600 fill 30000
-  fitting T1 at 6000,0,5000 radius 900
-  segment M2 from 6000,0,5000 to 12000,0,5000 width 450 fill 9000
-  fitting F2 at 12000,0,5000 radius 450
-  segment M3 from 12000,0,5000 to 18000,0,5000 width 450 fill 9000
-  segment N1 from 6000,0,5000 to 6000,6000,5000 width 450 fill 9000
-  fitting G1 at 6000,6000,5000 radius 600
-  segment N2 from 18000,6000,5000 to 6000,6000,5000 width 450 fill 9000
-  fitting G2 at 18000,6000,5000 radius 600
-  segment N3 from 18000,6000,5000 to 18000,0,5000 width 450 fill 9000
-  fitting T2 at 18000,0,5000 radius 900
-  segment D from 18000,0,5000 to 18000,0,1200 width 450 fill 12000
-  """
-
-test "open routes are found, and their pull list is the next schedule" with scenarios {
-  rows = """
-    W1,R * D,20,240
-    W2,R * D,48,576
-    W3,D * N2 * R,12.5,100
-    W4,R M1 M2,20,240
-    W5,R * D,80,960
-    W6,M2 * M2,20,240
-    W7,R * M1,20,240
-    W8,R M1 N1 * M3,20,240
-    """
-  report = """
-    W1: drawn: R M1 M2 M3 D (25000 mm)
-    W2: drawn: R M1 N1 N2 N3 D (37000 mm)
-    W3: drawn: D N3 N2 N1 M1 R (37000 mm)
-    W4: drawn
-    W5: rejected: on route R M1 M2 M3 D, fitting F1 has radius 900 mm, under the cable's minimum of 960 mm (90° elevation change, R to M1)
-    W6: drawn: M2 (6000 mm)
-    W7: drawn: R M1 (9200 mm)
-    W8: drawn: R M1 N1 N2 N3 M3 (39200 mm)
-    """
-  pull_list = """
-    id,route,diameter,min_bend_radius,length,priority
-    W1,R M1 M2 M3 D,20,240,25000,1
-    W2,R M1 N1 N2 N3 D,48,576,37000,1
-    W3,D N3 N2 N1 M1 R,12.5,100,37000,1
-    W4,R M1 M2,20,240,15200,1
-    W6,M2,20,240,6000,1
-    W7,R M1,20,240,9200,1
-    W8,R M1 N1 N2 N3 M3,20,240,39200,1
-    """
-  with_files(two_ways, header + rows, () => {
-    expect run_command("trays cables -o iso.svg --pull-list pull.csv") == CommandResult {
-      exit_code: 1,
-      stdout: "{report}\n",
-      stderr: "7 cables drawn, 1 rejected\n",
-    }
-
-    expect read_file("pull.csv") == "{pull_list}\n"
-
-    again = run_command("trays pull.csv -o again.svg")
-    expect again.exit_code == 0
-    expect again.stdout == [1, 2, 3, 4, 6, 7, 8].map(n => "W{n}: drawn\n").join("")
-  })
-}
-
 test "typed routes get room first, and an open one goes around a full segment" with scenarios {
   trays = two_ways
     .replace("12000,0,5000 width 450 fill 9000", "12000,0,5000 width 450 fill 2600")
@@ -534,12 +398,6 @@ test "a segment can't be named *" with scenarios {
   })
 }
 
-const header_with_priority = "id,route,diameter,min_bend_radius,priority\n"
-
-// Its direct run has room for one feeder and one small cable.
-const narrow_direct_way =
-  two_ways.replace("12000,0,5000 width 450 fill 9000", "12000,0,5000 width 450 fill 2200")
-
 test "a bad priority refuses the schedule, and nothing is written" with scenarios {
   rows = "W1,R * D,20,240,1\nW2,{each("R * D,20,240,0", "R M1,20,240,high")}\n"
   with_files(narrow_direct_way, header_with_priority + rows, () => {
@@ -587,37 +445,6 @@ test "a rejection counts the cables that got room before it, by priority" with s
     W6: drawn
     """
   expect_report(narrow_direct_way, schedule, report, exit_code: 1)
-}
-
-test "open routes go by priority, and the pull list keeps the schedule's order" with scenarios {
-  rows = """
-    W1,R * D,20,240,
-    W2,R * D,20,240,2
-    W3,R * D,8,96,
-    W4,R * D,48,400,1
-    """
-  report = """
-    W1: drawn: R M1 N1 N2 N3 D (37000 mm)
-    W2: drawn: R M1 M2 M3 D (25000 mm)
-    W3: drawn: R M1 M2 M3 D (25000 mm)
-    W4: drawn: R M1 M2 M3 D (25000 mm)
-    """
-  pull_list = """
-    id,route,diameter,min_bend_radius,length,priority
-    W1,R M1 N1 N2 N3 D,20,240,37000,1
-    W2,R M1 M2 M3 D,20,240,25000,1
-    W3,R M1 M2 M3 D,8,96,25000,1
-    W4,R M1 M2 M3 D,48,400,25000,1
-    """
-  with_files(narrow_direct_way, header_with_priority + rows, () => {
-    expect run_command("trays cables -o iso.svg --pull-list pull.csv")
-      == CommandResult { stdout: "{report}\n", stderr: "4 cables drawn, 0 rejected\n" }
-    expect read_file("pull.csv") == "{pull_list}\n"
-    expect run_command("trays pull.csv -o again.svg") == CommandResult {
-      stdout: "W1: drawn\nW2: drawn\nW3: drawn\nW4: drawn\n",
-      stderr: "4 cables drawn, 0 rejected\n",
-    }
-  })
 }
 
 test "no priority gets a cable past a tight fitting, or into a full segment" with scenarios {
@@ -688,8 +515,6 @@ test "the same priority on every row changes nothing that's written" with scenar
   })
 }
 
-const one_tray = "segment A from 0,0,0 to 6000,0,0 width 300 fill 2000\n"
-
 test "ditto marks that would hide a cable refuse the schedule" with scenarios {
   in_last_column = """
     id,route,diameter,min_bend_radius,note
@@ -727,104 +552,6 @@ test "a quoted cell may hold line breaks" with scenarios {
       stdout: "W1: drawn\nW2: drawn\nW3: drawn\n",
       stderr: "3 cables drawn, 0 rejected\n",
     }
-  })
-}
-
-test "a tray that's entered twice gets a warning, and keeps its room" with scenarios {
-  trays = """
-    segment A from 0,0,0 to 3000,0,0 width 300 fill 9000
-    segment B from 3000,0,0 to 6000,0,0 width 300 fill 2000
-    segment B2 from 3000,0,0 to 6000,0,0 width 300 fill 2000
-    segment C from 6000,0,0 to 9000,0,0 width 300 fill 9000
-    """
-  rows = "W1,A * C,48,400\nW2,A * C,48,400\n"
-  report = "W1: drawn: A B C (9000 mm)\nW2: drawn: A B2 C (9000 mm)"
-  warning = "warning: segment B2 overlaps B, so their room is counted twice"
-  expect_report(trays, header + rows, report, exit_code: 0, tray_warnings: [warning])
-}
-
-test "a run that's split with its old line left in gets warnings" with scenarios {
-  trays = """
-    segment M1 from 0,0,0 to 4000,0,3000 width 300 fill 2000
-    segment M from 0,0,0 to 12000,0,9000 width 300 fill 2000
-    segment M2 from 12000,0,9000 to 4000,0,3000 width 300 fill 2000
-    """
-  rows = "W1,M,48,400\nW2,M1 * M2,48,400\n"
-  report = "W1: drawn\nW2: drawn: M1 M2 (15000 mm)"
-  both = [
-    "warning: segment M overlaps M1, so their room is counted twice",
-    "warning: segment M2 overlaps M, so their room is counted twice",
-  ]
-  expect_report(trays, header + rows, report, exit_code: 0, tray_warnings: both)
-}
-
-test "a new cable under a pull list doesn't displace one that's pulled" with scenarios {
-  with_files(one_tray, header + "W1,A,20,240\n", () => {
-    expect run_command("trays cables -o iso.svg --pull-list pull.csv").exit_code == 0
-    list = "id,route,diameter,min_bend_radius,length,priority\nW1,A,20,240,6000,1\n"
-    expect read_file("pull.csv") == list
-
-    write_file("cables", list + "NEW,A,48,400,6000,1\n")
-    expect run_command("trays cables -o iso.svg --pull-list pull.csv") == CommandResult {
-      exit_code: 1,
-      stdout: "W1: drawn\nNEW: rejected: segment A would hold 2123.718 mm², over its rated fill of 2000 mm²\n",
-      stderr: "1 cable drawn, 1 rejected\n",
-    }
-
-    expect read_file("pull.csv") == list
-  })
-}
-
-test "a pull list from before the priority column still reads" with scenarios {
-  with_files(one_tray, "id,route,diameter,min_bend_radius,length\nW1,A,20,240,6000\n", () => {
-    expect run_command("trays cables -o iso.svg")
-      == CommandResult { stdout: "W1: drawn\n", stderr: "1 cable drawn, 0 rejected\n" }
-  })
-}
-
-test "a misnamed priority column gets a warning, and is still ignored" with scenarios {
-  schedule = "id,route,diameter,min_bend_radius,Priority No\nW1,A,20,240,\nFEED,A,48,400,1\n"
-  with_files(one_tray, schedule, () => {
-    expect run_command("trays cables -o iso.svg") == CommandResult {
-      exit_code: 1,
-      stdout: "W1: drawn\nFEED: rejected: segment A would hold 2123.718 mm², over its rated fill of 2000 mm²\n",
-      stderr: "warning: column 5 is ignored, since its name isn't just priority\n1 cable drawn, 1 rejected\n",
-    }
-  })
-}
-
-table Heading | text: Str          | is_near_miss: Bool {
-  blank       | ""                 | false
-  prior       | "Prior"            | false
-  numbered    | "Priority No"      | true
-  joined      | "cablePRIORITY_2"  | true
-  hidden      | "priority\u{200b}" | true
-}
-
-test "the first near miss of priority is named if there's no such column, and nothing else changes" (
-  before: [Heading; 2],
-  after: [Heading; 2],
-  has_priority: Bool,
-) with scenarios {
-  names = "id,route,diameter,min_bend_radius,{if has_priority { " Priority " } else { "note" }}"
-  rows = ["W1,A,20,240,", "FEED,A,48,400,1"]
-  with_files(one_tray, "{names}\n{rows.join("\n")}", () => {
-    plain = run_command("trays cables -o plain.svg --pull-list plain.csv")
-    expect plain.stderr == "1 cable drawn, 1 rejected\n"
-
-    wider = "{before[0].text},{before[1].text},{names},{after[0].text},{after[1].text}\n"
-    write_file("cables", wider + rows.map(row => "x,7,{row},x,7\n").join(""))
-    extras = [(1, before[0]), (2, before[1]), (8, after[0]), (9, after[1])]
-    warning: Text = match extras.first_where(((_, heading)) => heading.is_near_miss) {
-      some((column, _)) if not has_priority =>
-        "warning: column {column} is ignored, since its name isn't just priority\n"
-      else => ""
-    }
-
-    expect run_command("trays cables -o iso.svg --pull-list pull.csv")
-      == CommandResult { ..plain, stderr: warning + plain.stderr }
-    expect read_file("iso.svg") == read_file("plain.svg")
-    expect read_file("pull.csv") == read_file("plain.csv")
   })
 }
 
