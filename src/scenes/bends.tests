@@ -21,6 +21,28 @@ test "every fitting counts, and cables get room in schedule order" with scenario
   expect_report(trays, header + rows, report, exit_code: 1)
 }
 
+test "a splice may turn by 0.1° and no more, on a typed route or an open one" with scenarios {
+  trays = """
+    segment A1 from 0,0,0 to 3000,0,0 width 300 fill 9000
+    segment B1 from 3000,0,0 to 6000,5.235,0 width 300 fill 9000
+    segment A2 from 0,3000,0 to 3000,3000,0 width 300 fill 9000
+    segment B2 from 3000,3000,0 to 6000,3005.236,0 width 300 fill 9000
+    """
+  rows = """
+    W1,A1 B1,20,400
+    W2,A1 * B1,20,400
+    W3,A2 B2,20,400
+    W4,A2 * B2,20,400
+    """
+  report = """
+    W1: drawn
+    W2: drawn: A1 B1 (6001 mm)
+    W3: rejected: A2 meets B2 at just over 0.1° with no fitting
+    W4: rejected: on route A2 B2, A2 meets B2 at just over 0.1° with no fitting
+    """
+  expect_report(trays, header + rows, report, exit_code: 1)
+}
+
 test "no cable crosses the crotch of a wye, in either direction" with scenarios {
   trays = """
     segment A from 0,0,5000 to 6000,0,5000 width 300 fill 9000
@@ -164,6 +186,32 @@ test "a sharp turn is no crotch unless both segments have a way on through a fit
     W3: rejected: fitting F has radius 300 mm, under the cable's minimum of 360 mm (153.4° horizontal bend, A to B)
     W4: rejected: Q meets R at 135° with no fitting
     W5: drawn
+    """
+  expect_report(trays, header + rows, report, exit_code: 1)
+}
+
+test "a side branch makes a sharp elbow a crotch" with scenarios {
+  trays = """
+    # Two like elbows. The second has a side branch.
+    segment A1 from 0,0,3000 to 6000,0,3000 width 300 fill 9000
+    segment RAMP1 from 6000,0,3000 to 3000,0,0 width 300 fill 9000
+    fitting E1 at 6000,0,3000 radius 600
+    segment A2 from 0,9000,3000 to 6000,9000,3000 width 300 fill 9000
+    segment RAMP2 from 6000,9000,3000 to 3000,9000,0 width 300 fill 9000
+    segment N from 6000,9000,3000 to 6000,12000,3000 width 300 fill 9000
+    fitting E2 at 6000,9000,3000 radius 600
+    """
+  rows = """
+    W1,A1 RAMP1,20,400
+    W2,A2 RAMP2,20,400
+    W3,N * RAMP2,20,400
+    W4,,20,400
+    """
+  report = """
+    W1: drawn
+    W2: rejected: the route crosses the crotch of fitting E2 (135° elevation change, A2 to RAMP2)
+    W3: drawn: N RAMP2 (7243 mm)
+    W4: rejected: it has no route
     """
   expect_report(trays, header + rows, report, exit_code: 1)
 }

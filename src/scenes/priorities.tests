@@ -88,6 +88,26 @@ test "an open cable that has no room in its own turn isn't told of later cables"
   expect_report(narrow_direct_way, header_with_priority + rows, report, exit_code: 1)
 }
 
+test "a tray that's sized to what it would hold may still be too small" with scenarios {
+  trays = """
+    segment A from 0,0,0 to 6000,0,0 width 300 fill 2000
+    segment B from 0,3000,0 to 6000,3000,0 width 300 fill 2828
+    """
+  rows = """
+    W1,A,20,240,
+    FEED1,A * A,60,400,1
+    W2,B,20,240,
+    FEED2,B * B,60,400,01
+    """
+  report = """
+    W1: drawn
+    FEED1: rejected: on route A, segment A would hold 2827.434 mm², over its rated fill of 2000 mm²
+    W2: drawn
+    FEED2: rejected: on route B, segment B would hold 3141.594 mm², over its rated fill of 2828 mm²
+    """
+  expect_report(trays, header_with_priority + rows, report, exit_code: 1)
+}
+
 test "the same priority on every row changes nothing that's written" with scenarios {
   rows = ["W1,R * D,48,400", "W2,M2,30,300", "W3,R * D,20,240", "W4,M2,48,400", "W5,R D,8,96"]
   with_files(narrow_direct_way, header + rows.join("\n"), () => {

@@ -34,6 +34,15 @@ test "a no-break space, or any other, counts as a space in both files" with scen
   })
 }
 
+test "two columns whose names differ only in case refuse the schedule" with scenarios {
+  with_files(one_tray, "id,route,diameter,min_bend_radius,Diameter\nW1,A,20,240,25\n", () => {
+    expect run_command("trays cables -o iso.svg") == CommandResult {
+      exit_code: 2,
+      stderr: "tray-iso: cables:1: two columns have the same name\n",
+    }
+  })
+}
+
 test "a bad priority refuses the schedule, and nothing is written" with scenarios {
   rows = "W1,R * D,20,240,1\nW2,{each("R * D,20,240,0", "R M1,20,240,high")}\n"
   with_files(narrow_direct_way, header_with_priority + rows, () => {
@@ -68,6 +77,28 @@ test "ditto marks that would hide a cable refuse the schedule" with scenarios {
     }
 
     expect read_file("iso.svg") is none and read_file("pull.csv") is none
+  })
+}
+
+test "one line that looks like a cable refuses the schedule, in a quoted cell or the header"
+    with scenarios {
+  in_cell = """
+    id,route,diameter,min_bend_radius,note
+    W1,A,10,240,power
+    "W2, east",A,10,240,"
+    W3,A,60,240,"
+    """
+  in_header = """
+    id,route,diameter,min_bend_radius,"
+    W1,A,60,240,"
+    W2,A,10,240,power
+    """
+  (schedule, line) = each((in_cell, 3), (in_header, 1))
+  with_files(one_tray, "{schedule}\n", () => {
+    expect run_command("trays cables -o iso.svg") == CommandResult {
+      exit_code: 2,
+      stderr: "tray-iso: cables:{line}: a quote joins this row to a later line that looks like a cable\n",
+    }
   })
 }
 
