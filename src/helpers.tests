@@ -1,7 +1,7 @@
 import ./cables { Cable, Priority }
 import ./tray_file
 import ./trays { Layout }
-import ./units { Diameter, Length }
+import ./units { Diameter, Length, Mm }
 
 pub const header = "id,route,diameter,min_bend_radius\n"
 pub const header_with_priority = "id,route,diameter,min_bend_radius,priority\n"
@@ -57,4 +57,18 @@ pub fn cable(
   priority: Priority? = none,
 ) -> Cable {
   Cable { id, route: route.words().map(word => copy word), diameter, min_radius, priority }
+}
+
+// A cable for `plant()`, in a form that a test can generate.
+pub data Pick { is_open: Bool, route: u8, size: u8, priority: Priority? }
+
+pub fn schedule_of(picks: [Pick], id_prefix: Str = "W") -> List<Cable> {
+  typed_routes = ["A B C", "C D", "B D", "C R U", "A C"]
+  open_routes = ["A * D", "C * V", "D * D", "B * U", "X * C", "A *"]
+  List.filled_by(picks.size, index => {
+    Pick { is_open, route, size, priority } = picks[index]
+    routes = if is_open { open_routes[..] } else { typed_routes[..] }
+    diameter = Diameter.of(Mm.units(1000 + 100 * Int(size))) else panic("it's in range")
+    cable(routes[Int(route) % routes.size], 100, diameter, "{id_prefix}{index}", priority)
+  })
 }

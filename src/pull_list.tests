@@ -1,6 +1,6 @@
 import ./cable_file
 import ./cables { Cable, Priority }
-import ./helpers { cable, plant }
+import ./helpers { Pick, cable, plant, schedule_of }
 import ./trays { Point, Segment }
 import ./units { Diameter, Length, Mm }
 
@@ -25,17 +25,6 @@ test "any cable reads back as it was, but with priority 1" (
   asked = cable(name, min_radius, diameter, "{name} {name}", priority)
   expect cable_file.read(text(layout, review.run(layout, [asked]))).cables
     == [Cable { ..asked, priority: 1 }]
-}
-
-data Pick { route: u8, size: u8, priority: Priority? }
-
-fn schedule_of(picks: [Pick], prefix: Str) -> List<Cable> {
-  routes = ["A B C", "C D", "B D", "C R U", "A C", "A * D", "C * V", "D * D"]
-  List.filled_by(picks.size, index => {
-    Pick { route, size, priority } = picks[index]
-    diameter = Diameter.of(Mm.units(1000 + 100 * Int(size))) else panic("it's in range")
-    cable(routes[Int(route) % routes.size], 100, diameter, "{prefix}{index}", priority)
-  })
 }
 
 test "whatever rows are added under a pull list, its cables are all still drawn" (

@@ -1,7 +1,6 @@
 import ./cables { Priority }
-import ./helpers { cable, plant }
+import ./helpers { Pick, cable, plant, schedule_of }
 import ./tray_file
-import ./units { Mm }
 
 fn verdicts(schedule: [Cable]) -> List<Verdict> {
   run(plant(), schedule).outcomes.map(each => each.verdict)
@@ -44,40 +43,22 @@ test "a cable that loops through a segment twice takes twice the room" {
 }
 
 test "open cables change no verdict on a typed one, whatever their place or priority" (
-  picks: List<(Bool, u8, u8, Priority?)>,
+  picks: List<Pick>,
 ) {
-  typed_routes = ["A B C", "C D", "B D", "C R U", "A C"]
-  open_routes = ["A * D", "C * V", "D * D", "X * C", "A *"]
-  schedule = picks.map(
-    ((is_open, route, size, priority)) => cable(
-      if is_open { open_routes[Int(route) % 5] } else { typed_routes[Int(route) % 5] },
-      diameter: Mm.units(1000 + 100 * Int(size)),
-      priority: priority,
-    )
-  )
-
+  schedule = schedule_of(picks)
   expect run(plant(), schedule).outcomes.filter(each => not each.is_open).map(each => each.verdict)
     == verdicts(schedule.filter(each => not each.route.has("*")))
 }
 
 test "a cable never loses room to a less important one, unless only that one is typed" (
-  picks: List<(Bool, u8, u8, u8)>,
+  picks: List<Pick>,
   is_urgent_open: Bool,
 ) {
-  typed_routes = ["A B C", "C D", "B D", "C R U"]
-  open_routes = ["A * D", "C * V", "D * D", "B * U"]
-  schedule = picks.map(((is_open, route, size, level)) => {
-    priority: Priority? = Priority.of(Int(level) % 4)
-    cable(
-      if (if priority == 1 { is_urgent_open } else { is_open or is_urgent_open }) {
-        open_routes[Int(route) % 4]
-      } else {
-        typed_routes[Int(route) % 4]
-      },
-      diameter: Mm.units(1000 + 100 * Int(size)),
-      priority: priority,
-    )
-  })
+  schedule = schedule_of(picks.map(pick => {
+    // With so few priorities, many cables are urgent.
+    priority: Priority? = Priority.of((pick.priority else 0) % 4)
+    Pick { ..pick, is_open: is_urgent_open or (pick.is_open and priority != 1), priority }
+  }))
 
   expect run(plant(), schedule).outcomes.filter(each => each.cable.priority == 1)
     == run(plant(), schedule.filter(each => each.priority == 1)).outcomes
