@@ -1,7 +1,7 @@
 // These tests run the real main on a simulated machine. Here are its exit codes, and scenes/ has a
 // file for each other subject.
 import server/scenarios { CommandResult, read_file, run_command, write_file }
-import ./helpers { header, header_with_priority, narrow_direct_way, one_tray, plant_text, two_ways }
+import ./helpers { header, plant_text }
 
 // Plays the scene on a machine that has two files, named `trays` and `cables`.
 pub fn with_files(trays: Str, schedule: Str, scene: fn()) {
