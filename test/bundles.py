@@ -4,8 +4,8 @@ import collections
 import random
 
 from model import Cable, grid_spans, make_cable, tray_lines, walk
-from picture import MOST_SINGLE, Drawn, Picture
-from plant import Plant
+from support.picture import MOST_SINGLE, Drawn, Picture
+from support.plant import Plant
 from tags import draw
 
 STEPS = [((1, 0, 0), 0.7), ((0, 1, 0), 0.7), ((0, 0, 1), 0.7), ((1, 0, 1), 0.1)]

@@ -3,10 +3,10 @@
 import os
 import pathlib
 import random
-import subprocess
 import sys
 
-from browser import CHROMIUM, faults, lay_out, text_of, visible
+from support.browser import CHROMIUM, faults, lay_out, text_of, visible
+from support.program import run_lines
 
 ALPHABETS = [
     "ABW", "ⅧⅫⅦ", "אבגמש", "حاملسع", "٠١٢٣", "۴۵۶", "ߊߋߌ", "ܐܒܓ", "ЖШЮл", "桥架管", "தடடமழ", "ᙱᙲᙳ", "🔌⚡",
@@ -44,12 +44,12 @@ ROWS = """
 STAND_INS = [f"ID{number:02}" for number in range(24)]
 
 
-def draw(trays, rows):
-    """Returns how the program ran, and its drawing."""
-    pathlib.Path("trays").write_text(trays, "utf-8")
-    pathlib.Path("cables").write_text("id,route,diameter,min_bend_radius\n" + rows, "utf-8")
-    command = [os.environ["PROGRAM"], "trays", "cables", "-o", "iso.svg"]
-    return subprocess.run(command, capture_output=True, encoding="utf-8"), pathlib.Path("iso.svg").read_text("utf-8")
+def run_with_ids(ids):
+    return run_lines(TRAYS.format(*ids).splitlines(), ROWS.format(*ids).splitlines())
+
+
+def last_drawing():
+    return pathlib.Path("iso.svg").read_text("utf-8")
 
 
 def expect_readable(lines, ids):
@@ -59,16 +59,17 @@ def expect_readable(lines, ids):
 
 def check_roman_hebrew_and_arabic():
     ids = roman, hebrew, arabic = "TRAY-Ⅷ-Ⅻ", "מגש-12", "حامل-7"
-    ran, drawing = draw(
-        f"segment {roman} from 0,0,5000 to 6000,0,5000 width 300 fill 9000\n"
-        "fitting F at 6000,0,5000 radius 600\n"
-        f"segment {hebrew} from 6000,0,5000 to 6000,5000,5000 width 300 fill 9000\n"
-        "fitting G at 6000,5000,5000 radius 600\n"
-        f"segment {arabic} from 6000,5000,5000 to 6000,5000,1000 width 300 fill 9000\n",
-        f"W1,{roman} {hebrew} {arabic},40,480\nW2,{hebrew},10,100\nW3,{hebrew} {arabic},10,100\n",
-    )
+    trays = [
+        f"segment {roman} from 0,0,5000 to 6000,0,5000 width 300 fill 9000",
+        "fitting F at 6000,0,5000 radius 600",
+        f"segment {hebrew} from 6000,0,5000 to 6000,5000,5000 width 300 fill 9000",
+        "fitting G at 6000,5000,5000 radius 600",
+        f"segment {arabic} from 6000,5000,5000 to 6000,5000,1000 width 300 fill 9000",
+    ]
+    rows = [f"W1,{roman} {hebrew} {arabic},40,480", f"W2,{hebrew},10,100", f"W3,{hebrew} {arabic},10,100"]
+    ran = run_lines(trays, rows)
     assert (ran.returncode, ran.stdout) == (0, "W1: drawn\nW2: drawn\nW3: drawn\n"), ran
-    [lines] = lay_out([drawing])
+    [lines] = lay_out([last_drawing()])
     titles = {f"{roman}: 1 cable", f"{hebrew}: 3 cables", f"{arabic}: 2 cables"}
     assert titles <= {text_of(line.letters) for line in lines}
     expect_readable(lines, ids)
@@ -76,8 +77,8 @@ def check_roman_hebrew_and_arabic():
 
 def check_count_after_many_wide_letters():
     name = "ᙱᙲᙳ" * 20
-    _, drawing = draw(f"segment {name} from 0,0,0 to 6000,0,0 width 300 fill 9000", f"W1,{name},10,100")
-    [lines] = lay_out([drawing], font="serif")
+    run_lines([f"segment {name} from 0,0,0 to 6000,0,0 width 300 fill 9000"], [f"W1,{name},10,100"])
+    [lines] = lay_out([last_drawing()], font="serif")
     expect_readable([line for line in lines if name in text_of(line.letters)], [name])
 
 
@@ -92,7 +93,7 @@ def random_id(rng):
 
 def check_random_ids():
     """Any ids give the words that ASCII ones do, and those can be read whichever font has the letters."""
-    plain_run, plain_drawing = draw(TRAYS.format(*STAND_INS), ROWS.format(*STAND_INS))
+    plain_run, plain_drawing = run_with_ids(STAND_INS), last_drawing()
     assert plain_run.stdout.count("rejected") == 11 and "warning" in plain_run.stderr
     plain_words = " ".join(text_of(line.letters) for line in lay_out([plain_drawing])[0])
 
@@ -105,10 +106,10 @@ def check_random_ids():
     while len(drawings) < 40:
         ids = [random_id(rng) for _ in STAND_INS]
         if len(set(ids)) == len(ids):
-            ran, drawing = draw(TRAYS.format(*ids), ROWS.format(*ids))
+            ran = run_with_ids(ids)
             assert (ran.stdout, ran.stderr) == (with_ids(plain_run.stdout, ids), with_ids(plain_run.stderr, ids))
             id_lists.append([visible(name) for name in ids])
-            drawings.append(drawing)
+            drawings.append(last_drawing())
 
     for ids, lines in zip(id_lists, lay_out(drawings), strict=True):
         assert " ".join(text_of(line.letters) for line in lines) == with_ids(plain_words, ids)

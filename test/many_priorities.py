@@ -3,11 +3,10 @@
 import random
 import time
 
-from drawing import Drawing
-from model import (
-    Cable, check_as_next_schedule, expect_same, make_schedule, run_program, square_plant, typed_reasons, verdict_of,
-)
-from plant import Plant
+from model import Cable, check_as_next_schedule, expect_same, make_schedule, square_plant, typed_reasons, verdict_of
+from support.drawing import Drawing
+from support.plant import Plant
+from support.program import run_schedule
 
 rng = random.Random(0)
 trays = square_plant(rng, size=22, fills=[5000, 20_000])
@@ -23,7 +22,7 @@ schedule = typed + [
 ]
 
 started = time.monotonic()
-lines = run_program(trays, schedule).stdout.splitlines()
+lines = run_schedule(trays, schedule).stdout.splitlines()
 seconds = time.monotonic() - started
 assert seconds < 60, seconds
 expect_same([line.split(": ")[0] for line in lines], [cable.id for cable in schedule])

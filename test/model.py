@@ -9,14 +9,13 @@ import fractions
 import heapq
 import itertools
 import math
-import os
 import random
 import re
-import subprocess
 
-from drawing import Drawing, Index, around
-from picture import Drawn, Picture, paint_for
-from plant import SLACK, Plant, degrees_turned, number
+from support.drawing import Drawing, Index, around
+from support.picture import Drawn, Picture, paint_for
+from support.plant import SLACK, Plant, degrees_turned, number
+from support.program import run_files, run_schedule
 
 Cable = collections.namedtuple("Cable", "id route diameter min_radius priority", defaults=[None])
 AXES = [(1, 0, 0), (0, 1, 0), (0, 0, 1)]
@@ -323,19 +322,6 @@ def warnings_of(plant):
             yield f"warning: segment {name} overlaps {first}, so their room is counted twice"
 
 
-def run_program(trays, cables):
-    with open("trays", "w") as out:
-        print(*trays, sep="\n", file=out)
-    with open("cables", "w") as out:
-        columns = 5 if any(cable.priority for cable in cables) else 4
-        print(*["id", "route", "diameter", "min_bend_radius", "priority"][:columns], sep=",", file=out)
-        for name, route, diameter, min_radius, priority in cables:
-            cells = [name, " ".join(route), number(diameter), number(min_radius), priority or ""]
-            print(*cells[:columns], sep=",", file=out)
-    command = [os.environ["PROGRAM"], "trays", "cables", "-o", "iso.svg", "--pull-list", "pull.csv"]
-    return subprocess.run(command, capture_output=True, encoding="utf-8")
-
-
 def expect_same(found, expected):
     for one, other in itertools.zip_longest(found, expected):
         assert one == other, f"found {one}, but expected {other}"
@@ -350,8 +336,7 @@ def check_pull_list(plant, pulled):
 
 
 def check_as_next_schedule(pulled, tags):
-    command = [os.environ["PROGRAM"], "trays", "pull.csv", "-o", "again.svg"]
-    ran = subprocess.run(command, capture_output=True, encoding="utf-8")
+    ran = run_files("trays", "pull.csv", drawing="again.svg")
     assert ran.returncode == 0, ran.stderr
     expect_same(ran.stdout.splitlines(), [f"{cable.id}: drawn" for cable in pulled])
     expect_same(sorted(tag.words for tag in Drawing("again.svg").tags), sorted(tag.words for tag in tags))
@@ -370,7 +355,7 @@ def check(rng, trays, cable_count, longest, open_share=0, priorities=()):
     cables, reasons, held = judge(schedule, plant)
     verdicts = [verdict_of(plant, *each) for each in zip(schedule, cables, reasons)]
 
-    ran = run_program(trays, schedule)
+    ran = run_schedule(trays, schedule)
     assert ran.returncode == any(reasons), ran.stderr
     expect_same(ran.stdout.splitlines(), [f"{cable.id}: {verdict}" for cable, verdict in zip(cables, verdicts)])
 

@@ -3,8 +3,9 @@
 import random
 import time
 
-from model import check, run_program, tray_lines, warnings_of
-from plant import Plant
+from model import check, tray_lines, warnings_of
+from support.plant import Plant
+from support.program import run_schedule
 from tags import segment
 
 
@@ -36,6 +37,6 @@ assert 50 < warned < 100, warned
 # A long run isn't slow, and the last of its segments can still overlap the first.
 tunnel = [segment(f"S{n}", (3000 * n, 0, 0), (3000 * n + 3000, 0, 0)) for n in range(20_000)]
 started = time.monotonic()
-ran = run_program(tunnel + [segment("ALL", (3000 * 20_000, 0, 0), (0, 0, 0))], [])
+ran = run_schedule(tunnel + [segment("ALL", (3000 * 20_000, 0, 0), (0, 0, 0))], [])
 assert time.monotonic() - started < 60
 assert ran.stderr.splitlines()[:-1] == ["warning: segment ALL overlaps S0, so their room is counted twice"], ran.stderr

@@ -3,11 +3,9 @@
 import collections
 import random
 
-from model import (
-    KINDS_FOR_OPEN_ROUTES, KINDS_OF_MESSAGE, check_random_plants, expect_same, make_schedule, run_program,
-    square_plant, take_turns, typed_reasons, verdict_of,
-)
-from plant import Plant
+from model import KINDS_FOR_OPEN_ROUTES, KINDS_OF_MESSAGE, check_random_plants, expect_same, make_schedule, square_plant, take_turns, typed_reasons, verdict_of
+from support.plant import Plant
+from support.program import run_schedule
 
 PRIORITIES = [None, None, 1, 2, 10, 99]
 
@@ -27,7 +25,7 @@ for seed in range(200):
     trays = crowded_plant(rng)
     plant = Plant(trays)
     schedule = make_schedule(rng, plant, cable_count=16, longest=5, open_share=0.6, priorities=PRIORITIES)
-    lines = run_program(trays, schedule).stdout.splitlines()
+    lines = run_schedule(trays, schedule).stdout.splitlines()
 
     cables, reasons, _ = take_turns(schedule, plant, promised={})
     alone = typed_reasons(schedule, plant)

@@ -1,13 +1,12 @@
 #!/usr/bin/env python3
 """Runs the built program on pipe racks and the like, and reads the tags back from its drawings."""
 import itertools
-import os
 import pathlib
-import subprocess
 
-from drawing import Drawing
-from picture import Picture
-from plant import Plant
+from support.drawing import Drawing
+from support.picture import Picture
+from support.plant import Plant
+from support.program import run_files, run_lines
 
 # Each cable of a rack is given by the drop that it ends in, and its diameter.
 LONG_RACK_CABLES = """
@@ -65,11 +64,7 @@ def rack_cables(listed):
 
 def draw(trays, cables, rejections):
     """Checks the verdicts, and that every line of the tray file has a tag that can be read."""
-    for name, lines in [("trays", trays), ("cables", ["id,route,diameter,min_bend_radius", *cables])]:
-        with open(name, "w", encoding="utf-8") as out:
-            print(*lines, sep="\n", file=out)
-    command = [os.environ["PROGRAM"], "trays", "cables", "-o", "iso.svg"]
-    ran = subprocess.run(command, capture_output=True, encoding="utf-8")
+    ran = run_lines(trays, cables)
     assert ran.returncode == bool(rejections), ran.stderr
     assert ran.stdout.splitlines() == [
         f"{name}: rejected: {rejections[name]}" if name in rejections else f"{name}: drawn"
@@ -136,7 +131,7 @@ def check_long_ids():
 def check_example():
     """The example has room for its tags, so it keeps its size, and they stay close to their trays."""
     files = [pathlib.Path(__file__).parent.parent / "examples" / name for name in ["plant.trays", "cables.csv"]]
-    assert subprocess.run([os.environ["PROGRAM"], *files, "-o", "iso.svg"], capture_output=True).returncode == 1
+    assert run_files(*files).returncode == 1
     drawing = Drawing("iso.svg")
     assert drawing.sheet.right == 1320 and not drawing.faults()
     assert not Picture(drawing, Plant(files[0].read_text().splitlines())).stray_leaders()

@@ -3,8 +3,8 @@ import collections
 import functools
 import math
 
-from drawing import RAIL, Index, around, grown, holds
-from plant import minus, mix
+from support.drawing import RAIL, Index, around, grown, holds
+from support.plant import minus, mix
 
 Drawn = collections.namedtuple("Drawn", "color route start end")  # A cable, and where its route ends.
 ROUNDING = 0.15  # Points are written to 0.1 pixel, so two that are the same may seem this far apart.
