@@ -4,7 +4,7 @@ import pathlib
 import sys
 
 sys.path.insert(0, str(pathlib.Path(__file__).parent.parent / "test"))
-from heaps import check_random_plant
+from support.tag_checks import check_random_heap
 
 for seed in range(60):
-    check_random_plant(seed, sizes=[1, 5, 30, 100, 400])
+    check_random_heap(seed, sizes=[1, 5, 30, 100, 400])

@@ -3,10 +3,11 @@
 import collections
 import random
 
-from model import Cable, grid_spans, make_cable, tray_lines, walk
+from model import Cable, make_cable, walk
+from support.generators import grid_spans, tray_lines
 from support.picture import MOST_SINGLE, Drawn, Picture
 from support.plant import Plant
-from tags import draw
+from support.tag_checks import check_tags
 
 STEPS = [((1, 0, 0), 0.7), ((0, 1, 0), 0.7), ((0, 0, 1), 0.7), ((1, 0, 1), 0.1)]
 PITCH = (5_300_000, 3_700_000, 2_900_000)  # These differ, so that no two joints are on one line of sight.
@@ -27,7 +28,7 @@ def check_crowd(rng):
     if rng.random() < 0.5:
         rng.shuffle(cables)
 
-    drawing = draw(trays, [f"W{n},{' '.join(cable.route)},5,100" for n, cable in enumerate(cables)], {})
+    drawing = check_tags(trays, [f"W{n},{' '.join(cable.route)},5,100" for n, cable in enumerate(cables)], {})
     drawn = []
     for cable, row in zip(cables, drawing.rows, strict=True):
         points, _ = walk(cable, plant)

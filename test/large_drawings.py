@@ -3,7 +3,8 @@
 import os
 import random
 
-from tags import draw, fitting, segment
+from support.generators import fitting, segment
+from support.tag_checks import check_tags
 
 
 def expect_under(megabytes):
@@ -20,7 +21,7 @@ def check_shaft():
         fitting("F1", foot, 600),
         fitting("F2", head, 600),
     ]
-    draw(trays, [f"W{n},A R B,10,120" for n in range(1, 501)], {})
+    check_tags(trays, [f"W{n},A R B,10,120" for n in range(1, 501)], {})
     expect_under(4)
 
 
@@ -43,7 +44,7 @@ def check_tower():
         floor, bay = rng.randint(1, 40), rng.randint(1, 24)
         route = [f"R{n}" for n in range(1, floor + 1)] + [f"M{floor}-{n}" for n in range(1, bay + 1)]
         cables.append(f"W{number},{' '.join(route)} D{floor}-{bay},10,120")
-    draw(trays, cables, {})
+    check_tags(trays, cables, {})
     expect_under(30)
 
 

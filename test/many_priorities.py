@@ -3,8 +3,9 @@
 import random
 import time
 
-from model import Cable, check_as_next_schedule, expect_same, make_schedule, square_plant, typed_reasons, verdict_of
+from model import Cable, check_as_next_schedule, expect_same, make_schedule, typed_reasons, verdict_of
 from support.drawing import Drawing
+from support.generators import square_plant
 from support.plant import Plant
 from support.program import run_schedule
 

@@ -13,12 +13,12 @@ import random
 import re
 
 from support.drawing import Drawing, Index, around
+from support.generators import square_plant
 from support.picture import Drawn, Picture, paint_for
 from support.plant import SLACK, Plant, degrees_turned, number
 from support.program import run_files, run_schedule
 
 Cable = collections.namedtuple("Cable", "id route diameter min_radius priority", defaults=[None])
-AXES = [(1, 0, 0), (0, 1, 0), (0, 0, 1)]
 # What's named like this is ringed.
 BLAME = r"(?:on route [^,]+, )?(?:segment|fitting|the route crosses the crotch of fitting) (\S+)"
 KINDS_OF_MESSAGE = {
@@ -26,71 +26,6 @@ KINDS_OF_MESSAGE = {
     "straight through", "horizontal bend", "elevation change", "fittings need", "crotch",
 }
 KINDS_FOR_OPEN_ROUTES = {"drawn: ", "on route", "on each side", "no run of trays"}
-
-
-def tray_lines(rng, spans, widths, fills, radii, fitted):
-    """Writes a segment for each pair of points, and a fitting at a share of the joints."""
-    def point(at):
-        return ",".join(map(number, at))
-
-    lines = []
-    for index, ends in enumerate(spans):
-        start, end = map(point, rng.sample(ends, 2))
-        lines.append(f"segment S{index} from {start} to {end} width {rng.choice(widths)} fill {rng.choice(fills)}")
-    for index, (at, count) in enumerate(collections.Counter(itertools.chain(*spans)).items()):
-        if count > 1 and rng.random() < fitted:
-            lines.append(f"fitting F{index} at {point(at)} radius {rng.choice(radii)}")
-    return lines
-
-
-def grid_spans(rng, size, chances):
-    """Returns pairs of a grid's nodes. `chances` says how likely each step from a node is."""
-    return [
-        (start, tuple(map(sum, zip(start, step))))
-        for start in itertools.product(range(size), range(size), range(2))
-        for step, chance in chances
-        if rng.random() < chance
-    ]
-
-
-def square_plant(rng, size, fills):
-    spans = grid_spans(rng, size, [(axis, 0.7) for axis in AXES])
-    spans = [[tuple(n * 3_000_000 for n in node) for node in span] for span in spans]
-    return tray_lines(rng, spans, [300], fills, [300] + [450, 600, 900] * 4, fitted=0.95)
-
-
-def odd_plant(rng):
-    """Has ramps, diagonals, trays that lie in one another, and joints that are about 0.1° out of line."""
-    odd_steps = AXES + [(2, 0, 0), (0, 0, 2), (1, 1, 0), (1, 0, 1), (0, 1, -1), (1, -1, 1)]
-    spans = grid_spans(rng, 2, [(axis, 0.6) for axis in AXES] + [(step, 0.06) for step in odd_steps])
-    origin = [rng.choice([0, -2_500_500, rng.randrange(-10**14, 10**14)]) for _ in range(3)]
-    pitch = [rng.randrange(700_000, 5_000_000) for _ in range(3)]
-    places = {
-        node: tuple(
-            start + n * step + (rng.randrange(-5000, 5000) if rng.random() < 0.2 else 0)
-            for start, n, step in zip(origin, node, pitch)
-        )
-        for node in sorted(set(itertools.chain(*spans)))
-    }
-    spans = [[places[node] for node in span] for span in spans]
-    fills = [0, 50.266, 1256.638, 2000, 5000.5, 10**12]  # Two of these hold a cable exactly.
-    lines = tray_lines(rng, spans, [50, 300, 450.5], fills, [300, 450, 450.999, 451, 900], fitted=0.7)
-    return rng.sample(lines, len(lines))
-
-
-def forked_plant(rng):
-    """Has joints of two to five arms, which point anywhere, or turn from one another by 0° or about 100°."""
-    spans = []
-    for joint in range(4):
-        at, tilt, bearings = (joint * 20_000_000, 0, 0), rng.choice([0, 0, math.pi / 2, rng.random()]), [rng.uniform(0, 360)]
-        for _ in range(rng.randint(1, 4)):
-            turn = rng.choice([0, rng.uniform(0, 180), 100 + rng.uniform(-0.1, 0.1), 100 + rng.uniform(-1e-4, 1e-4)])
-            bearings.append(rng.choice(bearings) + 180 + rng.choice([-1, 1]) * turn)
-        for bearing in map(math.radians, bearings):
-            step = (math.cos(bearing), math.sin(bearing) * math.cos(tilt), math.sin(bearing) * math.sin(tilt))
-            length = rng.randrange(3_000_000, 9_000_000)
-            spans.append([at, tuple(start + round(length * share) for start, share in zip(at, step))])
-    return tray_lines(rng, spans, [300], [2000, 10**6], [300, 450, 900], fitted=0.9)
 
 
 def make_cable(rng, name, plant, longest):

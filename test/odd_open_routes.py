@@ -1,6 +1,7 @@
 #!/usr/bin/env python3
 """Runs model.py's comparison on open routes, in plants that aren't square."""
-from model import KINDS_FOR_OPEN_ROUTES, KINDS_OF_MESSAGE, check_random_plants, forked_plant, odd_plant
+from model import KINDS_FOR_OPEN_ROUTES, KINDS_OF_MESSAGE, check_random_plants
+from support.generators import forked_plant, odd_plant
 
 for make_trays in odd_plant, forked_plant:
     check_random_plants(make_trays, KINDS_OF_MESSAGE | KINDS_FOR_OPEN_ROUTES, open_share=0.7, plants=40)

@@ -1,6 +1,7 @@
 #!/usr/bin/env python3
 """Runs model.py's comparison on schedules in which most routes are open."""
-from model import KINDS_FOR_OPEN_ROUTES, KINDS_OF_MESSAGE, check_random_plants, square_plant
+from model import KINDS_FOR_OPEN_ROUTES, KINDS_OF_MESSAGE, check_random_plants
+from support.generators import square_plant
 
 
 def plant_with_ties(rng):

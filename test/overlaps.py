@@ -3,10 +3,10 @@
 import random
 import time
 
-from model import check, tray_lines, warnings_of
+from model import check, warnings_of
+from support.generators import segment, tray_lines
 from support.plant import Plant
 from support.program import run_schedule
-from tags import segment
 
 
 def plant_on_lines(rng):

@@ -3,7 +3,8 @@
 import collections
 import random
 
-from model import KINDS_FOR_OPEN_ROUTES, KINDS_OF_MESSAGE, check_random_plants, expect_same, make_schedule, square_plant, take_turns, typed_reasons, verdict_of
+from model import KINDS_FOR_OPEN_ROUTES, KINDS_OF_MESSAGE, check_random_plants, expect_same, make_schedule, take_turns, typed_reasons, verdict_of
+from support.generators import square_plant
 from support.plant import Plant
 from support.program import run_schedule
 

@@ -4,9 +4,11 @@ import itertools
 import pathlib
 
 from support.drawing import Drawing
+from support.generators import fitting, segment
 from support.picture import Picture
 from support.plant import Plant
-from support.program import run_files, run_lines
+from support.program import run_files
+from support.tag_checks import check_tags
 
 # Each cable of a rack is given by the drop that it ends in, and its diameter.
 LONG_RACK_CABLES = """
@@ -22,15 +24,6 @@ SHORT_RACK_CABLES = """
     PD3/34 PD4/22 PD5/42 CD4/18 PD4/22 CD6/18 ID5/9 ID2/8 ID2/8 PD5/28
 """
 YARD_CABLES = "PD3/22 CD1/14 CD2/18 CD1/11 CD1/14 CD3/11"
-
-
-def segment(name, start, end, width=300, fill=500):
-    start, end = (",".join(map(str, point)) for point in (start, end))
-    return f"segment {name} from {start} to {end} width {width} fill {fill}"
-
-
-def fitting(name, at, radius):
-    return f"fitting {name} at {','.join(map(str, at))} radius {radius}"
 
 
 def rack(bays, tiers="PCI", pitch=6000, spacing=450):
@@ -62,23 +55,6 @@ def rack_cables(listed):
     return rows
 
 
-def draw(trays, cables, rejections):
-    """Checks the verdicts, and that every line of the tray file has a tag that can be read."""
-    ran = run_lines(trays, cables)
-    assert ran.returncode == bool(rejections), ran.stderr
-    assert ran.stdout.splitlines() == [
-        f"{name}: rejected: {rejections[name]}" if name in rejections else f"{name}: drawn"
-        for name in (row.partition(",")[0] for row in cables)
-    ]
-
-    drawing = Drawing("iso.svg")
-    assert sorted(drawing.ids()) == sorted(line.split()[1] for line in trays)
-    assert drawing.ringed() == {reason.split()[1] for reason in rejections.values()}
-    faults = drawing.faults() + Picture(drawing, Plant(trays)).stray_leaders()
-    assert not faults, f"{len(faults)} faults, such as {faults[:5]}"
-    return drawing
-
-
 def expect_clear(drawing, longest_leader=400):
     clutter = drawing.clutter()
     assert not clutter, f"{len(clutter)} flaws, such as {clutter[:5]}"
@@ -93,28 +69,28 @@ def too_tight(bay):
 
 
 def check_racks():
-    expect_clear(draw(rack(10), rack_cables(LONG_RACK_CABLES), {"W29": too_tight(9), "W44": too_tight(9)}))
-    expect_clear(draw(rack(6), rack_cables(SHORT_RACK_CABLES), {"W29": too_tight(5)}))
+    expect_clear(check_tags(rack(10), rack_cables(LONG_RACK_CABLES), {"W29": too_tight(9), "W44": too_tight(9)}))
+    expect_clear(check_tags(rack(6), rack_cables(SHORT_RACK_CABLES), {"W29": too_tight(5)}))
 
 
 def check_dots_are_in_view():
     """Drops pass behind the branches of higher tiers, and close tiers hide each other's centre lines."""
     for trays in [rack(10), rack(7, "PCIE", 5000, 600), rack(7, spacing=300), rack(7, spacing=250)]:
-        hidden = Picture(draw(trays, [], {}), Plant(trays)).hidden_leaders()
+        hidden = Picture(check_tags(trays, [], {}), Plant(trays)).hidden_leaders()
         assert not hidden, f"{len(hidden)} hidden, such as {hidden[:5]}"
 
 
 def check_other_racks():
     for bays, tiers, pitch, spacing in itertools.product([2, 7, 20], ["PC", "PCI", "PCIE"], [5000, 8000], [300, 600]):
         print("rack", bays, tiers, pitch, spacing)
-        drawing = draw(rack(bays, tiers, pitch, spacing), [], {})
+        drawing = check_tags(rack(bays, tiers, pitch, spacing), [], {})
         if (bays, tiers, pitch, spacing) != (20, "PCIE", 5000, 600):  # README.md gives this as the limit.
             expect_clear(drawing)
 
 
 def check_run_across_the_yard():
     yard = segment("YARD", (18000, 0, 5000), (618000, 0, 5000), 600, 30000)
-    draw(rack(3) + [yard], rack_cables(YARD_CABLES) + ["FAR,PR PM1 PM2 PM3 YARD,50,600"], {})
+    check_tags(rack(3) + [yard], rack_cables(YARD_CABLES) + ["FAR,PR PM1 PM2 PM3 YARD,50,600"], {})
 
 
 def check_long_ids():
@@ -125,7 +101,7 @@ def check_long_ids():
     trays.append(segment("FEED", (0, 2000, 3000), (90000, 2000, 3000)))
     cables = ["W1,U100-CT-LEVEL-06,20,240", "W2,U100-CT-LEVEL-06,20,240", "W3,U100-CT-LEVEL-07,20,240"]
     full = "segment U100-CT-LEVEL-06 would hold 628.32 mm², over its rated fill of 500 mm²"
-    draw(trays, cables, {"W2": full})
+    check_tags(trays, cables, {"W2": full})
 
 
 def check_example():
@@ -138,10 +114,9 @@ def check_example():
     expect_clear(drawing, longest_leader=56)
 
 
-if __name__ == "__main__":
-    check_example()
-    check_racks()
-    check_dots_are_in_view()
-    check_other_racks()
-    check_run_across_the_yard()
-    check_long_ids()
+check_example()
+check_racks()
+check_dots_are_in_view()
+check_other_racks()
+check_run_across_the_yard()
+check_long_ids()
