@@ -3,8 +3,8 @@
 import collections
 import random
 
-from model import Cable, make_cable, walk
-from support.generators import grid_spans, tray_lines
+from support.generators import grid_spans, make_cable, tray_lines
+from support.model import Cable, walk
 from support.picture import MOST_SINGLE, Drawn, Picture
 from support.plant import Plant
 from support.tag_checks import check_tags

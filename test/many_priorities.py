@@ -3,9 +3,10 @@
 import random
 import time
 
-from model import Cable, check_as_next_schedule, expect_same, make_schedule, typed_reasons, verdict_of
+from support.comparison import check_as_next_schedule, expect_same
 from support.drawing import Drawing
-from support.generators import square_plant
+from support.generators import make_schedule, square_plant
+from support.model import Cable, typed_reasons, verdict_of
 from support.plant import Plant
 from support.program import run_schedule
 

@@ -1,6 +1,6 @@
 #!/usr/bin/env python3
-"""Runs model.py's comparison on open routes, in plants that aren't square."""
-from model import KINDS_FOR_OPEN_ROUTES, KINDS_OF_MESSAGE, check_random_plants
+"""Compares the program with the model on open routes, in plants that aren't square."""
+from support.comparison import KINDS_FOR_OPEN_ROUTES, KINDS_OF_MESSAGE, check_random_plants
 from support.generators import forked_plant, odd_plant
 
 for make_trays in odd_plant, forked_plant:

@@ -1,6 +1,6 @@
 #!/usr/bin/env python3
-"""Runs model.py's comparison on schedules in which most routes are open."""
-from model import KINDS_FOR_OPEN_ROUTES, KINDS_OF_MESSAGE, check_random_plants
+"""Compares the program with the model on schedules in which most routes are open."""
+from support.comparison import KINDS_FOR_OPEN_ROUTES, KINDS_OF_MESSAGE, check_random_plants
 from support.generators import square_plant
 
 

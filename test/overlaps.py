@@ -1,10 +1,11 @@
 #!/usr/bin/env python3
-"""Runs model.py's comparison on plants whose segments lie along a few lines, or just beside them."""
+"""Compares the program with the model on plants whose segments lie along a few lines, or just beside them."""
 import random
 import time
 
-from model import check, warnings_of
+from support.comparison import check_plant
 from support.generators import segment, tray_lines
+from support.model import warnings_of
 from support.plant import Plant
 from support.program import run_schedule
 
@@ -30,7 +31,7 @@ for seed in range(100):
     print("seed", seed)
     rng = random.Random(seed)
     trays = plant_on_lines(rng)
-    check(rng, trays, cable_count=5, longest=3)
+    check_plant(rng, trays, cable_count=5, longest=3)
     warned += any("overlaps" in warning for warning in warnings_of(Plant(trays)))
 assert 50 < warned < 100, warned
 

@@ -1,10 +1,11 @@
 #!/usr/bin/env python3
-"""Runs model.py's comparison on schedules with priorities, and checks where their order gives way."""
+"""Compares the program with the model on schedules with priorities, and checks where their order gives way."""
 import collections
 import random
 
-from model import KINDS_FOR_OPEN_ROUTES, KINDS_OF_MESSAGE, check_random_plants, expect_same, make_schedule, take_turns, typed_reasons, verdict_of
-from support.generators import square_plant
+from support.comparison import KINDS_FOR_OPEN_ROUTES, KINDS_OF_MESSAGE, check_random_plants, expect_same
+from support.generators import make_schedule, square_plant
+from support.model import take_turns, typed_reasons, verdict_of
 from support.plant import Plant
 from support.program import run_schedule
 

@@ -1,8 +1,9 @@
-"""Makes up tray files."""
+"""Makes up tray files and schedules."""
 import collections
 import itertools
 import math
 
+from support.model import Cable
 from support.plant import number
 
 AXES = [(1, 0, 0), (0, 1, 0), (0, 0, 1)]
@@ -80,3 +81,43 @@ def forked_plant(rng):
             length = rng.randrange(3_000_000, 9_000_000)
             spans.append([at, tuple(start + round(length * share) for start, share in zip(at, step))])
     return tray_lines(rng, spans, [300], [2000, 10**6], [300, 450, 900], fitted=0.9)
+
+
+def make_cable(rng, name, plant, longest):
+    route = [f"S{rng.randrange(len(plant.segments))}"]
+    at = rng.choice(plant.segments[route[0]].ends)
+    for _ in range(rng.randrange(longest)):
+        onward = [arm for arm in plant.arms[at] if arm != route[-1]]
+        if not onward:
+            break
+        route.append(rng.choice(onward))
+        at = plant.other_end(route[-1], at)
+    if rng.random() < 0.2:  # A slip of the designer's, which may also be an unknown id.
+        route.insert(rng.randrange(len(route) + 1), f"S{rng.randrange(len(plant.segments) + 2)}")
+    if rng.random() < 0.01:
+        route = []
+    return Cable(name, route, rng.choice([8000, 12_700, 21_500, 40_000]), 1000 * rng.choice([100, 300, 450, 451]))
+
+
+def open_up(rng, cable, plant):
+    """Puts stars in the route, between its ids or in place of some, or asks for any segments at all."""
+    ids = cable.route or ["S0"]
+    if rng.random() < 0.3:
+        ids = rng.choices(list(plant.segments), k=rng.randint(2, 4))
+    if rng.random() < 0.2:
+        again = rng.randrange(len(ids))
+        ids = ids[: again + 1] + ids[again:]
+    ids = ids[:1] + [name for name in ids[1:-1] if rng.random() < 0.5] + ids[-1:]
+    route = ids[:1]
+    for before, name in zip(ids, ids[1:]):
+        is_direct = (before, name) in zip(cable.route, cable.route[1:]) and rng.random() < 0.5
+        route += [name] if is_direct else ["*", name]
+    if rng.random() < 0.05:
+        route.insert(rng.randrange(len(route) + 1), "*")
+    return cable._replace(route=route)
+
+
+def make_schedule(rng, plant, cable_count, longest, open_share, priorities):
+    schedule = [make_cable(rng, f"W<{n}>&", plant, longest) for n in range(cable_count)]
+    schedule = [open_up(rng, cable, plant) if rng.random() < open_share else cable for cable in schedule]
+    return [cable._replace(priority=rng.choice(priorities)) if priorities else cable for cable in schedule]

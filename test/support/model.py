@@ -1,65 +1,16 @@
-#!/usr/bin/env python3
-"""Compares the built program with a plain model of SPEC.md and NOTES.md, on random plants.
+"""A plain model of the program: each cable's verdict, the words on each tag, and the warnings.
 
-The model walks a cable from point to point, and shares nothing with the program.
+It walks a cable from point to point through a Plant, and shares nothing with the program.
 """
 import collections
-import csv
 import fractions
 import heapq
-import itertools
 import math
-import random
-import re
 
-from support.drawing import Drawing, Index, around
-from support.generators import square_plant
-from support.picture import Drawn, Picture, paint_for
-from support.plant import SLACK, Plant, degrees_turned, number
-from support.program import run_files, run_schedule
+from support.drawing import Index, around
+from support.plant import SLACK, degrees_turned, number
 
 Cable = collections.namedtuple("Cable", "id route diameter min_radius priority", defaults=[None])
-# What's named like this is ringed.
-BLAME = r"(?:on route [^,]+, )?(?:segment|fitting|the route crosses the crotch of fitting) (\S+)"
-KINDS_OF_MESSAGE = {
-    "drawn", "no route", "no segment", "doesn't connect", "doubles back", "no fitting", "would hold",
-    "straight through", "horizontal bend", "elevation change", "fittings need", "crotch",
-}
-KINDS_FOR_OPEN_ROUTES = {"drawn: ", "on route", "on each side", "no run of trays"}
-
-
-def make_cable(rng, name, plant, longest):
-    route = [f"S{rng.randrange(len(plant.segments))}"]
-    at = rng.choice(plant.segments[route[0]].ends)
-    for _ in range(rng.randrange(longest)):
-        onward = [arm for arm in plant.arms[at] if arm != route[-1]]
-        if not onward:
-            break
-        route.append(rng.choice(onward))
-        at = plant.other_end(route[-1], at)
-    if rng.random() < 0.2:  # A slip of the designer's, which may also be an unknown id.
-        route.insert(rng.randrange(len(route) + 1), f"S{rng.randrange(len(plant.segments) + 2)}")
-    if rng.random() < 0.01:
-        route = []
-    return Cable(name, route, rng.choice([8000, 12_700, 21_500, 40_000]), 1000 * rng.choice([100, 300, 450, 451]))
-
-
-def open_up(rng, cable, plant):
-    """Puts stars in the route, between its ids or in place of some, or asks for any segments at all."""
-    ids = cable.route or ["S0"]
-    if rng.random() < 0.3:
-        ids = rng.choices(list(plant.segments), k=rng.randint(2, 4))
-    if rng.random() < 0.2:
-        again = rng.randrange(len(ids))
-        ids = ids[: again + 1] + ids[again:]
-    ids = ids[:1] + [name for name in ids[1:-1] if rng.random() < 0.5] + ids[-1:]
-    route = ids[:1]
-    for before, name in zip(ids, ids[1:]):
-        is_direct = (before, name) in zip(cable.route, cable.route[1:]) and rng.random() < 0.5
-        route += [name] if is_direct else ["*", name]
-    if rng.random() < 0.05:
-        route.insert(rng.randrange(len(route) + 1), "*")
-    return cable._replace(route=route)
 
 
 def walk(cable, plant):
@@ -255,90 +206,3 @@ def warnings_of(plant):
         first = next(other for other in index.touching(box) if plant.overlap(name, other))
         if first != name:
             yield f"warning: segment {name} overlaps {first}, so their room is counted twice"
-
-
-def expect_same(found, expected):
-    for one, other in itertools.zip_longest(found, expected):
-        assert one == other, f"found {one}, but expected {other}"
-
-
-def check_pull_list(plant, pulled):
-    with open("pull.csv", newline="") as rows:
-        expect_same(csv.reader(rows), [["id", "route", "diameter", "min_bend_radius", "length", "priority"]] + [
-            [name, " ".join(route), number(diameter), number(min_radius), str(plant.route_mm(route)), "1"]
-            for name, route, diameter, min_radius, _ in pulled
-        ])
-
-
-def check_as_next_schedule(pulled, tags):
-    ran = run_files("trays", "pull.csv", drawing="again.svg")
-    assert ran.returncode == 0, ran.stderr
-    expect_same(ran.stdout.splitlines(), [f"{cable.id}: drawn" for cable in pulled])
-    expect_same(sorted(tag.words for tag in Drawing("again.svg").tags), sorted(tag.words for tag in tags))
-
-
-def make_schedule(rng, plant, cable_count, longest, open_share, priorities):
-    schedule = [make_cable(rng, f"W<{n}>&", plant, longest) for n in range(cable_count)]
-    schedule = [open_up(rng, cable, plant) if rng.random() < open_share else cable for cable in schedule]
-    return [cable._replace(priority=rng.choice(priorities)) if priorities else cable for cable in schedule]
-
-
-def check(rng, trays, cable_count, longest, open_share=0, priorities=()):
-    """Returns the kinds of message that came up."""
-    plant = Plant(trays)
-    schedule = make_schedule(rng, plant, cable_count, longest, open_share, priorities)
-    cables, reasons, held = judge(schedule, plant)
-    verdicts = [verdict_of(plant, *each) for each in zip(schedule, cables, reasons)]
-
-    ran = run_schedule(trays, schedule)
-    assert ran.returncode == any(reasons), ran.stderr
-    expect_same(ran.stdout.splitlines(), [f"{cable.id}: {verdict}" for cable, verdict in zip(cables, verdicts)])
-
-    rejected = sum(map(bool, reasons))
-    summary = f"{counted(len(cables) - rejected)} drawn, {rejected:,} rejected"
-    warnings = list(warnings_of(plant))
-    expect_same(ran.stderr.splitlines(), [*warnings, summary])
-
-    drawing = Drawing("iso.svg")
-    assert drawing.notes == ["Cable tray isometric", f"{summary}. Lengths are in mm.", "N", *warnings], drawing.notes
-    expect_same([(*words[:3], " ".join(words[3:])) for words, _ in drawing.rows], [
-        (name, number(diameter), number(min_radius), verdict if reason else f"drawn: {' '.join(route)}")
-        for (name, route, diameter, min_radius, _), reason, verdict in zip(cables, reasons, verdicts)
-    ])
-    expect_same(sorted(tag.words for tag in drawing.tags), sorted(tags_of(plant, held)))
-    blamed = {found[1] for reason in reasons if (found := re.match(BLAME, reason or ""))}
-    assert drawing.ringed() == blamed, drawing.ringed() ^ blamed
-
-    # A drawn cable is painted in the color of its row's key, and a rejected one has no color.
-    drawn = []
-    for cable, reason, row in zip(cables, reasons, drawing.rows):
-        assert (row.color is None) == bool(reason), row
-        if not reason:
-            points, _ = walk(cable, plant)
-            drawn.append(Drawn(row.color, cable.route, points[0], points[-1]))
-    assert {piece.color for piece in drawing.pieces} == set().union(*paint_for(drawn).values()) - {"bundle"}
-
-    picture = Picture(drawing, plant)
-    faults = drawing.faults() + picture.stray_leaders() + picture.stray_beds() + picture.stray_bundles()
-    faults += picture.miscounted_segments(drawn) + picture.broken_cables(drawn)
-    assert not faults, faults[:5]
-
-    pulled = [cable for cable, reason in zip(cables, reasons) if not reason]
-    check_pull_list(plant, pulled)
-    if open_share:
-        check_as_next_schedule(pulled, drawing.tags)
-    return {kind for kind in KINDS_OF_MESSAGE | KINDS_FOR_OPEN_ROUTES if kind in ran.stdout + ran.stderr}
-
-
-def check_random_plants(make_trays, expected_kinds, open_share=0, plants=100, priorities=()):
-    kinds = set()
-    for seed in range(plants):
-        print("seed", seed)
-        rng = random.Random(seed)
-        kinds |= check(rng, make_trays(rng), cable_count=40, longest=7, open_share=open_share, priorities=priorities)
-    assert kinds == expected_kinds, kinds
-
-
-if __name__ == "__main__":
-    kinds = KINDS_OF_MESSAGE - {"fittings need", "crotch"}
-    check_random_plants(lambda rng: square_plant(rng, size=2, fills=[500, 2000, 5000]), kinds)
