@@ -3,9 +3,10 @@
 import collections
 import random
 
+from support.comparison import drawn_cables
 from support.generators import grid_spans, make_cable, tray_lines
 from support.model import Cable, walk
-from support.picture import MOST_SINGLE, Drawn, Picture
+from support.picture import MOST_SINGLE, Picture
 from support.plant import Plant
 from support.tag_checks import check_tags
 
@@ -29,10 +30,7 @@ def check_crowd(rng):
         rng.shuffle(cables)
 
     drawing = check_tags(trays, [f"W{n},{' '.join(cable.route)},5,100" for n, cable in enumerate(cables)], {})
-    drawn = []
-    for cable, row in zip(cables, drawing.rows, strict=True):
-        points, _ = walk(cable, plant)
-        drawn.append(Drawn(row.color, cable.route, points[0], points[-1]))
+    drawn = drawn_cables(plant, cables, [None] * len(cables), drawing.rows)
 
     picture = Picture(drawing, plant)
     faults = picture.miscounted_segments(drawn) + picture.miscounted_curves(drawn)

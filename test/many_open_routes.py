@@ -1,20 +1,16 @@
 #!/usr/bin/env python3
 """Checks that 5,000 open routes among 2,000 segments take under a minute, and that their pull list holds."""
 import random
-import time
 
 from support.comparison import check_as_next_schedule, expect_same
 from support.drawing import Drawing
-from support.generators import square_plant
-from support.model import Cable, judge, verdict_of
-from support.plant import Plant
-from support.program import run_schedule
+from support.generators import plant_for_many_routes
+from support.model import Cable, judge, report_of
+from support.program import run_within_a_minute
 
 rng = random.Random(0)
-trays = square_plant(rng, size=22, fills=[5000, 20_000])
-plant = Plant(trays)
+trays, plant = plant_for_many_routes(rng)
 names = list(plant.segments)
-assert len(names) >= 2000
 
 # The trays fill up, so that many cables need more than one search.
 schedule = [
@@ -22,16 +18,13 @@ schedule = [
     for n in range(5000)
 ]
 
-started = time.monotonic()
-lines = run_schedule(trays, schedule).stdout.splitlines()
-seconds = time.monotonic() - started
-assert seconds < 60, seconds
+lines = run_within_a_minute(trays, schedule).stdout.splitlines()
 assert len(lines) == len(schedule)
 
 # The model is too slow for them all, but no cable's verdict depends on a later one.
 first = schedule[:60]
 cables, reasons, _ = judge(first, plant)
-expect_same(lines[:60], [f"{each[0].id}: {verdict_of(plant, *each)}" for each in zip(first, cables, reasons)])
+expect_same(lines[:60], report_of(plant, first, cables, reasons))
 
 pulled = [cable for cable, line in zip(schedule, lines) if ": drawn: " in line]
 assert 1000 < len(pulled) < 4000, len(pulled)

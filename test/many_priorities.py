@@ -1,20 +1,16 @@
 #!/usr/bin/env python3
 """Checks that 5,000 open routes, ahead of 5,000 typed ones, take under a minute and none of their room."""
 import random
-import time
 
 from support.comparison import check_as_next_schedule, expect_same
 from support.drawing import Drawing
-from support.generators import make_schedule, square_plant
+from support.generators import make_schedule, plant_for_many_routes
 from support.model import Cable, typed_reasons, verdict_of
-from support.plant import Plant
-from support.program import run_schedule
+from support.program import run_within_a_minute
 
 rng = random.Random(0)
-trays = square_plant(rng, size=22, fills=[5000, 20_000])
-plant = Plant(trays)
+trays, plant = plant_for_many_routes(rng)
 names = list(plant.segments)
-assert len(names) >= 2000
 
 # Many of the open cables want room that's kept for the typed ones, and so are routed twice.
 typed = make_schedule(rng, plant, cable_count=5000, longest=15, open_share=0, priorities=[None, *range(50, 100)])
@@ -23,10 +19,7 @@ schedule = typed + [
     for n in range(5000)
 ]
 
-started = time.monotonic()
-lines = run_schedule(trays, schedule).stdout.splitlines()
-seconds = time.monotonic() - started
-assert seconds < 60, seconds
+lines = run_within_a_minute(trays, schedule).stdout.splitlines()
 expect_same([line.split(": ")[0] for line in lines], [cable.id for cable in schedule])
 
 alone = typed_reasons(typed, plant)

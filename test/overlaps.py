@@ -1,13 +1,12 @@
 #!/usr/bin/env python3
 """Compares the program with the model on plants whose segments lie along a few lines, or just beside them."""
 import random
-import time
 
 from support.comparison import check_plant
 from support.generators import segment, tray_lines
 from support.model import warnings_of
 from support.plant import Plant
-from support.program import run_schedule
+from support.program import run_within_a_minute
 
 
 def plant_on_lines(rng):
@@ -37,7 +36,5 @@ assert 50 < warned < 100, warned
 
 # A long run isn't slow, and the last of its segments can still overlap the first.
 tunnel = [segment(f"S{n}", (3000 * n, 0, 0), (3000 * n + 3000, 0, 0)) for n in range(20_000)]
-started = time.monotonic()
-ran = run_schedule(tunnel + [segment("ALL", (3000 * 20_000, 0, 0), (0, 0, 0))], [])
-assert time.monotonic() - started < 60
+ran = run_within_a_minute(tunnel + [segment("ALL", (3000 * 20_000, 0, 0), (0, 0, 0))], [])
 assert ran.stderr.splitlines()[:-1] == ["warning: segment ALL overlaps S0, so their room is counted twice"], ran.stderr

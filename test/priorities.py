@@ -5,7 +5,7 @@ import random
 
 from support.comparison import KINDS_FOR_OPEN_ROUTES, KINDS_OF_MESSAGE, check_random_plants, expect_same
 from support.generators import make_schedule, square_plant
-from support.model import take_turns, typed_reasons, verdict_of
+from support.model import report_of, take_turns, typed_reasons, verdict_of
 from support.plant import Plant
 from support.program import run_schedule
 
@@ -38,5 +38,5 @@ for seed in range(200):
             f"{cable.id}: {verdict_of(plant, cable, cable, alone[cable.id])}" for cable in schedule if cable.id in alone
         ])
     else:
-        expect_same(lines, [f"{each[0].id}: {verdict_of(plant, *each)}" for each in zip(schedule, cables, reasons)])
+        expect_same(lines, report_of(plant, schedule, cables, reasons))
 assert min(clashes[False], clashes[True]) >= 30, clashes

@@ -6,7 +6,7 @@ import re
 
 from support.drawing import Drawing
 from support.generators import make_schedule
-from support.model import counted, judge, tags_of, verdict_of, walk, warnings_of
+from support.model import counted, judge, report_of, tags_of, walk, warnings_of
 from support.picture import Drawn, Picture, paint_for
 from support.plant import Plant, number
 from support.program import run_files, run_schedule
@@ -23,6 +23,17 @@ KINDS_FOR_OPEN_ROUTES = {"drawn: ", "on route", "on each side", "no run of trays
 def expect_same(found, expected):
     for one, other in itertools.zip_longest(found, expected):
         assert one == other, f"found {one}, but expected {other}"
+
+
+def drawn_cables(plant, cables, reasons, rows):
+    """A drawn cable is painted in the color of its row's key, and a rejected one has no color."""
+    drawn = []
+    for cable, reason, row in zip(cables, reasons, rows, strict=True):
+        assert (row.color is None) == bool(reason), row
+        if not reason:
+            points, _ = walk(cable, plant)
+            drawn.append(Drawn(row.color, cable.route, points[0], points[-1]))
+    return drawn
 
 
 def check_pull_list(plant, pulled):
@@ -45,11 +56,10 @@ def check_plant(rng, trays, cable_count, longest, open_share=0, priorities=()):
     plant = Plant(trays)
     schedule = make_schedule(rng, plant, cable_count, longest, open_share, priorities)
     cables, reasons, held = judge(schedule, plant)
-    verdicts = [verdict_of(plant, *each) for each in zip(schedule, cables, reasons)]
 
     ran = run_schedule(trays, schedule)
     assert ran.returncode == any(reasons), ran.stderr
-    expect_same(ran.stdout.splitlines(), [f"{cable.id}: {verdict}" for cable, verdict in zip(cables, verdicts)])
+    expect_same(ran.stdout.splitlines(), report_of(plant, schedule, cables, reasons))
 
     rejected = sum(map(bool, reasons))
     summary = f"{counted(len(cables) - rejected)} drawn, {rejected:,} rejected"
@@ -59,20 +69,14 @@ def check_plant(rng, trays, cable_count, longest, open_share=0, priorities=()):
     drawing = Drawing("iso.svg")
     assert drawing.notes == ["Cable tray isometric", f"{summary}. Lengths are in mm.", "N", *warnings], drawing.notes
     expect_same([(*words[:3], " ".join(words[3:])) for words, _ in drawing.rows], [
-        (name, number(diameter), number(min_radius), verdict if reason else f"drawn: {' '.join(route)}")
-        for (name, route, diameter, min_radius, _), reason, verdict in zip(cables, reasons, verdicts)
+        (name, number(diameter), number(min_radius), f"rejected: {reason}" if reason else f"drawn: {' '.join(route)}")
+        for (name, route, diameter, min_radius, _), reason in zip(cables, reasons)
     ])
     expect_same(sorted(tag.words for tag in drawing.tags), sorted(tags_of(plant, held)))
     blamed = {found[1] for reason in reasons if (found := re.match(BLAME, reason or ""))}
     assert drawing.ringed() == blamed, drawing.ringed() ^ blamed
 
-    # A drawn cable is painted in the color of its row's key, and a rejected one has no color.
-    drawn = []
-    for cable, reason, row in zip(cables, reasons, drawing.rows):
-        assert (row.color is None) == bool(reason), row
-        if not reason:
-            points, _ = walk(cable, plant)
-            drawn.append(Drawn(row.color, cable.route, points[0], points[-1]))
+    drawn = drawn_cables(plant, cables, reasons, drawing.rows)
     assert {piece.color for piece in drawing.pieces} == set().union(*paint_for(drawn).values()) - {"bundle"}
 
     picture = Picture(drawing, plant)

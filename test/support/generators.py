@@ -4,7 +4,7 @@ import itertools
 import math
 
 from support.model import Cable
-from support.plant import number
+from support.plant import Plant, number
 
 AXES = [(1, 0, 0), (0, 1, 0), (0, 0, 1)]
 
@@ -47,6 +47,14 @@ def square_plant(rng, size, fills):
     spans = grid_spans(rng, size, [(axis, 0.7) for axis in AXES])
     spans = [[tuple(n * 3_000_000 for n in node) for node in span] for span in spans]
     return tray_lines(rng, spans, [300], fills, [300] + [450, 600, 900] * 4, fitted=0.95)
+
+
+def plant_for_many_routes(rng):
+    """Returns the lines of a square plant with at least 2,000 segments, and their Plant."""
+    trays = square_plant(rng, size=22, fills=[5000, 20_000])
+    plant = Plant(trays)
+    assert len(plant.segments) >= 2000
+    return trays, plant
 
 
 def odd_plant(rng):

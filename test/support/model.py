@@ -173,6 +173,10 @@ def verdict_of(plant, asked, cable, reason):
     return f"drawn: {' '.join(cable.route)} ({plant.route_mm(cable.route)} mm)" if "*" in asked.route else "drawn"
 
 
+def report_of(plant, schedule, cables, reasons):
+    return [f"{asked.id}: {verdict_of(plant, asked, *found)}" for asked, *found in zip(schedule, cables, reasons)]
+
+
 def counted(cables):
     return f"{cables:,} cable{'s' * (cables != 1)}"
 

@@ -1,6 +1,7 @@
 """Runs the built program, $PROGRAM, in the current folder. No other Python file starts it."""
 import os
 import subprocess
+import time
 
 from support.plant import number
 
@@ -29,3 +30,11 @@ def run_schedule(trays, cables):
         row = f"{name},{' '.join(route)},{number(diameter)},{number(min_radius)}"
         rows.append(f"{row},{priority or ''}" if has_priorities else row)
     return run_lines(trays, rows, f"{COLUMNS},priority" if has_priorities else COLUMNS, pull_list="pull.csv")
+
+
+def run_within_a_minute(trays, cables):
+    started = time.monotonic()
+    ran = run_schedule(trays, cables)
+    seconds = time.monotonic() - started
+    assert seconds < 60, seconds
+    return ran
