@@ -74,8 +74,8 @@ fn row(layout: Layout, columns: Columns, position: Size, outcome: Outcome) -> Bl
   }
 }
 
-pub fn warning(doubt: Warning) -> Block {
-  text = doubt.words(isolate)
+pub fn warning_line(warning: Warning) -> Block {
+  text = warning.words(isolate)
   Block {
     markup: lettering.line(text, left, class: "warning"),
     width: width_of(text) + 2.0 * left,

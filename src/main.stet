@@ -136,10 +136,10 @@ fn run(options: Options) -> Bool {
   layout = read_input(options.trays, tray_file.read)
   schedule = read_input(options.cables, cable_file.read)
   checked = review.run(layout, schedule.cables)
-  doubts = warnings.of(layout)
+  tray_warnings = warnings.of(layout)
 
   if options.pull_list is some(file) { check_pull_list(options, file) }
-  save_drawing(options, sheet.draw(layout, checked, doubts))
+  save_drawing(options, sheet.draw(layout, checked, tray_warnings))
   if options.pull_list is some(file) {
     save_pull_list(options, file, pull_list.text(layout, checked))
   }
@@ -148,8 +148,8 @@ fn run(options: Options) -> Bool {
     fail Failure.write_failed("the report is incomplete: {e.text()}")
   }
 
-  for doubt in doubts { io.print_error(doubt.words(id => id)) }
-  if schedule.warning() is some(doubt) { io.print_error(doubt) }
+  for warning in tray_warnings { io.print_error(warning.words(id => id)) }
+  if schedule.warning() is some(warning) { io.print_error(warning) }
   io.print_error(report.summary(checked))
   checked.rejected_count() == 0
 }

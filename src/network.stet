@@ -1,8 +1,8 @@
 // The ways that a cable can go through a plant. They're found once, and not for each cable.
+import ./crotches { Wyes }
 import ./trays { Layout, Point, Segment }
 import ./turns
 import ./units { Length }
-import ./wyes { Wyes }
 
 // What a cable passes between two segments. A crotch and a corner with no fitting are both barred.
 pub type Joint = splice | fitting(radius: Length) | barred
@@ -22,7 +22,7 @@ pub spec fn joint_at(layout: Layout, before: Segment, at: Point, after: Segment)
   opaque
   if not before.ends_at(at) or not after.ends_at(at) { return none }
   if after.ends_at(before.other_end(at)) or turns.reverses(before, at, after) { return none }
-  if wyes.is_crotch(layout, before, at, after) { return :barred }
+  if crotches.is_crotch(layout, before, at, after) { return :barred }
   if layout.fittings.get(at) is some(fitting) { return :fitting(fitting.radius) }
   if turns.goes_straight(before, at, after) { :splice } else { :barred }
 }
@@ -69,14 +69,8 @@ pub spec fn Network.is_of(self, layout: Layout) -> Bool {
 }
 
 // Returns none if a cable would double back.
-fn joint_between(
-  layout: Layout,
-  forks: Wyes,
-  before: Segment,
-  at: Point,
-  after: Segment,
-) -> Joint? {
-  proved require forks.are_of(layout) and before.ends_at(at) and after.ends_at(at)
+fn joint_between(layout: Layout, wyes: Wyes, before: Segment, at: Point, after: Segment) -> Joint? {
+  proved require wyes.are_of(layout) and before.ends_at(at) and after.ends_at(at)
   proved require (any _, each in layout.segments { each == before })
     and any _, each in layout.segments { each == after }
   claim result == joint_at(layout, before, at, after)
@@ -85,7 +79,7 @@ fn joint_between(
   if after.ends_at(before.other_end(at)) or turn.is_reversal() { return none }
 
   match layout.fittings.get(at) {
-    some(fitting) => if forks.has_crotch(before, at, after) {
+    some(fitting) => if wyes.has_crotch(before, at, after) {
       :barred
     } else {
       :fitting(fitting.radius)
@@ -131,12 +125,12 @@ fn positions_by_end(headings: [Heading]) -> Map<Point, List<Size>> {
 
 fn ways_into(
   layout: Layout,
-  forks: Wyes,
+  wyes: Wyes,
   headings: [Heading],
   arriving: Map<Point, List<Size>>,
   to: Heading,
 ) -> List<WayIn> {
-  proved require forks.are_of(layout) and are_headings(layout, headings) and is_heading(layout, to)
+  proved require wyes.are_of(layout) and are_headings(layout, headings) and is_heading(layout, to)
   proved require is_by_end(headings, arriving)
   claim are_ways_in(layout, headings, to, result)
 
@@ -155,7 +149,7 @@ fn ways_into(
       }
     }
 
-    if joint_between(layout, forks, layout.segment(headings[from].id), at, after) is some(joint) {
+    if joint_between(layout, wyes, layout.segment(headings[from].id), at, after) is some(joint) {
       ways.push(WayIn { from, joint })
     }
   }
@@ -167,15 +161,15 @@ fn ways_into(
   ways
 }
 
-pub fn of(layout: Layout, forks: Wyes) -> Network {
-  proved require forks.are_of(layout)
+pub fn of(layout: Layout, wyes: Wyes) -> Network {
+  proved require wyes.are_of(layout)
   claim result.is_of(layout)
 
   headings = headings_of(layout)
   arriving = positions_by_end(headings)
   var ways_in = List<List<WayIn>>()
   for heading in headings {
-    ways_in.push(ways_into(layout, forks, headings, arriving, heading))
+    ways_in.push(ways_into(layout, wyes, headings, arriving, heading))
   }
 
   Network { headings, ways_in }

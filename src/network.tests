@@ -1,10 +1,10 @@
+import ./crotches
 import ./helpers { plant }
 import ./tray_file
-import ./wyes
 
 // Returns each segment that leads into this one, by either of its ends, and the joint there.
 fn entries(layout: Layout, id: Str) -> List<(Text, Joint)> {
-  built = of(layout, wyes.of(layout))
+  built = of(layout, crotches.wyes_of(layout))
   var ways = List<(Text, Joint)>()
   for position, heading in built.headings {
     if heading.id != id { continue }

@@ -4,6 +4,7 @@
 part proofs/review
 
 import ./cables { Cable }
+import ./crotches { Wyes }
 import ./network as networks { Network }
 import ./patterns { Problem }
 import ./priorities
@@ -11,7 +12,6 @@ import ./routes { Blocked }
 import ./search { Rules }
 import ./trays { Layout }
 import ./units { SquareMm }
-import ./wyes { Wyes }
 
 pub type Verdict = drawn | no_route | blocked(Blocked) | overfills(Overfill) | unrouted(Problem)
 
@@ -250,8 +250,8 @@ fn first_overfill(layout: Layout, loads: Map<Text, Load>, cable: Cable) -> Overf
   none
 }
 
-fn judge(layout: Layout, forks: Wyes, loads: Map<Text, Load>, cable: Cable) -> Verdict {
-  proved require forks.are_of(layout)
+fn judge(layout: Layout, wyes: Wyes, loads: Map<Text, Load>, cable: Cable) -> Verdict {
+  proved require wyes.are_of(layout)
   claim is_justified(layout, cable, result) and result is not :unrouted(_)
   claim if result is :drawn { fits_beside(layout, loads, cable) }
   claim if result is :overfills(full) {
@@ -262,7 +262,7 @@ fn judge(layout: Layout, forks: Wyes, loads: Map<Text, Load>, cable: Cable) -> V
   if cable.route.is_empty() { return :no_route }
 
   // A bend comes before fill, so that a tight fitting is named even if a segment is also full.
-  if routes.first_obstacle(layout, forks, cable) is some(blocked) { return :blocked(blocked) }
+  if routes.first_obstacle(layout, wyes, cable) is some(blocked) { return :blocked(blocked) }
   if first_overfill(layout, loads, cable) is some(full) { return :overfills(full) }
   :drawn
 }
@@ -317,12 +317,12 @@ fn find_route(
 // Finds the cable a route, and then judges it as if that had been typed.
 fn judge_open(
   layout: Layout,
-  forks: Wyes,
+  wyes: Wyes,
   network: Network,
   loads: Map<Text, Load>,
   asked: Cable,
 ) -> Outcome {
-  proved require forks.are_of(layout) and network.is_of(layout) and patterns.is_open(asked.route)
+  proved require wyes.are_of(layout) and network.is_of(layout) and patterns.is_open(asked.route)
   claim is_due(layout, loads, asked, result)
 
   if patterns.check(layout, asked.route) is some(problem) {
@@ -340,7 +340,7 @@ fn judge_open(
   route = find_route(network, rules, asked.route, proof_only(layout))
     else return Outcome { cable: asked, verdict: :unrouted(:no_match), is_open: true }
   cable = Cable { ..asked, route }
-  verdict = judge(layout, forks, loads, cable)
+  verdict = judge(layout, wyes, loads, cable)
   proof candidate_fits_once(layout, loads, asked, cable, verdict)
   Outcome { cable, verdict, is_open: true }
 }
@@ -349,20 +349,20 @@ fn judge_open(
 // ones that come later. Those only count if the cable would take room that they need.
 fn take_open_turn(
   layout: Layout,
-  forks: Wyes,
+  wyes: Wyes,
   network: Network,
   earlier: Map<Text, Load>,
   kept: Map<Text, Load>,
   asked: Cable,
 ) -> Outcome {
-  proved require forks.are_of(layout) and network.is_of(layout) and patterns.is_open(asked.route)
+  proved require wyes.are_of(layout) and network.is_of(layout) and patterns.is_open(asked.route)
   claim answers(result, asked) and is_justified(layout, result.cable, result.verdict)
   claim is_due_in_turn(layout, earlier, kept, asked, result)
   claim if result.verdict is :drawn { fits_beside(layout, kept, result.cable) }
 
-  wanted = judge_open(layout, forks, network, earlier, asked)
+  wanted = judge_open(layout, wyes, network, earlier, asked)
   if wanted.verdict is :drawn and first_overfill(layout, kept, wanted.cable) is not none {
-    return judge_open(layout, forks, network, kept, asked)
+    return judge_open(layout, wyes, network, kept, asked)
   }
 
   wanted
@@ -377,8 +377,8 @@ spec fn loads_add_up(outcomes: [Outcome], loads: Map<Text, Load>) -> Bool {
 }
 
 // Places the cables that have no star, and leaves the others unrouted.
-fn place_typed(layout: Layout, forks: Wyes, schedule: [Cable]) -> Review {
-  proved require forks.are_of(layout)
+fn place_typed(layout: Layout, wyes: Wyes, schedule: [Cable]) -> Review {
+  proved require wyes.are_of(layout)
   claim result.outcomes.size == schedule.size
   claim every index, outcome in result.outcomes {
     outcome.cable == schedule[index]
@@ -405,7 +405,7 @@ fn place_typed(layout: Layout, forks: Wyes, schedule: [Cable]) -> Review {
     verdict: Verdict = if is_open {
       :unrouted(:no_match)
     } else {
-      judge(layout, forks, loads, cable)
+      judge(layout, wyes, loads, cable)
     }
 
     if verdict is :drawn {
@@ -429,13 +429,13 @@ fn place_all(layout: Layout, queue: [Cable]) -> Review {
 
   claim fits(layout, result.loads) and loads_add_up(result.outcomes, result.loads)
 
-  forks = wyes.of(layout)
-  Review { outcomes: typed, loads: typed_loads } = place_typed(layout, forks, queue)
+  wyes = crotches.wyes_of(layout)
+  Review { outcomes: typed, loads: typed_loads } = place_typed(layout, wyes, queue)
   if not typed.any(outcome => outcome.is_open) {
     return Review { outcomes: typed, loads: typed_loads }
   }
 
-  network = networks.of(layout, forks)
+  network = networks.of(layout, wyes)
   var outcomes = List<Outcome>(), loads = typed_loads, earlier = Map<Text, Load>()
   spec var earlier_at = List<Map<Text, Load>>()
   spec var kept_at = List<Map<Text, Load>>()
@@ -480,7 +480,7 @@ fn place_all(layout: Layout, queue: [Cable]) -> Review {
     spec earlier_at += [earlier]
     spec kept_at += [loads]
     settled = if outcome.is_open {
-      take_open_turn(layout, forks, network, earlier, loads, outcome.cable)
+      take_open_turn(layout, wyes, network, earlier, loads, outcome.cable)
     } else {
       outcome
     }

@@ -1,9 +1,9 @@
 // Follows one cable along its route, and finds the first place that it can't pass.
 import ./cables { Cable }
+import ./crotches { Wyes }
 import ./trays { Fitting, Layout, Point, Segment }
 import ./turns { Turn }
 import ./units { Length }
-import ./wyes { Wyes }
 
 // Why a cable can't enter a segment of its route.
 pub type Obstacle =
@@ -66,7 +66,7 @@ spec fn crosses_crotch(layout: Layout, route: [Text], step: Int) -> Bool {
     and layout.segments.get(route[step - 1]) is some(before)
     and layout.segments.get(route[step]) is some(after)
     and any at in [before.from, before.to] {
-      after.ends_at(at) and wyes.is_crotch(layout, before, at, after)
+      after.ends_at(at) and crotches.is_crotch(layout, before, at, after)
     }
 }
 
@@ -117,9 +117,9 @@ spec fn is_real(layout: Layout, cable: Cable, step: Int, obstacle: Obstacle) -> 
     :crotch(named, turn) => not doubles_back_at(layout, route, step, before, at, after)
       and layout.fittings.get(at) == named
       and identical(turn, turns.of(before, at, after))
-      and wyes.is_crotch(layout, before, at, after)
+      and crotches.is_crotch(layout, before, at, after)
     :too_tight(named, turn) => not doubles_back_at(layout, route, step, before, at, after)
-      and not wyes.is_crotch(layout, before, at, after)
+      and not crotches.is_crotch(layout, before, at, after)
       and layout.fittings.get(at) == named
       and identical(turn, turns.of(before, at, after))
       and named.radius < cable.min_radius
@@ -167,9 +167,9 @@ pub fn joint(before: Segment, after: Segment) -> Point? {
   }
 }
 
-fn obstacle_at(layout: Layout, forks: Wyes, cable: Cable, step: Size) -> Obstacle? {
+fn obstacle_at(layout: Layout, wyes: Wyes, cable: Cable, step: Size) -> Obstacle? {
   require step < cable.route.size
-  proved require forks.are_of(layout)
+  proved require wyes.are_of(layout)
   proved require step == 0 or layout.segments.has(cable.route[step - 1])
   claim if result is some(obstacle) {
     is_real(layout, cable, step, obstacle)
@@ -191,7 +191,7 @@ fn obstacle_at(layout: Layout, forks: Wyes, cable: Cable, step: Size) -> Obstacl
 
   match layout.fittings.get(at) {
     // A crotch comes first, since a larger fitting wouldn't help.
-    some(fitting) => if forks.has_crotch(before, at, after) {
+    some(fitting) => if wyes.has_crotch(before, at, after) {
       :crotch(fitting, turn)
     } else if fitting.radius < cable.min_radius {
       :too_tight(fitting, turn)
@@ -202,8 +202,8 @@ fn obstacle_at(layout: Layout, forks: Wyes, cable: Cable, step: Size) -> Obstacl
   }
 }
 
-pub fn first_obstacle(layout: Layout, forks: Wyes, cable: Cable) -> Blocked? {
-  proved require forks.are_of(layout)
+pub fn first_obstacle(layout: Layout, wyes: Wyes, cable: Cable) -> Blocked? {
+  proved require wyes.are_of(layout)
   claim if result is some(blocked) {
     is_first_obstacle(layout, cable, blocked)
   } else {
@@ -211,7 +211,7 @@ pub fn first_obstacle(layout: Layout, forks: Wyes, cable: Cable) -> Blocked? {
   }
 
   for step in 0..cable.route.size {
-    if obstacle_at(layout, forks, cable, step) is some(obstacle) {
+    if obstacle_at(layout, wyes, cable, step) is some(obstacle) {
       return Blocked { step, obstacle }
     }
   }

@@ -2,7 +2,8 @@ import ./helpers { cable, plant }
 import ./tray_file
 
 fn verdict(layout: Layout, route: Str, min_radius: Length = 100) -> Text {
-  blocked = first_obstacle(layout, wyes.of(layout), cable(route, min_radius)) else return "clear"
+  blocked =
+    first_obstacle(layout, crotches.wyes_of(layout), cable(route, min_radius)) else return "clear"
   what: Text = match blocked.obstacle {
     :unknown_segment => "unknown"
     :gap => "gap"

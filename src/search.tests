@@ -1,7 +1,7 @@
+import ./crotches
 import ./helpers { cable, plant }
 import ./tray_file
 import ./trays { Fitting, Segment }
-import ./wyes
 
 fn found(
   layout: Layout,
@@ -12,7 +12,7 @@ fn found(
 ) -> Text {
   rules = Rules { full: Set.of(cable(full).route), min_radius, ignores_bars }
   route = shortest(
-    networks.of(layout, wyes.of(layout)),
+    networks.of(layout, crotches.wyes_of(layout)),
     rules,
     cable(pattern).route,
     proof_only(layout),

@@ -2,10 +2,10 @@
 // and curves through each joint. Nothing here affects a verdict.
 import vectors
 import extra/space
+import ./crotches { Wyes }
 import ./trays { Layout, Point, Segment, Vector }
 import ./turns
 import ./units
-import ./wyes { Wyes }
 
 // A cross-cut of a ribbon. `across` goes from its middle to one of its edges.
 pub data Cut { middle: Vector, across: Vector }
@@ -43,16 +43,16 @@ spec fn spans_crotch(layout: Layout, link: Link) -> Bool {
     and before.ends_at(link.at)
     and layout.segments.get(link.second) is some(after)
     and after.ends_at(link.at)
-    and wyes.is_crotch(layout, before, link.at, after)
+    and crotches.is_crotch(layout, before, link.at, after)
 }
 
-fn is_passable(layout: Layout, forks: Wyes, link: Link) -> Bool {
-  proved require forks.are_of(layout)
+fn is_passable(layout: Layout, wyes: Wyes, link: Link) -> Bool {
+  proved require wyes.are_of(layout)
   claim if result { not spans_crotch(layout, link) }
 
   (before, after) = (layout.segment(link.first), layout.segment(link.second))
   turn = turns.of(before, link.at, after)
-  if turn.is_reversal() or forks.has_crotch(before, link.at, after) { return false }
+  if turn.is_reversal() or wyes.has_crotch(before, link.at, after) { return false }
   turn.is_straight() or layout.fittings.has(link.at)
 }
 
@@ -60,13 +60,13 @@ fn is_passable(layout: Layout, forks: Wyes, link: Link) -> Bool {
 pub fn links_of(layout: Layout) -> List<Link> {
   claim every link in result { not spans_crotch(layout, link) }
 
-  forks = wyes.of(layout)
+  wyes = crotches.wyes_of(layout)
   var links = List<Link>()
   for at, ids in layout.segments_by_end() {
     for index, first in ids {
       for second in ids[index + 1..] {
         link = Link { first, second, at }
-        if is_passable(layout, forks, link) { links.push(link) }
+        if is_passable(layout, wyes, link) { links.push(link) }
       }
     }
   }

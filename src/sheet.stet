@@ -64,9 +64,9 @@ fn picture(layout: Layout, checked: Review) -> Block {
   }
 }
 
-pub fn draw(layout: Layout, checked: Review, doubts: [Warning] = []) -> Text {
+pub fn draw(layout: Layout, checked: Review, tray_warnings: [Warning] = []) -> Text {
   drawn = picture(layout, checked)
-  notes = listing.stack(doubts.map(listing.warning))
+  notes = listing.stack(tray_warnings.map(listing.warning_line))
   content =
     listing.stack([heading(checked, drawn.width), drawn, notes, listing.table_of(layout, checked)])
   (width, height) = (px(content.width), px(content.height + 16.0))

@@ -19,8 +19,8 @@ test "an id can't add markup" {
 
 test "ASCII ids aren't set apart or squeezed, even in a line with a degree sign" {
   schedule = [cable("A B"), cable("C R", 500), cable("D", diameter: 30)]
-  doubt = Warning.too_short("R", 1.0, 9.0)
-  svg = draw(plant(), review.run(plant(), schedule), [doubt])
+  warning = Warning.too_short("R", 1.0, 9.0)
+  svg = draw(plant(), review.run(plant(), schedule), [warning])
   expect svg.contains("90°") and svg.contains("mm²")
   expect not svg.contains(each("textLength", "\u{2068}", "\u{2069}"))
 }

@@ -54,7 +54,7 @@ fn can_go_on(
   false
 }
 
-pub fn of(layout: Layout) -> Wyes {
+pub fn wyes_of(layout: Layout) -> Wyes {
   claim result.are_of(layout)
 
   ids_by_end = layout.segments_by_end()
