@@ -1,5 +1,7 @@
 // Lays the drawn cables side by side in each segment, and finds the curves that they follow.
-import ./review { Outcome, Review }
+import ./fill
+import ./review { Review }
+import ./verdicts { Outcome }
 
 // A cable's way along one piece of tray. `cable` is its position in the schedule, and its lanes go
 // from -1 at one rail to 1 at the other.
@@ -81,7 +83,7 @@ pub fn of(checked: Review) -> Lanes {
         }
       }
 
-      count = review.load_of(checked.loads, id).count
+      count = fill.load_of(checked.loads, id).count
       edit strands = lanes.by_segment.get_or_insert(id, [])
       lane = 2.0 * F64(strands.size + 1) / F64(count + 1) - 1.0
       strands.push(Strand { cable, first_lane: lane, last_lane: lane })

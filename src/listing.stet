@@ -4,8 +4,9 @@ import unicode
 import ./lanes
 import ./lettering { isolate, width_of }
 import ./report { number }
-import ./review { Outcome, Review }
+import ./review { Review }
 import ./trays { Layout }
+import ./verdicts { Outcome }
 import ./view { px }
 import ./warnings { Warning }
 

@@ -1,10 +1,12 @@
 // Puts each cable's verdict into words.
 import ./cables { Cable }
+import ./fill { Overfill }
 import ./patterns { Problem }
-import ./review { Outcome, Overfill, Review }
+import ./review { Review }
 import ./routes { Blocked }
 import ./trays { Layout }
 import ./turns { Turn }
+import ./verdicts { Outcome }
 
 // Writes a number without trailing zeros.
 pub fn number<D: Decimal>(value: D) -> Text { value.text().without_trailing_zeros() }

@@ -1,14 +1,16 @@
 import ./cables { Priority }
+import ./fill { Load, Overfill }
 import ./helpers { Pick, cable, plant, schedule_of }
+import ./routes { Blocked }
 import ./tray_file
 
-fn verdicts(schedule: [Cable]) -> List<Verdict> {
+fn verdicts_on(schedule: [Cable]) -> List<Verdict> {
   run(plant(), schedule).outcomes.map(each => each.verdict)
 }
 
 test "a segment may be filled exactly, and no further" {
   thick = cable("C D", diameter: 20)
-  expect verdicts([thick, thick, cable("C D", diameter: 0.001)])
+  expect verdicts_on([thick, thick, cable("C D", diameter: 0.001)])
     == [:drawn, :drawn, :overfills(Overfill { segment: "D", needed: 628.321 })]
 }
 
@@ -20,11 +22,11 @@ test "a rejected cable takes no room, so a later one may still fit" {
 }
 
 test "a tight fitting is named even if a segment before it is full" {
-  expect verdicts([cable("A B C R", 500, 100)])[0]
+  expect verdicts_on([cable("A B C R", 500, 100)])[0]
     is :blocked(Blocked { step: 3, obstacle: :too_tight(_, _) })
 }
 
-test "a cable with no route is rejected" { expect verdicts([cable("")]) == [:no_route] }
+test "a cable with no route is rejected" { expect verdicts_on([cable("")]) == [:no_route] }
 
 test "a cable that loops through a segment twice takes twice the room" {
   ring = tray_file.read("""
@@ -47,7 +49,7 @@ test "open cables change no verdict on a typed one, whatever their place or prio
 ) {
   schedule = schedule_of(picks)
   expect run(plant(), schedule).outcomes.filter(each => not each.is_open).map(each => each.verdict)
-    == verdicts(schedule.filter(each => not each.route.has("*")))
+    == verdicts_on(schedule.filter(each => not each.route.has("*")))
 }
 
 test "a cable never loses room to a less important one, unless only that one is typed" (

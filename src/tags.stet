@@ -2,10 +2,11 @@
 import markup
 import unicode
 import vectors
+import ./fill { Load }
 import ./lettering { isolate }
 import ./placement { Page, Rectangle }
 import ./report { number }
-import ./review { Load, Review }
+import ./review { Review }
 import ./shapes { Curve, Cut, Shapes, Straight }
 import ./sight as sights { Sight }
 import ./trays { Layout, Point, Segment, Vector }
@@ -81,7 +82,7 @@ fn tags_of(layout: Layout, shaped: Shapes, checked: Review, sight: Sight, view: 
   faults = at_fault(checked)
   var tags = List<Tag>()
   for id, straight in shaped.straights {
-    load = review.load_of(checked.loads, id)
+    load = fill.load_of(checked.loads, id)
     cuts = cuts_along(straight)
     tags.push(Tag {
       anchor: sight.spot(view, :segment(id), cuts) else cuts[0].middle,
