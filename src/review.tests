@@ -3,6 +3,7 @@ import ./fill { Load, Overfill }
 import ./helpers { Pick, cable, plant, schedule_of }
 import ./routes { Blocked }
 import ./tray_file
+import ./verdicts { Verdict }
 
 fn verdicts_on(schedule: [Cable]) -> List<Verdict> {
   run(plant(), schedule).outcomes.map(each => each.verdict)
