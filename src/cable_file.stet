@@ -8,6 +8,7 @@ import csv
 import unicode
 import ./cables { Cable, Priority }
 import ./input { BadLine, Mistake }
+import ./swallowed_rows { RawSchedule }
 import ./units { Diameter, Length, Mm }
 
 // `misnamed_priority` is the position of a column that's ignored, but may have been meant for
@@ -113,52 +114,20 @@ fn next_row(edit reader: csv.Reader) -> Bool {
   false
 }
 
-// Whether a line would have both of a cable's sizes, if its quotes meant nothing.
-fn looks_like_cable(columns: Columns, line: Str) -> Bool {
-  cells = line.split(',').list()
-  [columns.diameter, columns.min_radius].all(column => {
-    cells.get(column) is some(cell) and unicode.trim(cell).to_float() is not none
-  })
-}
-
-const swallowed = "a quote joins this row to a later line that looks like a cable"
-const line_breaks = ascii_set("\r\n")
-
-// In CSV, all that's between two ditto marks is one cell, so a row can swallow those below it.
-fn check_lines(columns: Columns, row_lines: [Str], own_cables: Int) {
-  if row_lines.count(line => looks_like_cable(columns, line)) > own_cables {
-    fail Mistake { message: swallowed }
-  }
-}
-
-fn check_row(columns: Columns, lines: [Str], reader: csv.Reader, own_cables: Int) {
-  last_line = reader.line + reader.row.sum(cell => cell.count("\n"))
-  check_lines(columns, lines[reader.line - 1..last_line], own_cables)
-
-  // A quoted comma can keep the row's own line from looking like a cable, and so from counting.
-  for cell in reader.row {
-    as_written = "\"{cell}\""
-    check_lines(columns, as_written.split_in(line_breaks)[1..], own_cables: 0)
-  }
-}
-
-fn next_cable_row(edit reader: csv.Reader, columns: Columns, lines: [Str]) -> Bool {
-  is_found = next_row(edit reader) catch csv.ParseError(bad) {
-    // A ditto mark makes the next quote look wrong, which may be many rows down.
-    check_lines(columns, lines[reader.line - 1..bad.line], own_cables: 1)
-    fail bad
-  }
-
-  if is_found { check_row(columns, lines, reader, own_cables: 1) }
-  is_found
-}
-
-fn read_rows(edit reader: csv.Reader, lines: [Str]) -> Schedule {
+fn read_rows(edit reader: csv.Reader, text: Str) -> Schedule {
   columns = read_header(if next_row(edit reader) { reader.row } else { [] })
-  check_row(columns, lines, reader, own_cables: 0)
+  raw = RawSchedule { lines: text.lines(), size_columns: [columns.diameter, columns.min_radius] }
+  raw.check_header(reader)
 
   var cables = List<Cable>(), lines_by_id = Map<Text, Int>()
-  while next_cable_row(edit reader, columns, lines) {
+  loop {
+    has_row = next_row(edit reader) catch csv.ParseError(bad) {
+      raw.check_broken_row(reader, bad)
+      fail bad
+    }
+
+    if not has_row { break }
+    raw.check_row(reader)
     cable = read_cable(columns, reader.row)
     if lines_by_id.get(cable.id) is some(first) {
       fail Mistake { message: "{cable.id} is already the id on line {first}" }
@@ -173,7 +142,7 @@ fn read_rows(edit reader: csv.Reader, lines: [Str]) -> Schedule {
 
 pub fn read(text: Str) -> Schedule {
   var reader = csv.reader(text, ',')
-  read_rows(edit reader, text.lines()) catch e {
+  read_rows(edit reader, text) catch e {
     match e {
       Mistake(mistake) => fail BadLine { line: reader.line, message: mistake.message }
       csv.ParseError(bad) => fail BadLine { line: bad.line, message: "{bad.kind.message()}" }

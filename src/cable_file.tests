@@ -1,5 +1,7 @@
 import ./helpers { header, header_with_priority }
 
+const swallowed = swallowed_rows.message
+
 fn cables_in(text: Str) -> List<Cable> { read(text).cables }
 
 test "cables are read in order" {
@@ -60,7 +62,7 @@ test "other columns and blank rows never change what's read" (extras: List<Extra
 
   // It takes a line break and more numbers to make a second line that looks like a cable.
   others = extras.map(extra => extra.cell).join("")
-  may_swallow = others.find_in(line_breaks) is not none and others.bytes.any(c => c.is_digit())
+  may_swallow = (others.has('\r') or others.has('\n')) and others.bytes.any(c => c.is_digit())
   found = cables_in(writer.take_text()) catch e {
     if may_swallow and e.message == swallowed { return }
     fail e
