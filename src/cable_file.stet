@@ -10,15 +10,9 @@ import ./cables { Cable, Priority }
 import ./input { BadLine, Mistake }
 import ./swallowed_rows { RawSchedule }
 import ./units { Diameter, Length, Mm }
+import ./warnings { Warning }
 
-// `misnamed_priority` is the position of a column that's ignored, but may have been meant for
-// priorities.
-pub data Schedule { cables: List<Cable>, misnamed_priority: Size? }
-
-pub fn Schedule.warning(self) -> Text? {
-  column = try @misnamed_priority
-  "warning: column {column + 1} is ignored, since its name isn't just priority"
-}
+pub data Schedule { cables: List<Cable>, warnings: List<Warning> }
 
 // The position of each cell that's used, and how many cells a row has.
 data Columns {
@@ -27,43 +21,38 @@ data Columns {
   diameter: Size,
   min_radius: Size,
   priority: Size?,
-  misnamed_priority: Size?,
   count: Size,
 }
 
-fn find_column(names: [Text], name: Str) -> Size {
+// `label` begins the message if there are two such columns.
+fn find_column(names: [Text], name: Str, label: Str = "") -> Size? {
   if names.count(each => each == name) > 1 {
-    fail Mistake { message: "two columns have the same name" }
+    fail Mistake { message: "{label}two columns have the same name" }
   }
 
   names.find_where(each => each == name)
-    else fail Mistake { message: "the header has no column named {name}" }
 }
 
-fn find_priority_column(names: [Text]) -> Size? {
-  if names.count(each => each == "priority") > 1 {
-    fail Mistake { message: "priority: two columns have the same name" }
-  }
-
-  names.find_where(each => each == "priority")
+fn required_column(names: [Text], name: Str) -> Size {
+  find_column(names, name) else fail Mistake { message: "the header has no column named {name}" }
 }
 
-fn find_misnamed_priority(names: [Text]) -> Size? {
-  if names.any(each => each == "priority") { return none }
-  names.find_where(each => each.contains("priority"))
-}
-
-fn read_header(cells: [Text]) -> Columns {
-  names = cells.map(cell => unicode.trim(cell).lower_ascii())
+fn columns_of(names: [Text]) -> Columns {
   Columns {
-    id: find_column(names, "id"),
-    route: find_column(names, "route"),
-    diameter: find_column(names, "diameter"),
-    min_radius: find_column(names, "min_bend_radius"),
-    priority: find_priority_column(names),
-    misnamed_priority: find_misnamed_priority(names),
+    id: required_column(names, "id"),
+    route: required_column(names, "route"),
+    diameter: required_column(names, "diameter"),
+    min_radius: required_column(names, "min_bend_radius"),
+    priority: find_column(names, "priority", label: "priority: "),
     count: names.size,
   }
+}
+
+// Warns of the first column that may have been meant for priorities, if none is named just that.
+fn header_warnings(names: [Text]) -> List<Warning> {
+  if names.any(each => each == "priority") { return [] }
+  column = names.find_where(each => each.contains("priority")) else return []
+  [:misnamed_priority(column)]
 }
 
 // An exponent is refused, since a spreadsheet drops digits when it writes 1234 as 1.23E+03.
@@ -114,8 +103,14 @@ fn next_row(edit reader: csv.Reader) -> Bool {
   false
 }
 
+fn read_column_names(edit reader: csv.Reader) -> List<Text> {
+  if not next_row(edit reader) { return [] }
+  reader.row.map(cell => unicode.trim(cell).lower_ascii())
+}
+
 fn read_rows(edit reader: csv.Reader, text: Str) -> Schedule {
-  columns = read_header(if next_row(edit reader) { reader.row } else { [] })
+  names = read_column_names(edit reader)
+  columns = columns_of(names)
   raw = RawSchedule { lines: text.lines(), size_columns: [columns.diameter, columns.min_radius] }
   raw.check_header(reader)
 
@@ -137,7 +132,7 @@ fn read_rows(edit reader: csv.Reader, text: Str) -> Schedule {
     cables.push(cable)
   }
 
-  Schedule { cables, misnamed_priority: columns.misnamed_priority }
+  Schedule { cables, warnings: header_warnings(names) }
 }
 
 pub fn read(text: Str) -> Schedule {

@@ -148,8 +148,7 @@ fn run(options: Options) -> Bool {
     fail Failure.write_failed("the report is incomplete: {e.text()}")
   }
 
-  for warning in tray_warnings { io.print_error(warning.words(id => id)) }
-  if schedule.warning() is some(warning) { io.print_error(warning) }
+  for warning in tray_warnings + schedule.warnings { io.print_error(warning.words(id => id)) }
   io.print_error(report.summary(checked))
   checked.rejected_count() == 0
 }

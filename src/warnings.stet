@@ -1,14 +1,16 @@
-// Finds what looks wrong in a tray file, but changes no verdict.
+// What looks wrong in an input file, but changes no verdict. The tray file's warnings are found
+// here, and the schedule's as it's read.
 import ./overlaps
 import ./shapes
 import ./trays { Layout }
 
 const rounding_mm = 1.0
 
-// Both lengths are in mm.
+// Both lengths are in mm, and `column` counts from 0.
 pub type Warning =
   | too_short(segment: Text, length: F64, needed: F64)
   | overlap(segment: Text, earlier: Text)
+  | misnamed_priority(column: Size)
 
 pub fn Warning.words(self, show_id: fn(Str) -> Text) -> Text {
   match self {
@@ -18,6 +20,8 @@ pub fn Warning.words(self, show_id: fn(Str) -> Text) -> Text {
     :overlap(segment, earlier) =>
       "warning: segment {show_id(segment)} overlaps {show_id(earlier)}, "
         + "so their room is counted twice"
+    :misnamed_priority(column) =>
+      "warning: column {column + 1} is ignored, since its name isn't just priority"
   }
 }
 

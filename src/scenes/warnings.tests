@@ -113,3 +113,26 @@ test "the first near miss of priority is named if there's no such column, and no
     expect read_file("pull.csv") == read_file("plain.csv")
   })
 }
+
+test "warnings come in order, and only those about the trays are on the drawing" with scenarios {
+  trays = """
+    segment A from 0,0,0 to 3000,0,0 width 300 fill 9000
+    segment OLD from 1000,0,0 to 2000,0,0 width 300 fill 9000
+    segment R from 3000,0,0 to 3000,0,400 width 300 fill 9000
+    fitting F at 3000,0,0 radius 600
+    """
+  schedule = "CablePriority,id,route,diameter,min_bend_radius,Priority No\nhigh,W1,A R,20,240,0\n"
+  messages = """
+    warning: segment R is 400 mm long, but its fittings need 600 mm to turn at their radii
+    warning: segment OLD overlaps A, so their room is counted twice
+    warning: column 1 is ignored, since its name isn't just priority
+    1 cable drawn, 0 rejected
+    """
+  with_files(trays, schedule, () => {
+    expect run_command("trays cables -o iso.svg")
+      == CommandResult { stdout: "W1: drawn\n", stderr: "{messages}\n" }
+    expect read_file("iso.svg") is some(svg)
+      and svg.count("warning: segment") == 2
+      and not svg.contains("warning: column")
+  })
+}
