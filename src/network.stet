@@ -1,11 +1,7 @@
 // The ways that a cable can go through a plant. They're found once, and not for each cable.
 import ./crotches { Wyes }
+import ./joints { Joint }
 import ./trays { Layout, Point, Segment }
-import ./turns
-import ./units { Length }
-
-// What a cable passes between two segments. A crotch and a corner with no fitting are both barred.
-pub type Joint = splice | fitting(radius: Length) | barred
 
 // `from` is the position of the heading that the cable leaves.
 pub data WayIn { from: Size, joint: Joint }
@@ -16,21 +12,14 @@ pub data Heading { id: Text, end: Point, length: Size }
 // Each segment has two headings, in the order of the tray file. Both lists have an item for each.
 pub data Network { headings: List<Heading>, ways_in: List<List<WayIn>> }
 
-// What a cable passes if it goes on from one end of a segment. It's none if the next one doesn't
-// end there, or the cable would double back.
-pub spec fn joint_at(layout: Layout, before: Segment, at: Point, after: Segment) -> Joint? {
-  opaque
-  if not before.ends_at(at) or not after.ends_at(at) { return none }
-  if after.ends_at(before.other_end(at)) or turns.reverses(before, at, after) { return none }
-  if crotches.is_crotch(layout, before, at, after) { return :barred }
-  if layout.fittings.get(at) is some(fitting) { return :fitting(fitting.radius) }
-  if turns.goes_straight(before, at, after) { :splice } else { :barred }
-}
-
 pub spec fn joint_into(layout: Layout, from: Heading, to: Heading) -> Joint? {
   before = try layout.segments.get(from.id)
   after = try layout.segments.get(to.id)
-  if from.end == after.other_end(to.end) { joint_at(layout, before, from.end, after) } else { none }
+  if from.end == after.other_end(to.end) {
+    joints.joint_at(layout, before, from.end, after)
+  } else {
+    none
+  }
 }
 
 pub spec fn is_heading(layout: Layout, heading: Heading) -> Bool {
@@ -66,26 +55,6 @@ pub spec fn Network.is_of(self, layout: Layout) -> Bool {
   are_headings(layout, @headings)
     and @ways_in.size == @headings.size
     and every to, ways in @ways_in { are_ways_in(layout, @headings, @headings[to], ways) }
-}
-
-// Returns none if a cable would double back.
-fn joint_between(layout: Layout, wyes: Wyes, before: Segment, at: Point, after: Segment) -> Joint? {
-  proved require wyes.are_of(layout) and before.ends_at(at) and after.ends_at(at)
-  proved require (any _, each in layout.segments { each == before })
-    and any _, each in layout.segments { each == after }
-  claim result == joint_at(layout, before, at, after)
-
-  turn = turns.of(before, at, after)
-  if after.ends_at(before.other_end(at)) or turn.is_reversal() { return none }
-
-  match layout.fittings.get(at) {
-    some(fitting) => if wyes.has_crotch(before, at, after) {
-      :barred
-    } else {
-      :fitting(fitting.radius)
-    }
-    none => if turn.is_straight() { :splice } else { :barred }
-  }
 }
 
 fn headings_of(layout: Layout) -> List<Heading> {
@@ -149,7 +118,7 @@ fn ways_into(
       }
     }
 
-    if joint_between(layout, wyes, layout.segment(headings[from].id), at, after) is some(joint) {
+    if joints.between(layout, wyes, layout.segment(headings[from].id), at, after) is some(joint) {
       ways.push(WayIn { from, joint })
     }
   }

@@ -16,7 +16,7 @@ fn entries(layout: Layout, id: Str) -> List<(Text, Joint)> {
 
 test "a segment is entered through a splice or a fitting, and a bare corner is barred" {
   expect entries(plant(), "B") == [("C", :fitting(600)), ("D", :fitting(600)), ("A", :splice)]
-  expect entries(plant(), "X") == [("A", :barred)]
+  expect entries(plant(), "X") == [("A", :bare_corner)]
 }
 
 test "a crotch is barred, and there's no way at all that doubles back" {
@@ -28,5 +28,5 @@ test "a crotch is barred, and there's no way at all that doubles back" {
     segment RAMP from 6000,0,5000 to 10000,0,1000 width 300 fill 9000
     fitting Y at 6000,0,5000 radius 600
     """)
-  expect entries(layout, "B") == [("A", :fitting(600)), ("RAMP", :barred)]
+  expect entries(layout, "B") == [("A", :fitting(600)), ("RAMP", :crotch)]
 }

@@ -1,6 +1,7 @@
 // Follows one cable along its route, and finds the first place that it can't pass.
 import ./cables { Cable }
 import ./crotches { Wyes }
+import ./joints
 import ./trays { Fitting, Layout, Point, Segment }
 import ./turns { Turn }
 import ./units { Length }
@@ -157,7 +158,7 @@ pub proof fn first_obstacle_is_unique(layout: Layout, cable: Cable, one: Blocked
 }
 
 // Returns an end that the two segments have in common.
-pub fn joint(before: Segment, after: Segment) -> Point? {
+fn shared_end(before: Segment, after: Segment) -> Point? {
   if after.ends_at(before.to) {
     before.to
   } else if after.ends_at(before.from) {
@@ -180,25 +181,20 @@ fn obstacle_at(layout: Layout, wyes: Wyes, cable: Cable, step: Size) -> Obstacle
   after = layout.segments.get(cable.route[step]) else return :unknown_segment
   if step == 0 { return none }
   before = layout.segments.get(cable.route[step - 1]) else panic("the last step found it")
-  at = joint(before, after) else return :gap
+  at = shared_end(before, after) else return :gap
 
-  turn = turns.of(before, at, after)
-  shares_both_ends = after.ends_at(before.from) and after.ends_at(before.to)
   came_in_here = step >= 2
     and layout.segments.get(cable.route[step - 2]) is some(earlier)
     and earlier.ends_at(at)
-  if shares_both_ends or came_in_here or turn.is_reversal() { return :doubles_back }
+  if came_in_here { return :doubles_back }
 
-  match layout.fittings.get(at) {
-    // A crotch comes first, since a larger fitting wouldn't help.
-    some(fitting) => if wyes.has_crotch(before, at, after) {
-      :crotch(fitting, turn)
-    } else if fitting.radius < cable.min_radius {
-      :too_tight(fitting, turn)
-    } else {
-      none
-    }
-    none => if turn.is_straight() { none } else { :bare_corner(turn) }
+  joint = joints.between(layout, wyes, before, at, after) else return :doubles_back
+  match joint {
+    :splice => none
+    :fitting(radius) if radius >= cable.min_radius => none
+    :fitting(_) => :too_tight(layout.fitting(at), turns.of(before, at, after))
+    :crotch => :crotch(layout.fitting(at), turns.of(before, at, after))
+    :bare_corner => :bare_corner(turns.of(before, at, after))
   }
 }
 

@@ -2,20 +2,22 @@
 // keeps the best way on from each direction of a segment, since the shorter may not be reachable.
 part proofs/search, proofs/walks
 
-import ./network as networks { Heading, Joint, Network, WayIn }
+import ./joints { Joint }
+import ./network as networks { Heading, Network, WayIn }
 import ./patterns { star }
 import ./routes
 import ./trays { Layout, Point }
 import ./units { Mm }
 
-// What a route has to keep to. `full` holds the segments that it can't use.
+// What a route has to keep to. `full` holds the segments that it can't use. `ignores_bars` lets it
+// through crotches and bare corners.
 pub data Rules { full: Set<Text>, min_radius: Mm, ignores_bars: Bool = false }
 
 pub fn Rules.allow(self, joint: Joint) -> Bool {
   match joint {
     :splice => true
     :fitting(radius) => radius >= @min_radius
-    :barred => @ignores_bars
+    :bare_corner | :crotch => @ignores_bars
   }
 }
 
@@ -27,7 +29,7 @@ pub spec fn Rules.allow_step(self, layout: Layout, route: [Text], step: Int) -> 
     and (step == 0
       or (layout.segments.get(route[step - 1]) is some(before)
         and any at in [before.from, before.to] {
-          networks.joint_at(layout, before, at, after) is some(joint)
+          joints.joint_at(layout, before, at, after) is some(joint)
             and @allow(joint)
             and not routes.passes(layout, route, step - 1, at)
         }))

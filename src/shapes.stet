@@ -2,7 +2,8 @@
 // and curves through each joint. Nothing here affects a verdict.
 import vectors
 import extra/space
-import ./crotches { Wyes }
+import ./crotches
+import ./joints
 import ./trays { Layout, Point, Segment, Vector }
 import ./turns
 import ./units
@@ -46,16 +47,6 @@ spec fn spans_crotch(layout: Layout, link: Link) -> Bool {
     and crotches.is_crotch(layout, before, link.at, after)
 }
 
-fn is_passable(layout: Layout, wyes: Wyes, link: Link) -> Bool {
-  proved require wyes.are_of(layout)
-  claim if result { not spans_crotch(layout, link) }
-
-  (before, after) = (layout.segment(link.first), layout.segment(link.second))
-  turn = turns.of(before, link.at, after)
-  if turn.is_reversal() or wyes.has_crotch(before, link.at, after) { return false }
-  turn.is_straight() or layout.fittings.has(link.at)
-}
-
 // Returns each pair of segments that a cable could pass between.
 pub fn links_of(layout: Layout) -> List<Link> {
   claim every link in result { not spans_crotch(layout, link) }
@@ -65,8 +56,13 @@ pub fn links_of(layout: Layout) -> List<Link> {
   for at, ids in layout.segments_by_end() {
     for index, first in ids {
       for second in ids[index + 1..] {
+        joint = joints.between(layout, wyes, layout.segment(first), at, layout.segment(second))
+          else continue
+        if not joint.is_passable() { continue }
+
         link = Link { first, second, at }
-        if is_passable(layout, wyes, link) { links.push(link) }
+        prove not spans_crotch(layout, link)
+        links.push(link)
       }
     }
   }

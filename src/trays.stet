@@ -20,6 +20,11 @@ pub fn Layout.segment(self, id: Str) -> Segment {
   @segments.get(id) else panic("the segment exists")
 }
 
+// Returns the fitting at a point that's known to have one.
+pub fn Layout.fitting(self, at: Point) -> Fitting {
+  @fittings.get(at) else panic("the fitting exists")
+}
+
 // Returns the ids of the segments that end at each point.
 pub fn Layout.segments_by_end(self) -> Map<Point, List<Text>> {
   claim every at: Point {

@@ -4,7 +4,8 @@ part proofs/verdicts
 import ./cables { Cable }
 import ./crotches { Wyes }
 import ./fill { Loads, Overfill, runs }
-import ./network as networks { Network }
+import ./joints { Joint }
+import ./network { Network }
 import ./patterns { Problem }
 import ./routes { Blocked }
 import ./search { Rules }
@@ -101,7 +102,7 @@ pub fn judge(layout: Layout, wyes: Wyes, loads: Loads, cable: Cable) -> Verdict 
 
 // Under these rules, a route only has to connect and not double back.
 fn loosest() -> Rules {
-  claim result.full.is_empty() and every joint: networks.Joint { result.allow(joint) }
+  claim result.full.is_empty() and every joint: Joint { result.allow(joint) }
 
   Rules { full: Set(), min_radius: 0, ignores_bars: true }
 }
