@@ -1,8 +1,8 @@
-// Chooses a place for each tag. A Room has the last word, so no choice here can hide a tag or a
+// Chooses a place for each tag. A TagBoard has the last word, so no choice here can hide a tag or a
 // mark.
 import vectors
 import extra/space
-import ./room { Area, Room }
+import ./tag_board { Footprint, TagBoard }
 import ./view { Pixel }
 
 pub data Rectangle { corner: Pixel, size: Pixel }
@@ -23,7 +23,7 @@ table Ink | tag_cost: Int | leader_cost: Int {
 }
 
 // `flaws` counts the tags that hide a tray or a leader, or whose own leader is hard to follow.
-pub type Page { room: Room, ink: List<List<Ink>>, pub readonly flaws: Size = 0 }
+pub type Page { board: TagBoard, ink: List<List<Ink>>, pub readonly flaws: Size = 0 }
 
 const flaw_cost = 400  // A leader this long is a flaw by itself.
 const cell_size = 5.0
@@ -41,9 +41,9 @@ fn cell_of(pixels: F64) -> Int {
 // Returns how many cells it takes to span this many pixels.
 fn cells_in(pixels: F64) -> Int { -cell_of(-pixels) }
 
-fn area_around(mark: Rectangle) -> Area {
+fn footprint_around(mark: Rectangle) -> Footprint {
   (near, far) = (mark.corner - padding, mark.corner + mark.size + padding)
-  Area {
+  Footprint {
     left: cell_of(near.x),
     top: cell_of(near.y),
     right: cells_in(far.x),
@@ -52,32 +52,35 @@ fn area_around(mark: Rectangle) -> Area {
 }
 
 // Returns the cells for a tag whose middle is as near to `center` as the grid allows.
-fn area_at(center: Pixel, size: Pixel) -> Area {
+fn footprint_at(center: Pixel, size: Pixel) -> Footprint {
   padded = size + padding * 2.0
   corner = center - padded / 2.0
   (left, top) = (cell_of(corner.x + cell_size / 2.0), cell_of(corner.y + cell_size / 2.0))
-  Area { left, top, right: left + cells_in(padded.x), bottom: top + cells_in(padded.y) }
+  Footprint { left, top, right: left + cells_in(padded.x), bottom: top + cells_in(padded.y) }
 }
 
-fn rectangle_in(area: Area, size: Pixel) -> Rectangle {
-  Rectangle { corner: vectors.vec2(F64(area.left), F64(area.top)) * cell_size + padding, size }
+fn rectangle_in(footprint: Footprint, size: Pixel) -> Rectangle {
+  Rectangle {
+    corner: vectors.vec2(F64(footprint.left), F64(footprint.top)) * cell_size + padding,
+    size,
+  }
 }
 
 // `marks` are the places that no tag may cover.
 pub fn Page.new(size: Pixel, marks: [Rectangle]) -> Page {
   (width, height) = (cell_of(size.x), cell_of(size.y))
   var page = Page {
-    room: Room(width, height, marks.map(area_around)),
+    board: TagBoard(width, height, marks.map(footprint_around)),
     ink: List.filled(height, List.filled(width, Ink.blank)),
   }
 
-  for mark in marks { page.mark_area(area_around(mark), :mark) }
+  for mark in marks { page.mark_footprint(footprint_around(mark), :mark) }
   page
 }
 
 // Returns the size that holds all the tags.
 pub fn Page.size(self) -> Pixel {
-  vectors.vec2(F64(@room.width), F64(@room.height)) * cell_size
+  vectors.vec2(F64(@board.width), F64(@board.height)) * cell_size
 }
 
 fn Page.mark_cell(edit self, x: Int, y: Int, ink: Ink) {
@@ -86,9 +89,9 @@ fn Page.mark_cell(edit self, x: Int, y: Int, ink: Ink) {
   }
 }
 
-fn Page.mark_area(edit self, area: Area, ink: Ink) {
-  for y in area.top..area.bottom {
-    for x in area.left..area.right { @mark_cell(x, y, ink) }
+fn Page.mark_footprint(edit self, footprint: Footprint, ink: Ink) {
+  for y in footprint.top..footprint.bottom {
+    for x in footprint.left..footprint.right { @mark_cell(x, y, ink) }
   }
 }
 
@@ -104,17 +107,17 @@ pub fn Page.mark_tray(edit self, from: Pixel, to: Pixel) {
   for_each_cell(from, to, (x, y) => @mark_cell(x, y, :tray))
 }
 
-// Returns the cost of a tag in a free area, and of its leader. It stops counting at `limit`.
-fn Page.cost_of(self, area: Area, mark: Rectangle, size: Pixel, limit: Int) -> Int {
+// Returns the cost of a tag in a free footprint, and of its leader. It stops counting at `limit`.
+fn Page.cost_of(self, footprint: Footprint, mark: Rectangle, size: Pixel, limit: Int) -> Int {
   anchor = mark.center()
-  end = rectangle_in(area, size).nearest(anchor)
+  end = rectangle_in(footprint, size).nearest(anchor)
   var total = (end - anchor).length().to_int() else panic("the page has a size")
-  for row in @ink[area.top..area.bottom] {
-    total += row[area.left..area.right].sum(ink => ink.tag_cost)
+  for row in @ink[footprint.top..footprint.bottom] {
+    total += row[footprint.left..footprint.right].sum(ink => ink.tag_cost)
     if total >= limit { return total }
   }
 
-  own = area_around(mark)
+  own = footprint_around(mark)
   for_each_cell(anchor, end, (x, y) => {
     ink = @ink.get(y)?.get(x) else return
     if not (ink is :mark and own.has(x, y)) { total += ink.leader_cost }
@@ -123,7 +126,7 @@ fn Page.cost_of(self, area: Area, mark: Rectangle, size: Pixel, limit: Int) -> I
   total
 }
 
-data Place { area: Area, cost: Int }
+data Place { footprint: Footprint, cost: Int }
 
 // Tries places in ever wider rings. Once any leader would be too long, the nearest ring will do.
 fn Page.best_place(self, mark: Rectangle, size: Pixel) -> Place? {
@@ -134,11 +137,11 @@ fn Page.best_place(self, mark: Rectangle, size: Pixel) -> Place? {
       toward = space.direction_from_degrees(bearing)
       center =
         mark.center() + toward * F64(gap) + (toward / toward.max_abs_component()).times(size / 2.0)
-      area = area_at(center, size)
-      if not @room.is_free(area) { continue }
+      footprint = footprint_at(center, size)
+      if not @board.is_free(footprint) { continue }
       limit = best?.cost else Int.max_value()
-      cost = @cost_of(area, mark, size, limit)
-      if cost < limit { best = Place { area, cost } }
+      cost = @cost_of(footprint, mark, size, limit)
+      if cost < limit { best = Place { footprint, cost } }
     }
 
     gap += max(10, gap / 6)
@@ -147,16 +150,17 @@ fn Page.best_place(self, mark: Rectangle, size: Pixel) -> Place? {
   best
 }
 
-// Takes room for a tag and for its leader line. A tag with no free place asks for its own mark's,
+// Takes cells for a tag and for its leader line. A tag with no free place asks for its own mark's,
 // and so is sent under the picture.
 pub fn Page.place(edit self, mark: Rectangle, size: Pixel) -> Rectangle {
   anchor = mark.center()
-  best = @best_place(mark, size) else Place { area: area_at(anchor, size), cost: flaw_cost }
+  best = @best_place(mark, size)
+    else Place { footprint: footprint_at(anchor, size), cost: flaw_cost }
   if best.cost >= flaw_cost { @flaws += 1 }
 
-  area = @room.add(best.area)
-  placed = rectangle_in(area, size)
-  @mark_area(area, :tag)
+  footprint = @board.add(best.footprint)
+  placed = rectangle_in(footprint, size)
+  @mark_footprint(footprint, :tag)
 
   // It's two cells wide, or another leader could cross it between two that only meet at a corner.
   for_each_cell(anchor, placed.nearest(anchor), (x, y) => {

@@ -3,11 +3,11 @@ fn mark_at(x: F64, y: F64) -> Rectangle { Rectangle { corner: vectors.vec2(x, y)
 test "tags around one point stay on the page and apart" {
   mark = mark_at(each(10.0, 300.0), 300.0)
   var page = Page(vectors.vec2(600.0, 600.0), [mark])
-  areas = List.filled_by(6, _ => page.place(mark, vectors.vec2(90.0, 30.0)))
-  for index, area in areas {
-    expect area.corner.x >= 0.0
-    for other in areas[..index] {
-      apart = (area.corner - other.corner).abs()
+  boxes = List.filled_by(6, _ => page.place(mark, vectors.vec2(90.0, 30.0)))
+  for index, box in boxes {
+    expect box.corner.x >= 0.0
+    for other in boxes[..index] {
+      apart = (box.corner - other.corner).abs()
       expect apart.x >= 90.0 or apart.y >= 30.0
     }
   }
@@ -21,7 +21,7 @@ test "a tag keeps off a tray, and it's a flaw if it can't" {
     page.mark_tray(vectors.vec2(0.0, F64(y)), vectors.vec2(600.0, F64(y)))
   }
 
-  area = page.place(mark, vectors.vec2(90.0, 30.0))
-  expect (area.corner.y >= 400.0, page.flaws)
+  box = page.place(mark, vectors.vec2(90.0, 30.0))
+  expect (box.corner.y >= 400.0, page.flaws)
     == if tray_bottom == 400 { (true, 0) } else { (false, 1) }
 }

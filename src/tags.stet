@@ -168,7 +168,7 @@ fn arrange_on(take page: Page, view: View, tags: [Tag], edit misses: List<Int>) 
   Arrangement {
     view,
     size: page.size().max(view.size),
-    placed: placed.map(((index, area)) => (tags[index], area)),
+    placed: placed.map(((index, box)) => (tags[index], box)),
     flaws: page.flaws,
   }
 }
@@ -194,9 +194,9 @@ pub fn arrange(layout: Layout, shaped: Shapes, checked: Review) -> Arrangement {
 
 pub fn Arrangement.paint(self) -> Html {
   var leaders = List<Html>(), boxes = List<Html>()
-  for (tag, area) in @placed {
+  for (tag, box) in @placed {
     anchor = @view.pixel(tag.anchor)
-    end = area.nearest(anchor)
+    end = box.nearest(anchor)
     state = if tag.is_at_fault { "fault" } else { "sound" }
     leaders.push("""
       <g class='leader {state}'><path d='M{px(anchor.x)},{px(anchor.y)} {px(end.x)},{px(end.y)}'/>
@@ -213,8 +213,8 @@ pub fn Arrangement.paint(self) -> Html {
     }
 
     boxes.push("""
-      <g class='tag {kind} {state}' transform='translate({px(area.corner.x)} {px(area.corner.y)})'>
-      <rect width='{px(area.size.x)}' height='{px(area.size.y)}' rx='3'/>
+      <g class='tag {kind} {state}' transform='translate({px(box.corner.x)} {px(box.corner.y)})'>
+      <rect width='{px(box.size.x)}' height='{px(box.size.y)}' rx='3'/>
       {title}{detail}</g>
 
       """)
