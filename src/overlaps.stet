@@ -6,17 +6,17 @@ import ./trays { Layout, Point, Segment }
 data Line { step: [Int; 3], moment: [i128; 3] }
 
 // The part of a line that a segment covers. `position` is the segment's in the tray file.
-data Stretch { position: Size, low: [Int; 3], high: [Int; 3] }
+data Extent { position: Size, low: [Int; 3], high: [Int; 3] }
 
 fn micrometres(point: Point) -> [Int; 3] { [point.x.units, point.y.units, point.z.units] }
 
 // Along any line, points come in the order of their x, then their y and then their z.
-fn stretch_of(position: Size, segment: Segment) -> Stretch {
+fn extent_of(position: Size, segment: Segment) -> Extent {
   (from, to) = (micrometres(segment.from), micrometres(segment.to))
-  Stretch { position, low: min(from, to), high: max(from, to) }
+  Extent { position, low: min(from, to), high: max(from, to) }
 }
 
-fn Stretch.line(self) -> Line {
+fn Extent.line(self) -> Line {
   ([x, y, z], [far_x, far_y, far_z]) = (@low, @high)
   steps = (far_x - x).gcd(far_y - y).gcd(far_z - z)
   (a, b, c) = ((far_x - x) / steps, (far_y - y) / steps, (far_z - z) / steps)
@@ -28,16 +28,16 @@ fn Stretch.line(self) -> Line {
 
 // Returns each segment that overlaps an earlier one, with the first of those, in the file's order.
 pub fn of(layout: Layout) -> List<(Text, Text)> {
-  var by_line = Map<Line, List<Stretch>>()
+  var by_line = Map<Line, List<Extent>>()
   for position, segment in layout.segments.values() {
-    stretch = stretch_of(position, segment)
-    by_line.get_or_insert(stretch.line(), []).push(stretch)
+    extent = extent_of(position, segment)
+    by_line.get_or_insert(extent.line(), []).push(extent)
   }
 
   // Each segment begins as the first that it overlaps.
   var firsts: List<Size> = List.filled_by(layout.segments.size, position => position)
-  for _, stretches in by_line {
-    sorted = stretches.sorted_by(stretch => stretch.low)
+  for _, extents in by_line {
+    sorted = extents.sorted_by(extent => extent.low)
     for index, one in sorted {
       for other in sorted[index + 1..] {
         if other.low >= one.high { break }

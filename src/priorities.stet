@@ -1,4 +1,4 @@
-// The order in which cables take their turns at getting room.
+// The order in which cables queue for room.
 import ./cables { Cable }
 import ./patterns
 
@@ -9,7 +9,8 @@ fn rank(cable: Cable) -> Int {
   2 * (cable.priority else blank) + if patterns.is_open(cable.route) { 1 } else { 0 }
 }
 
-// Turns go by priority, then to typed routes before open ones, and then follow the schedule.
+// The queue goes by priority, then has typed routes before open ones, and then follows the
+// schedule.
 spec fn goes_before(schedule: [Cable], first: Int, second: Int) -> Bool {
   one = schedule.get(first) else return false
   other = schedule.get(second) else return false
@@ -22,9 +23,9 @@ spec fn goes_before(schedule: [Cable], first: Int, second: Int) -> Bool {
   }
 }
 
-// Returns the cables' positions in the schedule, in the order of their turns.
+// Returns the cables' positions in the schedule, in the order of the queue.
 pub fn order(schedule: [Cable]) -> List<Size> {
-  // Every cable gets one turn.
+  // Every cable gets one place.
   claim result.size == schedule.size and is_permutation(result, range_list(0, schedule.size))
   claim every position in result { position < schedule.size }
   claim every position in 0..schedule.size { result.has(position) }
@@ -33,7 +34,7 @@ pub fn order(schedule: [Cable]) -> List<Size> {
     every sooner in 0..later { goes_before(schedule, result[sooner], result[later]) }
   }
 
-  // No row gets its turn before a typed one of priority 1 that's above it, as a pull list's are.
+  // No row is ahead of a typed one of priority 1 that's above it, as a pull list's are.
   claim every later in 0..result.size {
     if schedule[result[later]].priority == 1
         and not patterns.is_open(schedule[result[later]].route) {

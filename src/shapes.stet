@@ -33,9 +33,9 @@ const steps_per_curve = 8
 
 fn unit(vector: Vector) -> Vector { vector.normalize() else panic("it has a length") }
 
-// Carries a vector along as the tray's heading changes.
+// Carries a vector along as the tray's direction changes.
 fn carry(vector: Vector, from: Vector, to: Vector) -> Vector {
-  rotation = space.Quat.rotation_between(from, to) else panic("a heading has a length")
+  rotation = space.Quat.rotation_between(from, to) else panic("a direction has a length")
   rotation.rotate(vector)
 }
 
@@ -148,10 +148,10 @@ fn straight_of(segment: Segment, side: Vector, at_from: F64?, at_to: F64?) -> St
 
 // The curve is a conic, which is an arc of a circle if both cuts are as far from the joint.
 fn curve_of(layout: Layout, link: Link, start: Cut, end: Cut) -> Curve {
-  heading_in = unit(layout.segment(link.first).span_from(link.at)) * -1.0
-  heading_out = unit(layout.segment(link.second).span_from(link.at))
-  weight = (space.angle_between(heading_in, heading_out) / 2.0).cos()
-  is_crossed = carry(start.across, heading_in, heading_out).dot(end.across) < 0.0
+  direction_in = unit(layout.segment(link.first).span_from(link.at)) * -1.0
+  direction_out = unit(layout.segment(link.second).span_from(link.at))
+  weight = (space.angle_between(direction_in, direction_out) / 2.0).cos()
+  is_crossed = carry(start.across, direction_in, direction_out).dot(end.across) < 0.0
   end_across = if is_crossed { end.across * -1.0 } else { end.across }
 
   corner = link.at.vector()
@@ -159,8 +159,9 @@ fn curve_of(layout: Layout, link: Link, start: Cut, end: Cut) -> Curve {
     t = F64(step) / F64(steps_per_curve)
     (early, late) = ((1.0 - t) * (1.0 - t), t * t)
     pull = (start.middle - corner) * early + (end.middle - corner) * late
-    heading = heading_in.mix(heading_out, t)
-    side = carry(start.across, heading_in, heading).mix(carry(end_across, heading_out, heading), t)
+    direction = direction_in.mix(direction_out, t)
+    side = carry(start.across, direction_in, direction)
+      .mix(carry(end_across, direction_out, direction), t)
     Cut {
       middle: corner + pull / (early + 2.0 * weight * t * (1.0 - t) + late),
       across: unit(side) * (start.across.length() * (1.0 - t) + end.across.length() * t),

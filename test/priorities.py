@@ -5,7 +5,7 @@ import random
 
 from support.comparison import KINDS_FOR_OPEN_ROUTES, KINDS_OF_MESSAGE, check_random_plants, expect_same
 from support.generators import make_schedule, square_plant
-from support.model import report_of, take_turns, typed_reasons, verdict_of
+from support.model import judge_queue, report_of, typed_reasons, verdict_of
 from support.plant import Plant
 from support.program import run_schedule
 
@@ -29,7 +29,7 @@ for seed in range(200):
     schedule = make_schedule(rng, plant, cable_count=16, longest=5, open_share=0.6, priorities=PRIORITIES)
     lines = run_schedule(trays, schedule).stdout.splitlines()
 
-    cables, reasons, _ = take_turns(schedule, plant, promised={})
+    cables, reasons, _ = judge_queue(schedule, plant, promised={})
     alone = typed_reasons(schedule, plant)
     is_clash = any(alone.get(cable.id, reason) != reason for cable, reason in zip(cables, reasons))
     clashes[is_clash] += 1

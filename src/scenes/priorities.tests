@@ -74,7 +74,7 @@ test "no priority lets an open cable take the room that a typed one needs" with 
   expect_report(narrow_direct_way, header_with_priority + rows, report, exit_code: 1)
 }
 
-test "an open cable that has no room in its own turn isn't told of later cables" with scenarios {
+test "an open cable that has no room at its own place isn't told of later cables" with scenarios {
   rows = """
     W1,M2,8,96,
     W2,M1 * M2,48,400,1

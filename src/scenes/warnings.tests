@@ -79,17 +79,17 @@ test "a misnamed priority column gets a warning, and is still ignored" with scen
   })
 }
 
-table Heading | text: Str          | is_near_miss: Bool {
-  blank       | ""                 | false
-  prior       | "Prior"            | false
-  numbered    | "Priority No"      | true
-  joined      | "cablePRIORITY_2"  | true
-  hidden      | "priority\u{200b}" | true
+table ExtraColumn | text: Str          | is_near_miss: Bool {
+  blank           | ""                 | false
+  prior           | "Prior"            | false
+  numbered        | "Priority No"      | true
+  joined          | "cablePRIORITY_2"  | true
+  hidden          | "priority\u{200b}" | true
 }
 
 test "the first near miss of priority is named if there's no such column, and nothing else changes" (
-  before: [Heading; 2],
-  after: [Heading; 2],
+  before: [ExtraColumn; 2],
+  after: [ExtraColumn; 2],
   has_priority: Bool,
 ) with scenarios {
   names = "id,route,diameter,min_bend_radius,{if has_priority { " Priority " } else { "note" }}"
@@ -101,7 +101,7 @@ test "the first near miss of priority is named if there's no such column, and no
     wider = "{before[0].text},{before[1].text},{names},{after[0].text},{after[1].text}\n"
     write_file("cables", wider + rows.map(row => "x,7,{row},x,7\n").join(""))
     extras = [(1, before[0]), (2, before[1]), (8, after[0]), (9, after[1])]
-    warning: Text = match extras.first_where(((_, heading)) => heading.is_near_miss) {
+    warning: Text = match extras.first_where(((_, extra)) => extra.is_near_miss) {
       some((column, _)) if not has_priority =>
         "warning: column {column} is ignored, since its name isn't just priority\n"
       else => ""

@@ -125,10 +125,10 @@ def try_cable(cable, plant, holds):
     return cable, reason and opening + reason
 
 
-def take_turns(cables, plant, promised):
+def judge_queue(cables, plant, promised):
     """Gives room in order of priority. A cable whose id is in `promised` gets the reason that's there,
     and if that's None, no earlier cable may take its room."""
-    def turn(index):
+    def place_in_queue(index):
         cable = cables[index]
         return cable.priority is None, cable.priority or 0, "*" in cable.route, index
 
@@ -138,7 +138,7 @@ def take_turns(cables, plant, promised):
             owed[name] += area_of(cable)
 
     routed, reasons, held = list(cables), [None] * len(cables), {name: [] for name in plant.segments}
-    for index in sorted(range(len(cables)), key=turn):
+    for index in sorted(range(len(cables)), key=place_in_queue):
         asked = cables[index]
         if asked.id in promised:
             cable, reason = asked, promised[asked.id]
@@ -158,13 +158,13 @@ def take_turns(cables, plant, promised):
 def typed_reasons(cables, plant):
     """Returns what each cable without a star would be told if there were no others, by its id."""
     typed = [cable for cable in cables if "*" not in cable.route]
-    return {cable.id: reason for cable, reason in zip(typed, take_turns(typed, plant, {})[1])}
+    return {cable.id: reason for cable, reason in zip(typed, judge_queue(typed, plant, {})[1])}
 
 
 def judge(cables, plant):
     """Returns the cables with their routes in full, each one's reason for rejection or None, and the
     cross-sections in each segment."""
-    return take_turns(cables, plant, typed_reasons(cables, plant))
+    return judge_queue(cables, plant, typed_reasons(cables, plant))
 
 
 def verdict_of(plant, asked, cable, reason):
