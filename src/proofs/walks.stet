@@ -35,6 +35,7 @@ proof fn step_is_allowed(layout: Layout, network: Network, rules: Rules, walk: [
       prove is_joined(layout, network, rules, walk[step - 2], walk[step - 1])
     }
 
+    // The cable doesn't leave the last segment by the end that it came in by.
     prove not routes.passes(
       layout,
       ids_of(network, walk),
@@ -79,6 +80,7 @@ proof fn step_has_heading(
   claim network.headings.get(position_at(layout, network, route, step)) is some(heading)
     and is_heading_at(layout, route, step, heading)
 
+  // The next step, if there is one, settles which end the cable heads for.
   prove step + 1 == route.size or rules.allow_step(layout, route, step + 1)
 }
 
