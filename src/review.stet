@@ -144,13 +144,13 @@ fn judge_open_in_queue(
 }
 
 // Judges each typed cable beside those ahead of it, as if there were no open ones.
-fn judge_typed(layout: Layout, wyes: Wyes, queue: [Cable]) -> Review {
+fn judge_typed(layout: Layout, wyes: Wyes, take queue: List<Cable>) -> Review {
   proved require wyes.are_of(layout) and every cable in queue { is_typed(cable) }
-  claim are_right(layout, queue, result.outcomes) and typed_overfills_add_up(result.outcomes)
+  claim are_right(layout, old queue, result.outcomes) and typed_overfills_add_up(result.outcomes)
   claim fill.fits(layout, result.loads) and loads_add_up(result.outcomes, result.loads)
 
   var outcomes = List<Outcome>(), loads = Loads()
-  for done, cable in queue {
+  for done, cable in take queue {
     invariant outcomes.size == done and fill.fits(layout, loads)
     invariant typed_overfills_add_up(outcomes)
     invariant loads_add_up(outcomes, loads)
@@ -179,8 +179,7 @@ fn judge_queue(layout: Layout, queue: [Cable]) -> Review {
   if queue.all(is_typed) { return judge_typed(layout, wyes, queue) }
 
   network = networks.of(layout, wyes)
-  typed_queue = queue.filter(is_typed)
-  Review { outcomes: typed, loads: typed_loads } = judge_typed(layout, wyes, typed_queue)
+  Review { outcomes: typed, loads: typed_loads } = judge_typed(layout, wyes, queue.filter(is_typed))
   var outcomes = List<Outcome>(), typed_done: Size = 0, earlier = Loads(), kept = typed_loads
 
   // For the proof alone, these record what `earlier` and `kept` were at each place in the queue.
@@ -189,7 +188,7 @@ fn judge_queue(layout: Layout, queue: [Cable]) -> Review {
   for done, cable in queue {
     // The typed cables come up in the order that they were judged, so each gets its own outcome.
     invariant typed_done <= typed.size
-      and queue[done..].filter(is_typed) == typed_queue[typed_done..]
+      and queue[done..].filter(is_typed) == queue.filter(is_typed)[typed_done..]
     invariant are_right(layout, queue[..done], outcomes)
 
     // Putting open cables between the typed ones changes no figure that a typed one was told.
