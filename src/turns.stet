@@ -18,28 +18,28 @@ const whole = 1_000_000_000_000_000_000
 // of that angle's cosine, in parts of `whole`.
 const sharpest_tee = 30_153_689_607_045_808
 
-// A step from one point to another, in micrometres.
-spec data Step { x: Int, y: Int, z: Int }
+// A span from one point to another, in micrometres.
+spec data Span { x: Int, y: Int, z: Int }
 
-spec fn step(from: Point, to: Point) -> Step {
-  Step { x: to.x.units - from.x.units, y: to.y.units - from.y.units, z: to.z.units - from.z.units }
+spec fn span(from: Point, to: Point) -> Span {
+  Span { x: to.x.units - from.x.units, y: to.y.units - from.y.units, z: to.z.units - from.z.units }
 }
 
-spec fn dot(a: Step, b: Step) -> Int { a.x * b.x + a.y * b.y + a.z * b.z }
+spec fn dot(a: Span, b: Span) -> Int { a.x * b.x + a.y * b.y + a.z * b.z }
 
-spec fn cross(a: Step, b: Step) -> Step {
-  Step { x: a.y * b.z - a.z * b.y, y: a.z * b.x - a.x * b.z, z: a.x * b.y - a.y * b.x }
+spec fn cross(a: Span, b: Span) -> Span {
+  Span { x: a.y * b.z - a.z * b.y, y: a.z * b.x - a.x * b.z, z: a.x * b.y - a.y * b.x }
 }
 
-// Whether two steps are within 0.1° of each other.
-spec fn are_aligned(a: Step, b: Step) -> Bool {
+// Whether two spans are within 0.1° of each other.
+spec fn are_aligned(a: Span, b: Span) -> Bool {
   dot(a, b) > 0
     and dot(cross(a, b), cross(a, b)) * 1_000_000_000_000_000_000
       <= dot(a, a) * dot(b, b) * 3_046_171_104_809
 }
 
 // The code goes by the cosine, and the rule by the sine.
-proof fn aligned_by_cosine(a: Step, b: Step) {
+proof fn aligned_by_cosine(a: Span, b: Span) {
   claim are_aligned(a, b)
     == (dot(a, b) > 0 and dot(a, b) * dot(a, b) * whole >= dot(a, a) * dot(b, b) * (whole - slack))
 
@@ -52,25 +52,25 @@ spec fn far_end(segment: Segment, joint: Point) -> Point {
 }
 
 pub spec fn goes_straight(before: Segment, joint: Point, after: Segment) -> Bool {
-  are_aligned(step(far_end(before, joint), joint), step(joint, far_end(after, joint)))
+  are_aligned(span(far_end(before, joint), joint), span(joint, far_end(after, joint)))
 }
 
 pub spec fn reverses(before: Segment, joint: Point, after: Segment) -> Bool {
-  are_aligned(step(joint, far_end(before, joint)), step(joint, far_end(after, joint)))
+  are_aligned(span(joint, far_end(before, joint)), span(joint, far_end(after, joint)))
 }
 
 // Whether a cable turns by over 100°. The long number is the square of that angle's cosine.
 pub spec fn is_over_100(before: Segment, joint: Point, after: Segment) -> Bool {
-  (a, b) = (step(far_end(before, joint), joint), step(joint, far_end(after, joint)))
+  (a, b) = (span(far_end(before, joint), joint), span(joint, far_end(after, joint)))
   dot(a, b) < 0
     and dot(a, b) * dot(a, b) * 1_000_000_000_000_000_000
       > dot(a, a) * dot(b, b) * 30_153_689_607_045_808
 }
 
-// Returns the dot product of the steps from the joint to two points, in square micrometres.
+// Returns the dot product of the spans from the joint to two points, in square micrometres.
 fn product_at(joint: Point, a: Point, b: Point) -> i128 {
   claim never panics
-  claim result == dot(step(joint, a), step(joint, b))
+  claim result == dot(span(joint, a), span(joint, b))
 
   i128(a.x.units - joint.x.units) * (b.x.units - joint.x.units)
     + i128(a.y.units - joint.y.units) * (b.y.units - joint.y.units)
@@ -84,12 +84,12 @@ fn times(a: i128, b: i128, factor: Int) -> big.Integer {
 }
 
 fn course_through(behind: Point, joint: Point, ahead: Point) -> Course {
-  claim (result is :straight) == are_aligned(step(behind, joint), step(joint, ahead))
-  claim (result is :reversal) == are_aligned(step(joint, behind), step(joint, ahead))
+  claim (result is :straight) == are_aligned(span(behind, joint), span(joint, ahead))
+  claim (result is :reversal) == are_aligned(span(joint, behind), span(joint, ahead))
 
-  // One step is for going straight on, and the other for doubling back.
-  proof aligned_by_cosine(step(behind, joint), step(joint, ahead))
-  proof aligned_by_cosine(step(joint, behind), step(joint, ahead))
+  // One span is for going straight on, and the other for doubling back.
+  proof aligned_by_cosine(span(behind, joint), span(joint, ahead))
+  proof aligned_by_cosine(span(joint, behind), span(joint, ahead))
 
   product = product_at(joint, behind, ahead)
   if product == 0 { return :corner }
