@@ -67,8 +67,7 @@ These are the ones that neither SPEC.md nor README.md gives.
 
 ### Warnings
 - A segment is too short for its fittings only if it's short by over 1 mm. A crotch never counts toward that.
-- A column's name needn't have `priority` as a word by itself to be warned of, so `CablePriority` is. That
-  warning comes after those about the trays.
+- A column's name needn't have `priority` as a word by itself to be warned of, so `CablePriority` is.
 
 ### What's written
 - The view is from above and from the south-east. The floor that's drawn is at the lowest tray end.
