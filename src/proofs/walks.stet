@@ -32,7 +32,6 @@ proof fn step_is_allowed(layout: Layout, network: Network, rules: Rules, walk: [
     leads_if_joined(layout, network, rules, walk[step - 1], walk[step])
     if step >= 2 {
       leads_if_joined(layout, network, rules, walk[step - 2], walk[step - 1])
-      prove is_joined(layout, network, rules, walk[step - 2], walk[step - 1])
     }
 
     // The cable doesn't leave the last segment by the end that it came in by.
